@@ -1,0 +1,84 @@
+// A river from a dam down to a wetland's inlet, and what each part of it does to a day's water.
+// All water is counted in whole megaliters (ML), and rounding never favors the wetland.
+
+// These limits are far beyond any Australian river. They keep the sums and the drawings in range.
+pub const max_flow = 1_000_000
+pub const max_stretches = 12
+
+pub type Flow = Int where 0 <= it <= max_flow, "Enter a whole number from 0 to 1,000,000."
+pub type Need = Int where 1 <= it <= max_flow, "Enter a whole number from 1 to 1,000,000."
+pub type Delay = Int where 0 <= it <= 60, "Enter a whole number of days from 0 to 60."
+pub type Tenths = Decimal(1)
+pub type Percent = Tenths where 0 <= it <= 100, "Enter a percentage from 0 to 100."
+
+// A Percent's units are tenths, so 100% has this many.
+pub const whole = 1000
+
+// Each day, a stretch soaks up `seepage` ML of the released water, and then loses `loss` percent
+// of the rest. `limit` is the most that it can carry, counting the existing flow.
+pub data Stretch {
+  key id: Int,
+  name: Text,
+  delay: Delay,
+  seepage: Flow,
+  loss: Percent,
+  limit: Flow,
+}
+
+// The wetland takes `share` percent of whatever flows above `threshold`.
+pub data Inlet { threshold: Flow, share: Percent }
+
+pub type Stretches = List<Stretch> where 1 <= it.size <= max_stretches
+
+// `existing` is the steady flow with no release. It's the same all the way down, since it's
+// measured after its own losses.
+pub data River { existing: Flow, stretches: Stretches, inlet: Inlet }
+
+// Returns how much of the released water that enters this stretch in a day comes out of it.
+pub fn Stretch.outflow(self, inflow: Flow) -> Flow {
+  claim result <= inflow
+  claim if inflow <= @seepage { result == 0 }
+  claim if inflow > @seepage {
+    result * 1000 <= (inflow - @seepage) * (1000 - @loss.units) < (result + 1) * 1000
+  }
+
+  max(inflow - @seepage, 0) * (whole - @loss.units) / whole
+}
+
+// Returns what enters the wetland in a day when the whole river carries `flow`.
+pub fn Inlet.intake(self, flow: Int) -> Int {
+  require 0 <= flow <= 2 * max_flow
+  claim if flow <= @threshold { result == 0 }
+  claim if flow > @threshold {
+    result * 1000 <= (flow - @threshold) * @share.units < (result + 1) * 1000
+  }
+
+  // The wetland never drains the river to below its own inlet.
+  claim result == 0 or flow - result >= @threshold
+
+  max(flow - @threshold, 0) * @share.units / whole
+}
+
+// Returns how much of the released water that reaches the inlet in a day enters the wetland. A
+// release gets no credit for what the existing flow would have put there anyway.
+pub fn River.delivered(self, arriving: Flow) -> Flow {
+  claim result <= arriving
+  claim if @existing + arriving <= @inlet.threshold { result == 0 }
+
+  @inlet.intake(@existing + arriving) - @natural_intake()
+}
+
+// Returns what the wetland takes in a day with no release at all.
+pub fn River.natural_intake(self) -> Int { @inlet.intake(@existing) }
+
+// Returns how far the river has to rise before it reaches the inlet.
+pub fn River.lift(self) -> Flow { max(@inlet.threshold - @existing, 0) }
+
+// Returns how many days water takes to get through the first `count` stretches.
+pub fn River.days_through(self, count: Size) -> Int {
+  require count <= @stretches.size
+
+  @stretches[..count].sum(stretch => stretch.delay)
+}
+
+pub fn River.travel_days(self) -> Int { @days_through(@stretches.size) }
