@@ -1,0 +1,54 @@
+// Follows one day's release from the dam to the wetland. Days never mix, since each stretch delays
+// all of its water by the same time.
+import ./river { Flow, River }
+
+// Where released water ends up.
+pub data Ledger { released: Int, lost: Int = 0, wetland: Int = 0, downstream: Int = 0 }
+
+pub spec fn is_balanced(ledger: Ledger) -> Bool {
+  ledger.released == ledger.lost + ledger.wetland + ledger.downstream
+    and ledger.lost >= 0
+    and ledger.wetland >= 0
+    and ledger.downstream >= 0
+}
+
+// `flows` has what's left of the release at each gauge. Gauge 0 is at the dam, and there's one at
+// the end of each stretch, so the last is at the inlet.
+pub data Passage { flows: List<Flow>, ledger: Ledger }
+
+// What's left of a release at a gauge.
+pub spec fn left_at(river: River, release: Flow, gauge: Int) -> Flow {
+  require 0 <= gauge <= river.stretches.size
+
+  if gauge == 0 { return release }
+  river.stretches[gauge - 1].outflow(left_at(river, release, gauge - 1))
+}
+
+// What a release puts in the wetland.
+pub spec fn yield_of(river: River, release: Flow) -> Flow {
+  river.delivered(left_at(river, release, river.stretches.size))
+}
+
+pub fn follow(river: River, release: Flow) -> Passage {
+  spec inlet = river.stretches.size
+  claim result.flows.size == inlet + 1
+  claim every gauge in 0..=inlet { result.flows[gauge] == left_at(river, release, gauge) }
+  claim result.ledger.released == release and is_balanced(result.ledger)
+  claim result.ledger.lost == release - result.flows[inlet]
+  claim result.ledger.wetland == yield_of(river, release)
+
+  // The pulse only ever shrinks, and nothing enters the wetland unless it tops the threshold.
+  claim every gauge in 0..inlet { result.flows[gauge + 1] <= result.flows[gauge] }
+  claim result.ledger.wetland == 0 or river.existing + result.flows[inlet] > river.inlet.threshold
+
+  var flows: List<Flow> = [release], flow = release, lost = 0
+  for stretch in river.stretches {
+    outflow = stretch.outflow(flow)
+    lost += flow - outflow
+    flow = outflow
+    flows.push(flow)
+  }
+
+  wetland = river.delivered(flow)
+  Passage { flows, ledger: Ledger { released: release, lost, wetland, downstream: flow - wetland } }
+}
