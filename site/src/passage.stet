@@ -12,6 +12,15 @@ pub spec fn is_balanced(ledger: Ledger) -> Bool {
     and ledger.downstream >= 0
 }
 
+pub fn Ledger.plus(self, other: Ledger) -> Ledger {
+  Ledger {
+    released: @released + other.released,
+    lost: @lost + other.lost,
+    wetland: @wetland + other.wetland,
+    downstream: @downstream + other.downstream,
+  }
+}
+
 // `flows` has what's left of the release at each gauge. Gauge 0 is at the dam, and there's one at
 // the end of each stretch, so the last is at the inlet.
 pub data Passage { flows: List<Flow>, ledger: Ledger }

@@ -1,0 +1,80 @@
+// A daily release schedule, run down the river and judged. The page shows no schedule that hasn't
+// been through here, whether it was worked out or typed in.
+import ./passage { Ledger, Passage, follow, is_balanced, left_at, yield_of }
+import ./river { Flow, Need, River }
+
+pub const max_days = 180
+
+pub type Days = Int where 1 <= it <= max_days
+pub type Schedule = List<Flow> where 1 <= it.size <= max_days
+pub type Verdict = workable | over_limit | short
+
+pub type Plan {
+  pub readonly river: River,
+  pub readonly need: Need,
+  pub readonly schedule: Schedule,
+  pub readonly days: List<Passage>,
+  pub readonly total: Ledger,
+  pub readonly verdict: Verdict,
+}
+  // Released water equals losses, plus wetland inflow, plus what passes downstream.
+  claim is_balanced(@total) and every day in @days { is_balanced(day.ledger) }
+  // Nothing enters the wetland unless the river is above the threshold.
+  claim every day in @days { day.flows.size == @river.stretches.size + 1 }
+  claim every day in @days {
+    day.ledger.wetland == 0
+      or @river.existing + day.flows[@river.stretches.size] > @river.inlet.threshold
+  }
+  // A schedule is workable just when it breaks no limit, and the wetland gets what it needs.
+  claim (@verdict == :workable) == (all_fit(@river, @schedule) and @total.wetland >= @need)
+
+// A stretch carries the most at its top, before it has lost anything.
+pub spec fn fits(river: River, release: Flow) -> Bool {
+  every at in 0..river.stretches.size {
+    river.existing + left_at(river, release, at) <= river.stretches[at].limit
+  }
+}
+
+pub spec fn all_fit(river: River, schedule: [Flow]) -> Bool {
+  every release in schedule { fits(river, release) }
+}
+
+pub fn Plan.new(river: River, need: Need, schedule: Schedule) -> Plan {
+  claim result.river == river and result.need == need and result.schedule == schedule
+  claim result.total.released == schedule.sum(release => Int(release))
+  claim result.total.wetland == schedule.sum(release => Int(yield_of(river, release)))
+  claim (result.verdict == :over_limit) == not all_fit(river, schedule)
+
+  var days = List<Passage>(), total = Ledger { released: 0 }, is_over_limit = false
+  for release in schedule {
+    day = follow(river, release)
+    if overflows(river, day) { is_over_limit = true }
+    total = total.plus(day.ledger)
+    days.push(day)
+  }
+
+  verdict = judge(is_over_limit, total.wetland >= need)
+  Plan { river, need, schedule, days, total, verdict }
+}
+
+fn overflows(river: River, day: Passage) -> Bool {
+  for at, stretch in river.stretches {
+    if river.existing + day.flows[at] > stretch.limit { return true }
+  }
+
+  false
+}
+
+table judge(is_over_limit: Bool, is_enough: Bool) -> Verdict {
+  true  | _     => :over_limit
+  false | false => :short
+  false | true  => :workable
+}
+
+// Returns the highest flow at a gauge, counting the existing flow.
+pub fn Plan.peak_at(self, gauge: Size) -> Int { @river.existing + @peak_day().flows[gauge] }
+
+// Returns the day with the largest release, which is the largest at every gauge.
+pub fn Plan.peak_day(self) -> Passage {
+  @days.max_by(day => day.ledger.released) else panic("a schedule has at least one day")
+}
