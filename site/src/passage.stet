@@ -28,6 +28,7 @@ pub data Passage { flows: List<Flow>, ledger: Ledger }
 // What's left of a release at a gauge.
 pub spec fn left_at(river: River, release: Flow, gauge: Int) -> Flow {
   require 0 <= gauge <= river.stretches.size
+  claim result <= release
 
   if gauge == 0 { return release }
   river.stretches[gauge - 1].outflow(left_at(river, release, gauge - 1))
