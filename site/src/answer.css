@@ -1,0 +1,26 @@
+.answer { display: grid; gap: 0.4rem; align-content: start; min-height: 6.4rem }
+.answer .row { --gap: 0.4rem }
+h2 { font-size: clamp(1.4rem, 2.4vw, 2rem); line-height: 1.15 }
+
+.balance { display: grid; grid-template-columns: repeat(4, 1fr); gap: 0.75rem 0; margin: 0 }
+.balance div { position: relative; text-align: center }
+.balance dt { color: var(--muted-foreground); font-size: 0.8rem; font-weight: 400 }
+.balance dd { margin: 0; font: 600 1.35rem var(--font-heading); font-variant-numeric: lining-nums }
+
+.balance div + div::before {
+  content: "+";
+  position: absolute;
+  inset: auto auto 0 0;
+  translate: -50%;
+  color: var(--muted-foreground);
+  font: 1.35rem var(--font-heading);
+}
+
+.balance div.lost::before { content: "=" }
+
+@media (max-width: 40rem) {
+  .balance { grid-template-columns: 1fr; gap: 0.15rem }
+  .balance div { display: flex; justify-content: space-between; align-items: baseline; padding-left: 1.4rem }
+  .balance div + div::before { translate: none }
+  .balance dd { font-size: 1.15rem }
+}

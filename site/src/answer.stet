@@ -1,0 +1,82 @@
+// The answer at the top of the page, and where its water goes.
+import icons { Icon }
+import ./passage { Ledger }
+import ./plan { Plan, max_days }
+import ./state
+import ./words { ml }
+
+pub view Answer(plan: Plan) {
+  <div class="answer" role="status">
+    if plan.verdict == :workable { <Workable plan={plan}/> } else { <Unworkable plan={plan}/> }
+  </div>
+  <Cautions plan={plan}/>
+}
+
+view Workable(plan: Plan) {
+  live extra = plan.total.released - (state.best?.total.released else plan.total.released)
+  live last_day = plan.river.travel_days() + plan.schedule.size - 1
+
+  <p class="row">
+    <span class="badge success"><Icon name={icons.check}/>"Workable"</span>
+    if @extra > 0 {
+      <span class="badge warning">"{ml(@extra)} more than it needs to use"</span>
+    } else {
+      <span class="badge primary">"Least water"</span>
+    }
+  </p>
+  <h2>"Release {words.schedule(plan)}"</h2>
+  <p class="dates">
+    "Open the dam on " <DateOf day={0}/> ". The water reaches the inlet on "
+    <DateOf day={plan.river.travel_days()}/>
+    ", and the wetland has its {ml(plan.need)} by the end of "
+    <DateOf day={@last_day}/> "."
+  </p>
+}
+
+view DateOf(day: Int) { <strong>{words.date(state.scenario.date_of(day))}</strong> }
+
+view Unworkable(plan: Plan) {
+  <p><span class="badge danger"><Icon name={icons.x}/>"Not workable"</span></p>
+  if state.best is none and state.choice is not :by_hand(_) {
+    <h2>"No schedule of up to {max_days} days fits this river"</h2>
+    <p>"This is what would happen at {words.schedule(plan)}."</p>
+  } else {
+    <h2>"{words.schedule(plan)} won't work"</h2>
+  }
+  for at, problem in words.problems(plan) key at { <p class="problem danger">{problem}</p> }
+}
+
+view Cautions(plan: Plan) {
+  live natural = plan.river.natural_intake()
+
+  if plan.verdict == :workable and state.scenario.date_of(0) < state.today {
+    <p class="alert warning">
+      "The dam would have had to open already. Start filling on a later date."
+    </p>
+  }
+  if @natural > 0 {
+    <p class="alert">
+      "The river is already over the inlet, and would supply {ml(plan.need)} by itself in "
+      "{words.days(plan.need.ceil_div(@natural))}. This page counts only released water, which comes on top of that."
+    </p>
+  }
+}
+
+pub view Unreachable() {
+  <div class="answer" role="status">
+    <p><span class="badge danger"><Icon name={icons.x}/>"Not workable"</span></p>
+    <h2>"No release can fill this wetland"</h2>
+    <p class="problem danger">{words.why_unreachable(state.river)}</p>
+  </div>
+}
+
+pub view Balance(total: Ledger) {
+  <dl class="balance">
+    <div><dt>"Released"</dt><dd>{ml(total.released)}</dd></div>
+    <div class="lost"><dt class="key">"Lost on the way"</dt><dd>{ml(total.lost)}</dd></div>
+    <div class="wetland"><dt class="key">"Into the wetland"</dt><dd>{ml(total.wetland)}</dd></div>
+    <div class="downstream">
+      <dt class="key">"Passes downstream"</dt><dd>{ml(total.downstream)}</dd>
+    </div>
+  </dl>
+}

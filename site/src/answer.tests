@@ -1,0 +1,33 @@
+import test_tabs { css }
+import ./steps { enter, headline, open_page }
+
+with test_tabs
+
+test "an inlet that's too high for the channel gets no schedule, and the stretch is named" {
+  tab = open_page()
+  enter(tab, "Inlet threshold", "4500")
+  expect tab.texts(css(".answer .badge")) == ["Not workable"]
+  expect headline(tab) == "No schedule of up to 180 days fits this river"
+  expect tab.texts(css(".problem"))
+    == ["The Narrows would carry 5,546 ML/day, and its limit is 5,000 ML/day."]
+}
+
+test "a closed inlet is explained" {
+  tab = open_page()
+  enter(tab, "Inlet share", "0")
+  expect headline(tab) == "No release can fill this wetland"
+  expect tab.texts(css(".problem")) == ["The inlet's share is 0%, so it takes no water."]
+}
+
+test "the page says when the river would fill the wetland by itself" {
+  tab = open_page()
+  enter(tab, "Existing flow", "3000")
+  expect headline(tab) == "Release 2,271 ML/day for 6 days"
+  expect tab.has_text(css(".alert"), "would supply 3,000 ML by itself in 15 days.")
+}
+
+test "the page says when it's too late to open the dam" {
+  tab = open_page()
+  enter(tab, "Start filling on", "2000-01-05")
+  expect tab.has_text(css(".alert"), "would have had to open already")
+}

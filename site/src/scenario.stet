@@ -1,0 +1,35 @@
+// Everything that the manager enters, and the plan that it leads to.
+import time { Date }
+import ./plan { Days, Plan, Schedule }
+import ./planner { Option, best_of, even_plan }
+import ./river { Need, River }
+
+// A date field reports a year such as 0002 while it's being typed, which this rules out.
+pub type FillDate = Date where 2000 <= it.year <= 2199, "Enter a date from 2000 to 2199."
+
+pub type Choice = least_water | lasting(Days) | by_hand(Schedule)
+
+// `first_inflow` is the date on which the first day's release reaches the wetland.
+pub data Scenario {
+  river: River,
+  need: Need,
+  first_inflow: FillDate,
+  choice: Choice = :least_water,
+}
+
+// If nothing is workable, this returns the gentlest schedule, which shows what's in the way.
+pub fn chosen_plan(river: River, need: Need, choice: Choice, options: [Option]) -> Plan? {
+  match choice {
+    :by_hand(schedule) => Plan(river, need, schedule)
+    :lasting(days) if options.any(option => option.days == days) => even_plan(river, need, days)
+    else => {
+      option = best_of(options) else try options.last()
+      even_plan(river, need, option.days)
+    }
+  }
+}
+
+// Days count from 0, which is the first day of the release.
+pub fn Scenario.date_of(self, day: Int) -> Date {
+  @first_inflow.plus_days(day - @river.travel_days()) else panic("a FillDate is far from any limit")
+}

@@ -1,0 +1,22 @@
+import ./planner { options_for }
+import ./samples { creek }
+
+fn schedule_for(river: River, choice: Choice) -> Schedule? {
+  chosen_plan(river, 3, choice, options_for(river, 3))?.schedule
+}
+
+test "each choice leads to its own schedule" {
+  expect schedule_for(creek(), :least_water) == [582]
+  expect schedule_for(creek(), :lasting(3)) == [576, 576, 576]
+  expect schedule_for(creek(), :by_hand([5, 9000])) == [5, 9000]
+}
+
+test "a length that's no longer an option gives way to the best one" {
+  expect schedule_for(creek(), :lasting(4)) == [582]
+}
+
+test "the gentlest schedule stands in when none is workable" {
+  var river = creek()
+  river.stretches[0].limit = 300
+  expect schedule_for(river, :least_water) == [576, 576, 576]
+}

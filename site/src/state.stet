@@ -1,0 +1,19 @@
+// The scenario that's open, and all that follows from it.
+import locale
+import ./examples
+import ./planner { best_of, options_for }
+import ./scenario { FillDate, Scenario, chosen_plan }
+
+const days_of_notice = 21
+
+pub var today = locale.local_date(Clock.now()) else panic("the clock gives a date")
+pub var scenario = examples.brolga_swamp(@today.plus_days(days_of_notice) else @today)
+
+pub live river = @scenario.river
+pub live need = @scenario.need
+pub live choice = @scenario.choice
+pub live options = options_for(@river, @need)
+pub live best = best_of(@options)
+pub live plan = chosen_plan(@river, @need, @choice, @options)
+
+pub fn change(make_change: fn(edit Scenario)) { make_change(edit @scenario) }

@@ -1,0 +1,15 @@
+import test_tabs { BrowserTab, css, open_tab }
+
+// Opens Brolga Swamp, to start filling on Monday 11 March 2030.
+pub fn open_page() -> BrowserTab {
+  tab = open_tab("/")
+  enter(tab, "Start filling on", "2030-03-11")
+  tab
+}
+
+pub fn enter(tab: BrowserTab, field: Str, text: Str) {
+  tab.type(field, text)
+  tab.press("enter")
+}
+
+pub fn headline(tab: BrowserTab) -> Text { tab.texts(css(".answer h2")).join("") }

@@ -1,0 +1,58 @@
+// How the page words its figures.
+import time { Date }
+import zone
+import ./plan { Plan }
+import ./river { Percent, River }
+
+pub fn ml(volume: Int) -> Text { "{volume.with_commas()} ML" }
+
+pub fn ml_a_day(flow: Int) -> Text { "{ml(flow)}/day" }
+
+pub fn days(count: Int) -> Text { count.with_noun("day", "days") }
+
+pub fn percent(part: Percent) -> Text {
+  if part.units % 10 == 0 { "{part.units / 10}%" } else { "{part}%" }
+}
+
+pub fn date(day: Date) -> Text { zone.format("%a %-d %b", day.start_of_day()) }
+
+pub fn stretch_name(river: River, at: Size) -> Text {
+  name = river.stretches[at].name.trim()
+  if name.is_empty() { "Stretch {at + 1}" } else { name }
+}
+
+// Describes a schedule, as in "1,098 to 1,100 ML/day for 3 days".
+pub fn schedule(plan: Plan) -> Text {
+  high = plan.peak_day().ledger.released
+  low = plan.schedule.min() else panic("a schedule has at least one day")
+  from = if low == high { "" } else { "{low.with_commas()} to " }
+  "{from}{ml_a_day(high)} for {days(plan.schedule.size)}"
+}
+
+// Returns a sentence for each thing that stops a plan from being workable.
+pub fn problems(plan: Plan) -> List<Text> {
+  var found = List<Text>()
+  for at, stretch in plan.river.stretches {
+    peak = plan.peak_at(at)
+    if peak <= stretch.limit { continue }
+    name = stretch_name(plan.river, at)
+    found.push("{name} would carry {ml_a_day(peak)}, and its limit is {ml_a_day(stretch.limit)}.")
+  }
+
+  got = plan.total.wetland
+  if got < plan.need {
+    found.push("The wetland gets {ml(got)}, which is {ml(plan.need - got)} short.")
+  }
+
+  found
+}
+
+// Says why there's no schedule at all, not even one that breaks a limit.
+pub fn why_unreachable(river: River) -> Text {
+  if river.inlet.share == 0 { return "The inlet's share is 0%, so it takes no water." }
+  if river.stretches.find_where(stretch => stretch.loss == 100) is some(at) {
+    return "{stretch_name(river, at)} loses all the water that's released."
+  }
+
+  "It would take a release of more than 1,000,000 ML/day."
+}
