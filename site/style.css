@@ -17,6 +17,8 @@
 }
 
 body { background: var(--paper); print-color-adjust: exact }
+h1, h2, h3, p { margin: 0 }
+h1, h2, h3 { font-family: var(--font-heading) }
 h1 { font-size: 2rem; letter-spacing: -0.01em }
 h2 { font-size: 1.35rem }
 

@@ -1,6 +1,7 @@
 import ./answer { Answer, Balance, Unreachable }
 import ./inputs { RiverFields, WetlandFields }
 import ./state
+import ./stretch_list { StretchList }
 
 view Page() {
   <main class="page">
@@ -21,6 +22,7 @@ view Page() {
     <div class="entries">
       <WetlandFields/>
       <RiverFields/>
+      <StretchList/>
     </div>
   </main>
 }

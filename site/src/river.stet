@@ -82,3 +82,18 @@ pub fn River.days_through(self, count: Size) -> Int {
 }
 
 pub fn River.travel_days(self) -> Int { @days_through(@stretches.size) }
+
+// Adds a stretch just above the inlet. It loses nothing and has the same limit as the one before
+// it, so the releases stay as they are until its figures are entered.
+pub fn River.add_stretch(edit self) {
+  if @stretches.size == max_stretches { return }
+  var id = 1
+  while @stretches.any(stretch => stretch.id == id) { id += 1 }
+  limit = @stretches[@stretches.size - 1].limit
+  @stretches.push(Stretch { id, name: "", delay: 1, seepage: 0, loss: 0, limit })
+}
+
+pub fn River.remove_stretch(edit self, id: Int) {
+  at = @stretches.find_where(stretch => stretch.id == id) else return
+  if @stretches.size > 1 { _ = @stretches.remove(at) }
+}

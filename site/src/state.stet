@@ -2,6 +2,7 @@
 import locale
 import ./examples
 import ./planner { best_of, options_for }
+import ./river { Stretch }
 import ./scenario { FillDate, Scenario, chosen_plan }
 
 const days_of_notice = 21
@@ -17,3 +18,8 @@ pub live best = best_of(@options)
 pub live plan = chosen_plan(@river, @need, @choice, @options)
 
 pub fn change(make_change: fn(edit Scenario)) { make_change(edit @scenario) }
+
+pub fn change_stretch(id: Int, make_change: fn(edit Stretch)) {
+  at = @river.stretches.find_where(stretch => stretch.id == id) else return
+  change(it => make_change(edit it.river.stretches[at]))
+}
