@@ -1,6 +1,7 @@
 // Where a plan's water is on each day. Days count from 0, which is the first day of the release.
 import ./passage { Passage }
 import ./plan { Plan }
+import ./river { max_flow }
 
 // Returns the day on which the last of the release passes the inlet.
 pub fn last_day(plan: Plan) -> Int { plan.river.travel_days() + plan.days.size - 1 }
@@ -23,10 +24,14 @@ pub fn filled_by(plan: Plan, day: Int) -> Int {
 
 pub fn mix(from: F64, to: F64, part: F64) -> F64 { from + (to - from) * part }
 
+fn day_before(moment: F64) -> Int {
+  moment.floor().to_int() else panic("a moment is a small number")
+}
+
 // Measures the water that left the dam at `moment`, for a drawing that moves. It's exact on a whole
 // day, and eases from one day to the next in between.
 pub fn eased(plan: Plan, moment: F64, measure: fn(Passage) -> F64) -> F64 {
-  day = moment.floor().to_int() else panic("a moment is a small number")
+  day = day_before(moment)
   before = if plan.days.get(day) is some(passage) { measure(passage) } else { 0.0 }
   after = if plan.days.get(day + 1) is some(passage) { measure(passage) } else { 0.0 }
   part = moment - F64(day)
@@ -37,4 +42,20 @@ pub fn eased(plan: Plan, moment: F64, measure: fn(Passage) -> F64) -> F64 {
 pub fn pulse_in(plan: Plan, stretch: Size, part: F64, moment: F64) -> F64 {
   lag = F64(plan.river.days_through(stretch)) + part * F64(plan.river.stretches[stretch].delay)
   eased(plan, moment - lag, day => mix(F64(day.flows[stretch]), F64(day.flows[stretch + 1]), part))
+}
+
+// Returns the part of its need that the wetland holds, from 0 to 1.
+pub fn fullness(plan: Plan, moment: F64) -> F64 {
+  day = day_before(moment)
+  filled = mix(F64(filled_by(plan, day)), F64(filled_by(plan, day + 1)), moment - F64(day))
+
+  // The pool mustn't be seen to grow while the river is drawn below the inlet.
+  shown = if is_filling(plan, moment) { filled } else { F64(filled_by(plan, day)) }
+  min(shown / F64(plan.need), 1.0)
+}
+
+// Says whether water is running into the wetland, from the release or from the existing flow.
+pub fn is_filling(plan: Plan, moment: F64) -> Bool {
+  arriving = pulse_in(plan, plan.river.stretches.size - 1, 1.0, moment)
+  plan.river.inlet.intake(plan.river.existing + arriving.to_int_clamped(0, max_flow)) > 0
 }

@@ -24,3 +24,11 @@ test "the moving pulse matches the gauges on each whole day" {
 test "halfway down a stretch, the pulse has lost half of what it loses there" {
   expect pulse_in(uneven(), 1, 0.5, 2.0) == 790.0
 }
+
+test "the pool never grows while the river is drawn below the inlet" {
+  moment = F64(each(20..70)) / 10.0
+  if pulse_in(uneven(), 1, 1.0, moment) <= 300.0 {
+    expect not is_filling(uneven(), moment)
+    expect fullness(uneven(), moment) == fullness(uneven(), moment - 0.1)
+  }
+}
