@@ -1,6 +1,6 @@
 import ./answer { Answer, Balance, Unreachable }
 import ./inputs { RiverFields, WetlandFields }
-import ./scene { Scene }
+import ./player { Player }
 import ./state
 import ./stretch_list { StretchList }
 
@@ -15,7 +15,7 @@ view Page() {
     <section class="panel overview" aria-label="The answer">
       if state.plan is some(plan) {
         <Answer plan={plan}/>
-        <Scene plan={plan} moment={F64(plan.river.travel_days() + 1)}/>
+        <Player plan={plan}/>
         <Balance total={plan.total}/>
       } else {
         <Unreachable/>

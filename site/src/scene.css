@@ -1,5 +1,10 @@
-figure { margin: 0; overflow: hidden; border-radius: 10px }
+figure { position: relative; margin: 0; overflow: hidden; border-radius: 10px }
 .scene { display: block; width: 100% }
+figcaption { margin: 0; padding: 0.3rem 1rem; color: var(--muted-foreground); font-size: 0.75rem }
+
+@media (min-width: 76rem) {
+  figcaption { position: absolute; top: 0.6rem; left: 0.6rem; padding: 0.15rem 0.6rem; border-radius: 1rem; background: var(--sheet) }
+}
 
 .bank { fill: light-dark(#d3a877, #5a4634) }
 .bank-top { fill: none; stroke: light-dark(#9a6b3e, #a47c50); stroke-width: 3; stroke-linejoin: round }

@@ -39,6 +39,9 @@ pub view Scene(plan: Plan, moment: F64) {
       <Levels plan={plan} scale={@scale}/>
     </svg>
     <Places plan={plan}/>
+    <figcaption>
+      "Height is flow, in ML/day. The bank is the limit, and the dots mark the peak."
+    </figcaption>
   </figure>
 }
 
@@ -88,7 +91,7 @@ view Levels(plan: Plan, scale: Scale) {
 }
 
 view Places(plan: Plan) {
-  <figcaption class="places">
+  <div class="places">
     <div class="dam"><b>"Dam"</b></div>
     for at, stretch in plan.river.stretches key at {
       is_over = plan.peak_at(at) > stretch.limit
@@ -98,5 +101,5 @@ view Places(plan: Plan) {
       </div>
     }
     <div class="beyond"><b>"Inlet"</b><span>"then downstream"</span></div>
-  </figcaption>
+  </div>
 }

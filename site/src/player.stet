@@ -1,0 +1,86 @@
+// The scene, with controls to play the release or step through its days.
+import icons { Icon }
+import ./plan { Plan }
+import ./scene { Scene }
+import ./state
+import ./timeline
+import ./words { ml, ml_a_day }
+
+// The timeline starts the day before the release, and ends the day after it has passed.
+const first_day = -1
+const slowest_days_a_second = 2.0
+const longest_seconds = 12.0
+
+pub view Player(plan: Plan) {
+  // Until it's moved, the picture rests on the day that the water reaches the inlet.
+  var moved_to: F64? = none
+  var is_playing = false
+
+  live end = timeline.last_day(plan) + 1
+  live moment = min(@moved_to else F64(plan.river.travel_days()), F64(@end))
+  live day = @moment.round().to_int_clamped(first_day, @end)
+
+  fn toggle() {
+    is_at_rest = @moved_to is none or @moment >= F64(@end)
+    if is_at_rest { @moved_to = F64(first_day) }
+    @is_playing = not @is_playing
+  }
+
+  fn move_to(chosen: Int) {
+    @is_playing = false
+    @moved_to = F64(chosen)
+  }
+
+  task advance {
+    run while @is_playing
+
+    var last_frame = await Window.next_frame()
+    while @moment < F64(@end) {
+      now = await Window.next_frame()
+      seconds = min(now - last_frame, 100.0) / 1000.0
+      last_frame = now
+      @moved_to =
+        min(@moment + seconds * max(slowest_days_a_second, F64(@end) / longest_seconds), F64(@end))
+    }
+
+    @is_playing = false
+  }
+
+  <Scene plan={plan} moment={@moment}/>
+  <div class="player">
+    <button class="primary" on.click={toggle()}>
+      if @is_playing {
+        <Icon name={icons.pause}/>"Pause"
+      } else {
+        <Icon name={icons.play}/>"Play the release"
+      }
+    </button>
+    <input
+      type="range"
+      aria-label="Day shown"
+      aria-valuetext={words.date(state.scenario.date_of(@day))}
+      min={first_day}
+      max={@end}
+      value={@day}
+      on.input={move_to(value)}
+    />
+    <Readout plan={plan} day={@day}/>
+  </div>
+}
+
+view Readout(plan: Plan, day: Int) {
+  <dl class="readout">
+    <div>
+      <dt>
+        if day < 0 { "Before" } else { "Day {day + 1}" }
+      </dt>
+      <dd>{words.date(state.scenario.date_of(day))}</dd>
+    </div>
+    <div><dt>"River at the dam"</dt><dd>{ml_a_day(timeline.flow_at(plan, 0, day))}</dd></div>
+    <div>
+      <dt>"River at the inlet"</dt>
+      <dd>{ml_a_day(timeline.flow_at(plan, plan.river.stretches.size, day))}</dd>
+    </div>
+    <div><dt>"Delivered so far"</dt><dd>{ml(timeline.filled_by(plan, day))}</dd></div>
+  </dl>
+}
