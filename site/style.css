@@ -14,6 +14,7 @@
   --lost: light-dark(#dd9a3c, #d9a04e);
   --downstream: light-dark(#8fbcd6, #5f8fab);
   --over: light-dark(#c93a2b, #f0705f);
+  --hatching: repeating-linear-gradient(135deg, var(--over) 0 2px, transparent 2px 5px);
 }
 
 body { background: var(--paper); print-color-adjust: exact }
@@ -51,7 +52,10 @@ h2 { font-size: 1.35rem }
 .wetland { --tone: var(--wetland) }
 .lost { --tone: var(--lost) }
 .downstream { --tone: var(--downstream) }
-.over { --tone: var(--over) }
+.over { --tone: var(--hatching) }
+
+.legend { display: flex; flex-wrap: wrap; gap: 0.25rem 1.25rem; margin: 0; padding: 0; list-style: none }
+.legend li { margin: 0; color: var(--muted-foreground); font-size: 0.8rem }
 
 .key::before {
   content: "";

@@ -1,4 +1,5 @@
-.answer { display: grid; gap: 0.4rem; align-content: start; min-height: 6.4rem }
+.heading { display: flex; flex-wrap: wrap; gap: 0.75rem; align-items: start }
+.answer { flex: 1 1 24rem; display: grid; gap: 0.4rem; align-content: start; min-height: 6.4rem }
 .answer .row { --gap: 0.4rem }
 h2 { font-size: clamp(1.4rem, 2.4vw, 2rem); line-height: 1.15 }
 

@@ -1,13 +1,17 @@
 // The answer at the top of the page, and where its water goes.
 import icons { Icon }
+import ./lengths { LengthButtons }
 import ./passage { Ledger }
 import ./plan { Plan, max_days }
 import ./state
 import ./words { ml }
 
 pub view Answer(plan: Plan) {
-  <div class="answer" role="status">
-    if plan.verdict == :workable { <Workable plan={plan}/> } else { <Unworkable plan={plan}/> }
+  <div class="heading">
+    <div class="answer" role="status">
+      if plan.verdict == :workable { <Workable plan={plan}/> } else { <Unworkable plan={plan}/> }
+    </div>
+    <LengthButtons plan={plan}/>
   </div>
   <Cautions plan={plan}/>
 }

@@ -1,5 +1,7 @@
+import widgets/tooltips
 import ./answer { Answer, Balance, Unreachable }
 import ./inputs { RiverFields, WetlandFields }
+import ./lengths { LengthChart }
 import ./player { Player }
 import ./state
 import ./stretch_list { StretchList }
@@ -26,5 +28,16 @@ view Page() {
       <RiverFields/>
       <StretchList/>
     </div>
+    if state.plan is some(plan) {
+      <div class="details">
+        if not state.options.is_empty() {
+          <section class="panel">
+            <h2>"Why a short, high release can use less water"</h2>
+            <LengthChart plan={plan}/>
+          </section>
+        }
+      </div>
+    }
+    <tooltips.Tooltips/>
   </main>
 }

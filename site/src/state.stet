@@ -3,7 +3,7 @@ import locale
 import ./examples
 import ./planner { best_of, options_for }
 import ./river { Stretch }
-import ./scenario { FillDate, Scenario, chosen_plan }
+import ./scenario { Choice, Scenario, chosen_plan }
 
 const days_of_notice = 21
 
@@ -23,3 +23,5 @@ pub fn change_stretch(id: Int, make_change: fn(edit Stretch)) {
   at = @river.stretches.find_where(stretch => stretch.id == id) else return
   change(it => make_change(edit it.river.stretches[at]))
 }
+
+pub fn choose(take choice: Choice) { change(it => it.choice = choice) }
