@@ -54,6 +54,12 @@ h2 { font-size: 1.35rem }
 .downstream { --tone: var(--downstream) }
 .over { --tone: var(--hatching) }
 
+.lede { max-width: 48rem; font-size: 0.95rem; line-height: 1.5 }
+
+/* A plot is drawn in its data's units, with y going up. */
+.plot { display: block; width: 100%; scale: 1 -1 }
+.plot rect { fill: var(--tone) }
+
 .legend { display: flex; flex-wrap: wrap; gap: 0.25rem 1.25rem; margin: 0; padding: 0; list-style: none }
 .legend li { margin: 0; color: var(--muted-foreground); font-size: 0.8rem }
 

@@ -1,7 +1,7 @@
 import widgets/tooltips
 import ./answer { Answer, Balance, Unreachable }
 import ./inputs { RiverFields, WetlandFields }
-import ./lengths { LengthChart }
+import ./lesson { Lesson }
 import ./player { Player }
 import ./state
 import ./stretch_list { StretchList }
@@ -30,12 +30,7 @@ view Page() {
     </div>
     if state.plan is some(plan) {
       <div class="details">
-        if not state.options.is_empty() {
-          <section class="panel">
-            <h2>"Why a short, high release can use less water"</h2>
-            <LengthChart plan={plan}/>
-          </section>
-        }
+        if not state.options.is_empty() { <Lesson plan={plan}/> }
       </div>
     }
     <tooltips.Tooltips/>

@@ -1,0 +1,30 @@
+// Sets the best release against two gentle ones, to show where the difference comes from.
+import ./passage { yield_of }
+import ./plan { Days, Plan, max_days }
+import ./planner { even_plan, spread }
+import ./river { Flow, Need, River }
+import ./upstream { release_for }
+
+// `gentle` meets the same need as `brisk`, and `thinned` releases the same water.
+pub data Contrast { brisk: Plan, gentle: Plan, thinned: Plan }
+
+// The gentle releases have the chosen length if that's longer than the best, and otherwise three
+// times the best.
+pub fn contrast_for(river: River, need: Need, best: Days, chosen: Days) -> Contrast? {
+  days = if chosen > best { chosen } else { min(min(3 * best, max_days), need) }
+  if days <= best { return none }
+  brisk = try even_plan(river, need, best)
+  gentle = try even_plan(river, need, days)
+  var schedule = List<Flow>()
+  for part in spread(brisk.total.released, days) { schedule.push(part) }
+  Contrast { brisk, gentle, thinned: Plan(river, need, schedule) }
+}
+
+// Returns the largest daily release that puts nothing in the wetland.
+pub fn daily_toll(river: River) -> Flow? {
+  claim every release: Flow {
+    if result is some(toll) { (yield_of(river, release) == 0) == (release <= toll) }
+  }
+
+  (try release_for(river, 1)) - 1
+}

@@ -1,0 +1,13 @@
+import ./samples { creek }
+
+expect daily_toll(creek()) == 575
+
+test "the thinned release is the best one's water, spread out" {
+  expect contrast_for(creek(), 380, 2, 3)?.thinned.schedule == [734, 733, 733]
+  expect contrast_for(creek(), 380, 2, 1)?.thinned.schedule.size == 6
+}
+
+test "there's nothing to compare when no release is longer than the best" {
+  expect contrast_for(creek(), 380, 180, 180) is none
+  expect contrast_for(creek(), 1, 1, 1) is none
+}
