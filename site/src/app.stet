@@ -5,6 +5,7 @@ import ./lesson { Lesson }
 import ./player { Player }
 import ./state
 import ./stretch_list { StretchList }
+import ./working { Working }
 
 view Page() {
   <main class="page">
@@ -31,6 +32,7 @@ view Page() {
     if state.plan is some(plan) {
       <div class="details">
         if not state.options.is_empty() { <Lesson plan={plan}/> }
+        <Working plan={plan}/>
       </div>
     }
     <tooltips.Tooltips/>

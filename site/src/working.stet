@@ -1,0 +1,92 @@
+// Shows the working, one gauge at a time from the wetland up to the dam.
+import ./plan { Plan }
+import ./state
+import ./timeline
+import ./words { ml_a_day }
+
+pub view Working(plan: Plan) {
+  live river = plan.river
+  live inlet = @river.stretches.size
+  live peak = plan.peak_day()
+
+  <section class="panel">
+    <h2>"Working upstream"</h2>
+    <p class="lede">
+      "At each step toward the dam, the pulse has to be bigger and leave sooner. These figures are for its highest day, and leave out the existing flow."
+    </p>
+    <ol class="steps">
+      <li class="wetland">
+        <Figure place="Into the wetland" flow={@peak.ledger.wetland}>
+          "{words.ml(plan.total.wetland)} over {words.days(plan.days.size)}"
+        </Figure>
+        <Pulse plan={plan} gauge={@inlet} flows={plan.days.map(day => day.ledger.wetland)}/>
+      </li>
+      for gauge in reverse 0..=@inlet {
+        <li class="release">
+          if gauge == @inlet {
+            <AtInlet plan={plan}/>
+          } else {
+            <AboveStretch plan={plan} at={gauge}/>
+          }
+          <Pulse plan={plan} gauge={gauge} flows={plan.days.map(day => Int(day.flows[gauge]))}/>
+        </li>
+      }
+    </ol>
+  </section>
+}
+
+view AtInlet(plan: Plan) {
+  live water = plan.peak_day().ledger
+  live lift = min(plan.river.lift(), @water.downstream)
+
+  <Figure place="At the inlet" flow={@water.wetland + @water.downstream}>
+    "+{@lift.with_commas()} to lift the river, +{(@water.downstream - @lift).with_commas()} that the inlet doesn't take"
+  </Figure>
+}
+
+view AboveStretch(plan: Plan, at: Size) {
+  stretch = plan.river.stretches[at]
+  name = words.stretch_name(plan.river, at)
+  peak = plan.peak_day()
+  room = stretch.limit - plan.peak_at(at)
+
+  <Figure
+    place={if at == 0 { "From the dam, into {name}" } else { "Into {name}" }}
+    flow={peak.flows[at]}
+  >
+    "+{(peak.flows[at] - peak.flows[at + 1]).with_commas()} lost there, {words.days(stretch.delay)} sooner, "
+    if room < 0 {
+      <strong class="danger">"{(-room).with_commas()} over its limit"</strong>
+    } else {
+      "{room.with_commas()} under its limit"
+    }
+  </Figure>
+}
+
+view Figure(place: Str, flow: Int, children: view()) {
+  <div class="figure">
+    <span class="where">{place}</span>
+    <b>{ml_a_day(flow)}</b>
+    <small>children()</small>
+  </div>
+}
+
+// Every pulse is drawn on the same days and to the same scale.
+view Pulse(plan: Plan, gauge: Size, flows: List<Int>) {
+  start = plan.river.days_through(gauge)
+  first = words.date(state.scenario.date_of(start))
+  last = words.date(state.scenario.date_of(start + flows.size - 1))
+  top = max(plan.peak_day().ledger.released, 1)
+
+  <svg
+    class="plot"
+    viewBox="0 0 {timeline.last_day(plan) + 1} {top}"
+    preserveAspectRatio="none"
+    aria-hidden="true"
+  >
+    for day, flow in flows key day { <rect x={start + day} width="0.96" height={flow}/> }
+  </svg>
+  <small class="when">
+    if flows.size == 1 { {first} } else { "{first} to {last}" }
+  </small>
+}

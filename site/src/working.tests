@@ -1,0 +1,38 @@
+import test_tabs { css }
+import ./steps { open_page }
+
+with test_tabs
+
+test "each step adds to the one before it" {
+  tab = open_page()
+  expect tab.texts(css(".where")) == [
+    "Into the wetland",
+    "At the inlet",
+    "Into Lignum Plains",
+    "Into The Narrows",
+    "Into Red Gum Flats",
+    "From the dam, into Granite Gorge",
+  ]
+  expect tab.texts(css(".figure b"))
+    == ["600", "3,200", "3,787", "4,089", "4,797", "5,090"].map(flow => "{flow} ML/day")
+  expect tab.texts(css(".figure small")) == [
+    "3,000 ML over 5 days",
+    "+1,700 to lift the river, +900 that the inlet doesn't take",
+    "+587 lost there, 3 days sooner, 1,413 under its limit",
+    "+302 lost there, 2 days sooner, 111 under its limit",
+    "+708 lost there, 3 days sooner, 1,403 under its limit",
+    "+293 lost there, 2 days sooner, 2,110 under its limit",
+  ]
+  tab.click("Shorter")
+  expect tab.texts(css(".figure .danger")) == ["342 over its limit"]
+}
+
+test "each pulse is drawn at its own time and height" {
+  tab = open_page()
+  for at, (day, flow) in [(10, 600), (10, 3200), (7, 3787), (5, 4089), (2, 4797), (0, 5090)] {
+    first = css(".steps li:nth-child({at + 1}) rect:first-child")
+    expect tab.attribute(first, "x") == "{day}" and tab.attribute(first, "height") == "{flow}"
+  }
+
+  expect tab.texts(css(".when"))[3] == "Wed 6 Mar to Sun 10 Mar"
+}
