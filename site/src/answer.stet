@@ -30,7 +30,8 @@ view Workable(plan: Plan) {
   </p>
   <h2>"Release {words.schedule(plan)}"</h2>
   <p class="dates">
-    "Open the dam on " <DateOf day={0}/> ". The water reaches the inlet on "
+    "Open the dam on " <DateOf day={0}/>
+    ", on top of the existing {words.ml_a_day(plan.river.existing)}. The water reaches the inlet on "
     <DateOf day={plan.river.travel_days()}/>
     ", and the wetland has its {ml(plan.need)} by the end of "
     <DateOf day={@last_day}/> "."

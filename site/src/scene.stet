@@ -40,7 +40,7 @@ pub view Scene(plan: Plan, moment: F64) {
     </svg>
     <Places plan={plan}/>
     <figcaption>
-      "Height is flow, in ML/day. The bank is the limit, and the dots mark the peak."
+      "Height is the river's whole flow, in ML/day. The bank is its limit, and the dots are its peaks."
     </figcaption>
   </figure>
 }
