@@ -3,6 +3,7 @@ import ./answer { Answer, Balance, Unreachable }
 import ./inputs { RiverFields, WetlandFields }
 import ./lesson { Lesson }
 import ./player { Player }
+import ./schedule_table { ScheduleTable }
 import ./state
 import ./stretch_list { StretchList }
 import ./working { Working }
@@ -33,6 +34,7 @@ view Page() {
       <div class="details">
         if not state.options.is_empty() { <Lesson plan={plan}/> }
         <Working plan={plan}/>
+        <ScheduleTable plan={plan}/>
       </div>
     }
     <tooltips.Tooltips/>

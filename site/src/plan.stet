@@ -57,7 +57,7 @@ pub fn Plan.new(river: River, need: Need, schedule: Schedule) -> Plan {
   Plan { river, need, schedule, days, total, verdict }
 }
 
-fn overflows(river: River, day: Passage) -> Bool {
+pub fn overflows(river: River, day: Passage) -> Bool {
   for at, stretch in river.stretches {
     if river.existing + day.flows[at] > stretch.limit { return true }
   }

@@ -1,0 +1,66 @@
+// The daily schedule, to read and to download.
+import browser
+import icons { Icon }
+import extra/data_table
+import ./plan { Plan }
+import ./sheet { Row, csv_for, rows_for }
+import ./state
+import ./words
+
+// A schedule this short fits on a page of any size, and needs no controls for paging.
+const few_rows = 10
+
+table Heading | label: Str {
+  day         | "Day"
+  leaves      | "Leaves the dam"
+  release     | "Release"
+  lost        | "Lost"
+  wetland     | "Wetland"
+  downstream  | "Downstream"
+  arrives     | "Reaches the inlet"
+  at_inlet    | "River there"
+  note        | "Note"
+}
+
+fn download() {
+  text = csv_for(state.scenario, state.plan else return) else return
+  Files.download(File([text], "release-{state.scenario.date_of(0)}.csv"))
+}
+
+pub view ScheduleTable(plan: Plan) {
+  live columns =
+    Heading.all.map(heading => data_table.column(heading.name, heading.label, sortable: false))
+  live rows = rows_for(state.scenario, plan)
+  live table = data_table.table(@rows, row => "{row.day}", @columns)
+
+  <section class="panel schedule">
+    <header class="row">
+      <h2>"The daily schedule"</h2>
+      if plan.verdict != :workable { <span class="badge danger">"Not workable"</span> }
+      <button class="end" disabled={plan.verdict != :workable} on.click={download()}>
+        <Icon name={icons.download}/>"Download CSV"
+      </button>
+    </header>
+    <p class="lede">"Each row follows one day's release, in megaliters."</p>
+    <data_table.Table table={@table} label="Daily schedule">
+      view cell(row, field) { <Cell row={row} field={field}/> }
+    </data_table.Table>
+    if @rows.size > few_rows { <data_table.Footer table={@table}/> }
+  </section>
+}
+
+view Cell(row: Row, field: Str) {
+  heading = Heading.from_name(field) else return
+
+  match heading {
+    :day => "{row.day}"
+    :leaves => "{words.date(row.leaves)}"
+    :release => "{row.release.with_commas()}"
+    :lost => "{row.lost.with_commas()}"
+    :wetland => "{row.wetland.with_commas()}"
+    :downstream => "{row.downstream.with_commas()}"
+    :arrives => "{words.date(row.arrives)}"
+    :at_inlet => "{row.at_inlet.with_commas()}"
+    :note => if not row.note.is_empty() { <span class="badge danger">{row.note}</span> }
+  }
+}

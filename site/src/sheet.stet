@@ -1,0 +1,75 @@
+// The daily schedule as rows, for the table and for the file that goes to the dam's operator.
+import csv
+import fields
+import time { Date }
+import ./plan { Plan, overflows }
+import ./river { Flow }
+import ./scenario { Scenario }
+
+// `day` counts from 1.
+pub data Row {
+  day: Int,
+  leaves: Date,
+  release: Flow,
+  lost: Int,
+  wetland: Int,
+  downstream: Int,
+  arrives: Date,
+  at_inlet: Int,
+  note: Text,
+}
+
+pub Row is fields.Fields
+
+Row is csv.Csv {
+  day as "Day"
+  leaves as "Leaves the dam"
+  release as "Release on top of existing flow (ML)"
+  lost as "Lost (ML)"
+  wetland as "Into the wetland (ML)"
+  downstream as "Downstream (ML)"
+  arrives as "Reaches the inlet"
+  at_inlet as "River at the inlet (ML/day)"
+  note as "Note"
+}
+
+pub fn rows_for(scenario: Scenario, plan: Plan) -> List<Row> {
+  List.filled_by(plan.days.size, at => row_for(scenario, plan, at))
+}
+
+fn row_for(scenario: Scenario, plan: Plan, at: Size) -> Row {
+  river = plan.river
+  day = plan.days[at]
+  at_inlet = river.existing + day.flows[river.stretches.size]
+  Row {
+    day: at + 1,
+    leaves: scenario.date_of(at),
+    release: plan.schedule[at],
+    lost: day.ledger.lost,
+    wetland: day.ledger.wetland,
+    downstream: day.ledger.downstream,
+    arrives: scenario.date_of(at + river.travel_days()),
+    at_inlet,
+    note: note_for(overflows(river, day), at_inlet > river.inlet.threshold),
+  }
+}
+
+table note_for(is_over_limit: Bool, is_over_inlet: Bool) -> Str {
+  true  | _     => "Over a limit"
+  false | false => "Too low"
+  false | true  => ""
+}
+
+// A file doesn't carry the page's warnings, so there's none for a schedule that won't work.
+pub fn csv_for(scenario: Scenario, plan: Plan) -> Text? {
+  claim (result is none) == (plan.verdict != :workable)
+
+  if plan.verdict != :workable { return none }
+  var writer = csv.Writer.for_people(',')
+  writer.write_header<Row>()
+  for row in rows_for(scenario, plan) {
+    writer.write_record(row) catch _ { panic("a Row fits its own header") }
+  }
+
+  writer.take_text()
+}
