@@ -33,7 +33,7 @@ h2 { font-size: 1.35rem }
 }
 
 .masthead { grid-area: masthead; display: flex; flex-wrap: wrap; gap: 0.75rem; justify-content: space-between; align-items: center }
-.overview { grid-area: overview }
+.overview { grid-area: overview; outline: none }
 .entries { grid-area: entries }
 .details { grid-area: details }
 .entries, .details, .panel { display: grid; grid-template-columns: minmax(0, 1fr); gap: 1.25rem; align-content: start }

@@ -2,13 +2,15 @@
 import icons { Icon }
 import ./lengths { LengthButtons }
 import ./passage { Ledger }
-import ./plan { Plan, max_days }
+import ./plan { Plan, Verdict, max_days }
 import ./state
+import ./timeline
 import ./words { ml }
 
 pub view Answer(plan: Plan) {
   <div class="heading">
     <div class="answer" role="status">
+      <Badges plan={plan}/>
       if plan.verdict == :workable { <Workable plan={plan}/> } else { <Unworkable plan={plan}/> }
     </div>
     <LengthButtons plan={plan}/>
@@ -16,32 +18,43 @@ pub view Answer(plan: Plan) {
   <Cautions plan={plan}/>
 }
 
-view Workable(plan: Plan) {
-  live extra = plan.total.released - (state.best?.total.released else plan.total.released)
-  live last_day = plan.river.travel_days() + plan.schedule.size - 1
-
-  <p class="row">
+pub view VerdictBadge(verdict: Verdict) {
+  if verdict == :workable {
     <span class="badge success"><Icon name={icons.check}/>"Workable"</span>
-    if @extra > 0 {
-      <span class="badge warning">"{ml(@extra)} more than it needs to use"</span>
-    } else {
-      <span class="badge primary">"Least water"</span>
+  } else {
+    <span class="badge danger"><Icon name={icons.x}/>"Not workable"</span>
+  }
+}
+
+view Badges(plan: Plan) {
+  <p class="row">
+    <VerdictBadge verdict={plan.verdict}/>
+    if state.choice is :by_hand(_) { <span class="badge">"Your own schedule"</span> }
+    if plan.verdict == :workable and state.best is some(best) {
+      extra = plan.total.released - best.total.released
+      if extra > 0 {
+        <span class="badge warning">"{ml(extra)} more than it needs to use"</span>
+      } else {
+        <span class="badge primary">"Least water"</span>
+      }
     }
   </p>
+}
+
+view Workable(plan: Plan) {
   <h2>"Release {words.schedule(plan)}"</h2>
   <p class="dates">
     "Open the dam on " <DateOf day={0}/>
     ", on top of the existing {words.ml_a_day(plan.river.existing)}. The water reaches the inlet on "
     <DateOf day={plan.river.travel_days()}/>
-    ", and the wetland has its {ml(plan.need)} by the end of "
-    <DateOf day={@last_day}/> "."
+    ", and the wetland has {ml(plan.total.wetland)} by the end of "
+    <DateOf day={timeline.last_day(plan)}/> "."
   </p>
 }
 
 view DateOf(day: Int) { <strong>{words.date(state.scenario.date_of(day))}</strong> }
 
 view Unworkable(plan: Plan) {
-  <p><span class="badge danger"><Icon name={icons.x}/>"Not workable"</span></p>
   if state.best is none and state.choice is not :by_hand(_) {
     <h2>"No schedule of up to {max_days} days fits this river"</h2>
     <p>"This is what would happen at {words.schedule(plan)}."</p>
@@ -69,7 +82,7 @@ view Cautions(plan: Plan) {
 
 pub view Unreachable() {
   <div class="answer" role="status">
-    <p><span class="badge danger"><Icon name={icons.x}/>"Not workable"</span></p>
+    <p><VerdictBadge verdict={:short}/></p>
     <h2>"No release can fill this wetland"</h2>
     <p class="problem danger">{words.why_unreachable(state.river)}</p>
   </div>

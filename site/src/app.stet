@@ -16,7 +16,7 @@ view Page() {
         <p>"Start with what the wetland needs, and work upstream to the dam."</p>
       </hgroup>
     </header>
-    <section class="panel overview" aria-label="The answer">
+    <section id="overview" class="panel overview" tabindex="-1" aria-label="The answer">
       if state.plan is some(plan) {
         <Answer plan={plan}/>
         <Player plan={plan}/>

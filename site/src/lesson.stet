@@ -2,6 +2,7 @@
 import ./contrast { Contrast, contrast_for, daily_toll }
 import ./lengths { LengthChart }
 import ./plan { Plan }
+import ./scenario { Choice }
 import ./state
 import ./words { ml }
 
@@ -34,11 +35,24 @@ view Comparison(compared: Contrast) {
   live top = compared.brisk.peak_at(0)
 
   <div class="cases">
-    <Case title="Short and high" plan={compared.brisk} days={@days} top={@top}/>
-    <Case title="Long and gentle" plan={compared.gentle} days={@days} top={@top}/>
+    <Case
+      title="Short and high"
+      plan={compared.brisk}
+      choice={:least_water}
+      days={@days}
+      top={@top}
+    />
+    <Case
+      title="Long and gentle"
+      plan={compared.gentle}
+      choice={:lasting(compared.gentle.schedule.size)}
+      days={@days}
+      top={@top}
+    />
     <Case
       title="The short one's water, spread thin"
       plan={compared.thinned}
+      choice={:by_hand(compared.thinned.schedule)}
       days={@days}
       top={@top}
     />
@@ -48,8 +62,13 @@ view Comparison(compared: Contrast) {
   </small>
 }
 
+fn try_out(choice: Choice) {
+  state.choose(choice)
+  Window.focus("overview")
+}
+
 // The drawing's units are days and megaliters, so its areas are volumes.
-view Case(title: Str, plan: Plan, days: Int, top: Int) {
+view Case(title: Str, plan: Plan, choice: Choice, days: Int, top: Int) {
   live existing = plan.river.existing
   live threshold = plan.river.inlet.threshold
 
@@ -74,5 +93,6 @@ view Case(title: Str, plan: Plan, days: Int, top: Int) {
         <dd class.danger={plan.verdict != :workable}>{ml(plan.total.wetland)}</dd>
       </div>
     </dl>
+    <button class="small" aria-label="Try it: {title}" on.click={try_out(choice)}>"Try it"</button>
   </article>
 }

@@ -1,5 +1,5 @@
 import test_tabs { css }
-import ./steps { enter, open_page }
+import ./steps { enter, headline, open_page }
 
 with test_tabs
 
@@ -36,4 +36,15 @@ test "nothing is held up as an example when nothing is workable" {
   tab = open_page()
   enter(tab, "Inlet threshold", "4500")
   expect tab.count(css(".case")) == 0 and tab.count(css(".flag")) == 0
+}
+
+test "each case can be tried" {
+  tab = open_page()
+  tab.click("Try it: The short one's water, spread thin")
+  expect tab.texts(css(".problem")) == ["The wetland gets 0 ML, which is 3,000 ML short."]
+  expect tab.count(css(".inlet.flowing")) == 0
+  tab.click("Try it: Long and gentle")
+  expect headline(tab) == "Release 3,644 ML/day for 15 days"
+  tab.click("Try it: Short and high")
+  expect headline(tab) == "Release 5,090 ML/day for 5 days"
 }

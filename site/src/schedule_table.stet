@@ -2,7 +2,8 @@
 import browser
 import icons { Icon }
 import extra/data_table
-import ./plan { Plan }
+import ./answer { VerdictBadge }
+import ./plan { Plan, max_days }
 import ./sheet { Row, csv_for, rows_for }
 import ./state
 import ./words
@@ -36,16 +37,33 @@ pub view ScheduleTable(plan: Plan) {
   <section class="panel schedule">
     <header class="row">
       <h2>"The daily schedule"</h2>
-      if plan.verdict != :workable { <span class="badge danger">"Not workable"</span> }
+      <VerdictBadge verdict={plan.verdict}/>
       <button class="end" disabled={plan.verdict != :workable} on.click={download()}>
         <Icon name={icons.download}/>"Download CSV"
       </button>
     </header>
-    <p class="lede">"Each row follows one day's release, in megaliters."</p>
+    <p class="lede">
+      "Each row follows one day's release, in megaliters. Type over a release to try a schedule of your own."
+    </p>
     <data_table.Table table={@table} label="Daily schedule">
       view cell(row, field) { <Cell row={row} field={field}/> }
     </data_table.Table>
     if @rows.size > few_rows { <data_table.Footer table={@table}/> }
+    for at, problem in words.problems(plan) key at { <p class="danger">{problem}</p> }
+    <div class="row">
+      <button
+        disabled={@rows.size == max_days}
+        on.click={state.change_schedule(it => it.push(it[it.size - 1]))}
+      >
+        <Icon name={icons.plus}/>"Add a day"
+      </button>
+      <button
+        disabled={@rows.size == 1}
+        on.click={state.change_schedule(it => it.truncate(it.size - 1))}
+      >
+        <Icon name={icons.minus}/>"Drop the last day"
+      </button>
+    </div>
   </section>
 }
 
@@ -55,7 +73,12 @@ view Cell(row: Row, field: Str) {
   match heading {
     :day => "{row.day}"
     :leaves => "{words.date(row.leaves)}"
-    :release => "{row.release.with_commas()}"
+    :release => <input
+      aria-label="Release on day {row.day}"
+      inputmode="numeric"
+      value={row.release}
+      on.change={state.change_schedule(it => it[row.day - 1] = value)}
+    />
     :lost => "{row.lost.with_commas()}"
     :wetland => "{row.wetland.with_commas()}"
     :downstream => "{row.downstream.with_commas()}"

@@ -1,8 +1,9 @@
 // The scenario that's open, and all that follows from it.
 import locale
 import ./examples
+import ./plan { Schedule }
 import ./planner { best_of, options_for }
-import ./river { Stretch }
+import ./river { Flow, Stretch }
 import ./scenario { Choice, Scenario, chosen_plan }
 
 const days_of_notice = 21
@@ -25,3 +26,11 @@ pub fn change_stretch(id: Int, make_change: fn(edit Stretch)) {
 }
 
 pub fn choose(take choice: Choice) { change(it => it.choice = choice) }
+
+// Changes the schedule that's shown, which then stays as it is when the river changes.
+pub fn change_schedule(make_change: fn(edit List<Flow>)) {
+  shown = @plan else return
+  var releases: List<Flow> = shown.schedule
+  make_change(edit releases)
+  choose(:by_hand(Schedule.of(releases) else return))
+}

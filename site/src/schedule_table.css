@@ -1,0 +1,1 @@
+input { width: 6rem; text-align: right; font-weight: 600 }
