@@ -6,6 +6,7 @@ import ./player { Player }
 import ./schedule_table { ScheduleTable }
 import ./state
 import ./stretch_list { StretchList }
+import ./toolbar { Toolbar }
 import ./working { Working }
 
 view Page() {
@@ -15,6 +16,7 @@ view Page() {
         <h1>"Water for the Wetland"</h1>
         <p>"Start with what the wetland needs, and work upstream to the dam."</p>
       </hgroup>
+      <Toolbar/>
     </header>
     <section id="overview" class="panel overview" tabindex="-1" aria-label="The answer">
       if state.plan is some(plan) {

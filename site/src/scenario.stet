@@ -1,4 +1,5 @@
 // Everything that the manager enters, and the plan that it leads to.
+import json { Json }
 import time { Date }
 import ./plan { Days, Plan, Schedule }
 import ./planner { Option, best_of, even_plan }
@@ -16,6 +17,8 @@ pub data Scenario {
   first_inflow: FillDate,
   choice: Choice = :least_water,
 }
+
+pub Scenario is Json
 
 // If nothing is workable, this returns the gentlest schedule, which shows what's in the way.
 pub fn chosen_plan(river: River, need: Need, choice: Choice, options: [Option]) -> Plan? {

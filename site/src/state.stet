@@ -1,5 +1,7 @@
 // The scenario that's open, and all that follows from it.
 import locale
+import storage
+import extra/undo
 import ./examples
 import ./plan { Schedule }
 import ./planner { best_of, options_for }
@@ -9,8 +11,17 @@ import ./scenario { Choice, Scenario, chosen_plan }
 const days_of_notice = 21
 
 pub var today = locale.local_date(Clock.now()) else panic("the clock gives a date")
-pub var scenario = examples.brolga_swamp(@today.plus_days(days_of_notice) else @today)
+var history = undo.History<Scenario>.new(max_steps: 200)
 
+live starter = examples.brolga_swamp(@today.plus_days(days_of_notice) else @today)
+
+// The history is dropped when another tab saves, or Undo would erase that tab's work.
+live saved = storage.slot("scenario", @starter, on.outside_change: @history.clear())
+
+pub live can_undo = @history.can_undo()
+pub live can_redo = @history.can_redo()
+
+pub live scenario = @saved.value
 pub live river = @scenario.river
 pub live need = @scenario.need
 pub live choice = @scenario.choice
@@ -18,7 +29,23 @@ pub live options = options_for(@river, @need)
 pub live best = best_of(@options)
 pub live plan = chosen_plan(@river, @need, @choice, @options)
 
-pub fn change(make_change: fn(edit Scenario)) { make_change(edit @scenario) }
+pub fn change(make_change: fn(edit Scenario)) {
+  var next = copy @scenario
+  make_change(edit next)
+  if next == @scenario { return }
+  @history.record(@scenario)
+  @saved.set(next)
+}
+
+pub fn go_back() {
+  var next = copy @scenario
+  if @history.undo(edit next) { @saved.set(next) }
+}
+
+pub fn go_forward() {
+  var next = copy @scenario
+  if @history.redo(edit next) { @saved.set(next) }
+}
 
 pub fn change_stretch(id: Int, make_change: fn(edit Stretch)) {
   at = @river.stretches.find_where(stretch => stretch.id == id) else return

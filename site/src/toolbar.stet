@@ -1,0 +1,13 @@
+import icons { Icon }
+import ./state
+
+pub view Toolbar() {
+  <div class="row toolbar">
+    <button class="ghost" disabled={not state.can_undo} on.click={state.go_back()}>
+      <Icon name={icons.undo_2}/>"Undo"
+    </button>
+    <button class="ghost" disabled={not state.can_redo} on.click={state.go_forward()}>
+      <Icon name={icons.redo_2}/>"Redo"
+    </button>
+  </div>
+}
