@@ -2,7 +2,7 @@
 import locale
 import storage
 import extra/undo
-import ./examples
+import ./examples { Example }
 import ./plan { Schedule }
 import ./planner { best_of, options_for }
 import ./river { Flow, Stretch }
@@ -13,7 +13,7 @@ const days_of_notice = 21
 pub var today = locale.local_date(Clock.now()) else panic("the clock gives a date")
 var history = undo.History<Scenario>.new(max_steps: 200)
 
-live starter = examples.brolga_swamp(@today.plus_days(days_of_notice) else @today)
+live starter = Example.swamp.scenario(@today.plus_days(days_of_notice) else @today)
 
 // The history is dropped when another tab saves, or Undo would erase that tab's work.
 live saved = storage.slot("scenario", @starter, on.outside_change: @history.clear())
@@ -61,3 +61,5 @@ pub fn change_schedule(make_change: fn(edit List<Flow>)) {
   make_change(edit releases)
   choose(:by_hand(Schedule.of(releases) else return))
 }
+
+pub fn open(example: Example) { change(it => it = example.scenario(it.first_inflow)) }

@@ -1,4 +1,6 @@
 import icons { Icon }
+import widgets/menus
+import ./examples { Example }
 import ./state
 
 pub view Toolbar() {
@@ -9,5 +11,11 @@ pub view Toolbar() {
     <button class="ghost" disabled={not state.can_redo} on.click={state.go_forward()}>
       <Icon name={icons.redo_2}/>"Redo"
     </button>
+    <menus.Menu>
+      view label() { "Examples" <Icon name={icons.chevron_down}/> }
+      for example in Example.all {
+        <menus.MenuItem on.click={state.open(example)}>{example.title}</menus.MenuItem>
+      }
+    </menus.Menu>
   </div>
 }
