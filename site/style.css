@@ -73,6 +73,24 @@ h2 { font-size: 1.35rem }
   background: var(--tone);
 }
 
+/* The entries scroll by themselves, so that any of them can be changed with its effect in view. */
+@media screen and (width > 62rem) {
+  .entries {
+    position: sticky;
+    top: 0;
+    align-self: start;
+    max-height: 100dvh;
+    margin: -0.5rem;
+    padding: 0.5rem 0.5rem 7rem;
+    overflow-y: auto;
+    scrollbar-width: thin;
+  }
+}
+
+@media print {
+  button:not(.column) { display: none }
+}
+
 @media (max-width: 62rem) {
   .page { grid-template: "masthead" "overview" "entries" "details" / minmax(0, 1fr); padding: 1rem 0.75rem 2rem }
   .panel { padding: 1rem }

@@ -1,6 +1,7 @@
-.heading { display: flex; flex-wrap: wrap; gap: 0.75rem; align-items: start }
-.answer { flex: 1 1 24rem; display: grid; gap: 0.4rem; align-content: start; min-height: 6.4rem }
+.heading { display: grid; gap: 0.75rem }
+.answer { display: grid; gap: 0.4rem; align-content: start; min-height: 6.4rem }
 .answer .row { --gap: 0.4rem }
+strong { white-space: nowrap }
 h2 { font-size: clamp(1.4rem, 2.4vw, 2rem); line-height: 1.15 }
 
 .balance { display: grid; grid-template-columns: repeat(4, 1fr); gap: 0.75rem 0; margin: 0 }
@@ -18,6 +19,13 @@ h2 { font-size: clamp(1.4rem, 2.4vw, 2rem); line-height: 1.15 }
 }
 
 .balance div.lost::before { content: "=" }
+
+/* The buttons share a line with the badges, and stay put as the answer changes. */
+@media (min-width: 78rem) {
+  .heading > :global(*) { grid-area: 1 / 1 }
+  .heading > :global(.controls) { place-self: start end }
+  .answer .row { min-height: 2rem }
+}
 
 @media (max-width: 40rem) {
   .balance { grid-template-columns: 1fr; gap: 0.15rem }

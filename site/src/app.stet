@@ -37,6 +37,9 @@ view Page() {
         if not state.options.is_empty() { <Lesson plan={plan}/> }
         <Working plan={plan}/>
         <ScheduleTable plan={plan}/>
+        <small class="muted">
+          "This is a simple model for planning. The pulse is delayed and shrinks, but doesn't spread out as a real one does, and the existing flow and the losses are the same every day. The example rivers are made up."
+        </small>
       </div>
     }
     <tooltips.Tooltips/>

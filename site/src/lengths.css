@@ -12,6 +12,7 @@
 .bar { position: absolute; inset: auto 12% 0; display: flex; flex-direction: column }
 .part { background: var(--tone) }
 .too-high .bar { background: var(--hatching) }
+.dense .too-high .bar { background: color-mix(in srgb, var(--over) 55%, transparent) }
 .too-high .part { opacity: 0.25 }
 
 .tick, .flag { position: absolute; left: 50%; translate: -50%; white-space: nowrap }

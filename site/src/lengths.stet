@@ -45,7 +45,7 @@ pub view LengthChart(plan: Plan) {
     <li class="key downstream">"Passes downstream"</li>
     <li class="key over">"Breaks a flow limit"</li>
   </ul>
-  <div class="chart">
+  <div class="chart" class.dense={@count > 2 * least_columns}>
     for line in 0..=@top / @step {
       <div class="gridline" style.bottom="{percent_of(line * @step, @top)}%">
         <span>{ml(line * @step)}</span>

@@ -1,5 +1,15 @@
 .cases { display: grid; grid-template-columns: repeat(auto-fit, minmax(14rem, 1fr)); gap: 1rem }
-.case { display: grid; align-content: space-between; gap: 0.15rem; padding: 0.9rem 1rem; border-radius: 10px; background: var(--paper) }
+
+.case {
+  display: grid;
+  grid-row: span 5;
+  grid-template-rows: subgrid;
+  gap: 0.15rem;
+  padding: 0.9rem 1rem;
+  border-radius: 10px;
+  background: var(--paper);
+}
+
 h3 { font-size: 1.1rem }
 
 svg { height: 9rem; margin-block: 0.5rem }

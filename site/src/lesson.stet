@@ -50,7 +50,7 @@ view Comparison(compared: Contrast) {
       top={@top}
     />
     <Case
-      title="The short one's water, spread thin"
+      title="Same water, spread thin"
       plan={compared.thinned}
       choice={:by_hand(compared.thinned.schedule)}
       days={@days}
@@ -58,7 +58,7 @@ view Comparison(compared: Contrast) {
     />
   </div>
   <small class="muted">
-    "Each column is one day's release, on top of the dark existing flow. The dashed line is the inlet's threshold, and only the green goes into the wetland."
+    "Each column is one day's release, on top of the dark existing flow. The dashed line is the inlet's threshold, and only the green goes into the wetland. The third case releases as much as the first, over as long as the second."
   </small>
 }
 

@@ -40,7 +40,7 @@ test "nothing is held up as an example when nothing is workable" {
 
 test "each case can be tried" {
   tab = open_page()
-  tab.click("Try it: The short one's water, spread thin")
+  tab.click("Try it: Same water, spread thin")
   expect tab.texts(css(".problem")) == ["The wetland gets 0 ML, which is 3,000 ML short."]
   expect tab.count(css(".inlet.flowing")) == 0
   tab.click("Try it: Long and gentle")

@@ -23,14 +23,15 @@ figcaption { margin: 0; padding: 0.3rem 1rem; color: var(--muted-foreground); fo
 .peaks { fill: none; stroke: var(--foreground); stroke-width: 1.3; stroke-dasharray: 2 4 }
 .peak { fill: var(--foreground) }
 
-text { fill: var(--foreground); font-size: 13px; font-weight: 600 }
+text { fill: var(--foreground); font-size: 14px; font-weight: 600 }
+text { stroke: var(--sheet); stroke-width: 3; stroke-opacity: 0.7; stroke-linejoin: round; paint-order: stroke }
 .threshold-label { text-anchor: end }
 .peak-label:last-child { translate: 24px }
 
 .places { display: flex; margin: 0; background: #5d4330; color: #fdf3e3; font-size: 0.8rem; line-height: 1.3; text-align: center }
-.places div { display: grid; align-content: start; min-width: 0; padding: 0.4rem 0.2rem }
+.places div { display: grid; align-content: space-between; min-width: 0; padding: 0.4rem 0.2rem }
 .places div + div { border-left: 1px solid #fff3 }
-.places b, .places span { overflow: hidden; text-overflow: ellipsis; white-space: nowrap }
+.places b, .places span { overflow: hidden; text-overflow: ellipsis; overflow-wrap: normal }
 .place { flex: 1 }
 .place.broken { background: #b32d1f }
 

@@ -100,6 +100,8 @@ view Places(plan: Plan) {
         <span>"{if is_over { "over" } else { "limit" }} {stretch.limit.with_commas()}"</span>
       </div>
     }
-    <div class="beyond"><b>"Inlet"</b><span>"then downstream"</span></div>
+    <div class="beyond">
+      <b>"Inlet"</b><span>"takes {words.percent(plan.river.inlet.share)}"</span>
+    </div>
   </div>
 }

@@ -16,7 +16,7 @@ const shore =
 
 pub view Country() {
   <rect class="sky" width="1000" height="100"/>
-  <circle class="sun" cx="640" cy="34" r="17"/>
+  <circle class="sun" cx="720" cy="34" r="17"/>
   <path class="far-hills" d="M0 26Q50 4 110 30T230 38 360 52 520 62 700 66 1000 70V100H0Z"/>
   <path class="hills" d="M0 56Q60 34 130 58T300 68 520 78 1000 80V100H0Z"/>
   <path class="plain" d="M0 84Q250 76 500 83T1000 80V360H0Z"/>

@@ -13,13 +13,13 @@ const few_rows = 10
 
 table Heading | label: Str {
   day         | "Day"
-  leaves      | "Leaves the dam"
+  leaves      | "Leaves"
   release     | "Release"
   lost        | "Lost"
   wetland     | "Wetland"
   downstream  | "Downstream"
-  arrives     | "Reaches the inlet"
-  at_inlet    | "River there"
+  arrives     | "Arrives"
+  at_inlet    | "River at inlet"
   note        | "Note"
 }
 
@@ -45,7 +45,7 @@ pub view ScheduleTable(plan: Plan) {
     <p class="lede">
       "Each row follows one day's release, in megaliters. Type over a release to try a schedule of your own."
     </p>
-    <data_table.Table table={@table} label="Daily schedule">
+    <data_table.Table table={@table} label="Daily schedule" cards={false}>
       view cell(row, field) { <Cell row={row} field={field}/> }
     </data_table.Table>
     if @rows.size > few_rows { <data_table.Footer table={@table}/> }

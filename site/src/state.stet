@@ -8,7 +8,8 @@ import ./planner { best_of, options_for }
 import ./river { Flow, Stretch }
 import ./scenario { Choice, Scenario, chosen_plan }
 
-const days_of_notice = 21
+// This leaves time for the water in every example to arrive.
+const days_of_notice = 42
 
 pub var today = locale.local_date(Clock.now()) else panic("the clock gives a date")
 var history = undo.History<Scenario>.new(max_steps: 200)
