@@ -5,3 +5,6 @@
 label { gap: 0.15rem; font-size: 0.8rem; min-width: 0 }
 input { min-width: 0; width: 100% }
 .unit { color: var(--muted-foreground); font-size: 0.75rem; font-weight: 400; white-space: nowrap }
+
+label:not(:has(:invalid)) .hint { display: none }
+label:has(:invalid) { --input: var(--over); --ring: var(--over) }

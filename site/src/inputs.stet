@@ -4,7 +4,7 @@ import ./state
 pub view WetlandFields() {
   <section class="fields" aria-label="The wetland">
     <h2>"The wetland"</h2>
-    <Field label="Volume needed" unit="ML">
+    <Field label="Volume needed" unit={:volume}>
       <input
         aria-label="Volume needed"
         inputmode="numeric"
@@ -20,7 +20,7 @@ pub view WetlandFields() {
         on.change={state.change(it => it.first_inflow = value)}
       />
     </label>
-    <Field label="Inlet threshold" unit="ML/day">
+    <Field label="Inlet threshold" unit={:flow}>
       <input
         aria-label="Inlet threshold"
         inputmode="numeric"
@@ -28,7 +28,7 @@ pub view WetlandFields() {
         on.change={state.change(it => it.river.inlet.threshold = value)}
       />
     </Field>
-    <Field label="Inlet share" unit="%">
+    <Field label="Inlet share" unit={:percent}>
       <input
         aria-label="Inlet share"
         inputmode="decimal"
@@ -43,7 +43,7 @@ pub view WetlandFields() {
 pub view RiverFields() {
   <section class="fields" aria-label="The river">
     <h2>"The river"</h2>
-    <Field label="Existing flow" unit="ML/day">
+    <Field label="Existing flow" unit={:flow}>
       <input
         aria-label="Existing flow"
         inputmode="numeric"
@@ -55,6 +55,18 @@ pub view RiverFields() {
   </section>
 }
 
-pub view Field(label: Str, unit: Str, children: view()) {
-  <label>{label}<span class="input">children()<span class="unit">{unit}</span></span></label>
+pub table Unit | symbol: Str | hint: Str {
+  volume       | "ML"        | "A whole number, 1 to 1,000,000"
+  flow         | "ML/day"    | "A whole number, 0 to 1,000,000"
+  percent      | "%"         | "0 to 100, to one decimal place"
+  delay        | "days"      | "A whole number, 0 to 60"
+}
+
+// The hint shows only while the field's text isn't valid.
+pub view Field(label: Str, unit: Unit, children: view()) {
+  <label>
+    {label}
+    <span class="input">children()<span class="unit">{unit.symbol}</span></span>
+    <span class="hint danger">{unit.hint}</span>
+  </label>
 }

@@ -32,3 +32,11 @@ test "an entry that makes no sense changes nothing" {
   tab.focus(if field == "Inlet share" { "Existing flow" } else { "Inlet share" })
   expect tab.value(field) == before
 }
+
+test "a field says what it takes while its text isn't valid" {
+  tab = open_page()
+  enter(tab, "Inlet share", "140")
+  expect tab.is_visible("0 to 100, to one decimal place")
+  enter(tab, "Inlet share", "14")
+  expect not tab.is_visible("0 to 100, to one decimal place")
+}

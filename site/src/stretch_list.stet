@@ -70,7 +70,7 @@ view StretchCard(stretch: Stretch) {
         <Icon name={icons.x}/>
       </button>
     </div>
-    <Field label="Delay" unit="days">
+    <Field label="Delay" unit={:delay}>
       <input
         aria-label="Delay in {@name}"
         inputmode="numeric"
@@ -78,7 +78,7 @@ view StretchCard(stretch: Stretch) {
         on.change={state.change_stretch(stretch.id, it => it.delay = value)}
       />
     </Field>
-    <Field label="Flow limit" unit="ML/day">
+    <Field label="Flow limit" unit={:flow}>
       <input
         aria-label="Flow limit in {@name}"
         inputmode="numeric"
@@ -86,7 +86,7 @@ view StretchCard(stretch: Stretch) {
         on.change={state.change_stretch(stretch.id, it => it.limit = value)}
       />
     </Field>
-    <Field label="Seepage" unit="ML/day">
+    <Field label="Seepage" unit={:flow}>
       <input
         aria-label="Seepage in {@name}"
         inputmode="numeric"
@@ -94,7 +94,7 @@ view StretchCard(stretch: Stretch) {
         on.change={state.change_stretch(stretch.id, it => it.seepage = value)}
       />
     </Field>
-    <Field label="Loss" unit="%">
+    <Field label="Loss" unit={:percent}>
       <input
         aria-label="Loss in {@name}"
         inputmode="decimal"
