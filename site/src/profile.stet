@@ -18,7 +18,7 @@ pub fn Scale.of(plan: Plan) -> Scale {
 
   // A limit that's far above the water is cut off, or it would flatten the pulse.
   Scale {
-    top: min(max(highest_limit, needed * 5 / 4), needed * 5 / 2),
+    top: min(max(highest_limit, needed * 5 / 4), needed * 4),
     stretches: plan.river.stretches.size,
   }
 }
