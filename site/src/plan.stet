@@ -41,6 +41,9 @@ pub spec fn all_fit(river: River, schedule: [Flow]) -> Bool {
 
 pub fn Plan.new(river: River, need: Need, schedule: Schedule) -> Plan {
   claim result.river == river and result.need == need and result.schedule == schedule
+  claim result.days.size == schedule.size
+  claim every at, release in schedule { result.days[at] == follow(river, release) }
+  claim result.total.lost == result.days.sum(day => day.ledger.lost)
   claim result.total.released == schedule.sum(release => Int(release))
   claim result.total.wetland == schedule.sum(release => Int(yield_of(river, release)))
   claim (result.verdict == :over_limit) == not all_fit(river, schedule)

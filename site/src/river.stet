@@ -64,6 +64,7 @@ pub fn Inlet.intake(self, flow: Int) -> Int {
 pub fn River.delivered(self, arriving: Flow) -> Flow {
   claim result <= arriving
   claim if @existing + arriving <= @inlet.threshold { result == 0 }
+  claim if @existing <= @inlet.threshold { result == @inlet.intake(@existing + arriving) }
 
   @inlet.intake(@existing + arriving) - @natural_intake()
 }

@@ -2,7 +2,7 @@
 import json { Json }
 import time { Date }
 import ./plan { Days, Plan, Schedule }
-import ./planner { Option, best_of, even_plan }
+import ./planner { Option, best_of, even_plan, options_for }
 import ./river { Need, River }
 
 // A date field reports a year such as 0002 while it's being typed, which this rules out.
@@ -22,6 +22,12 @@ pub Scenario is Json
 
 // If nothing is workable, this returns the gentlest schedule, which shows what's in the way.
 pub fn chosen_plan(river: River, need: Need, choice: Choice, options: [Option]) -> Plan? {
+  claim if result is some(plan) { plan.river == river and plan.need == need }
+  claim if choice is :by_hand(schedule) { result is some(plan) and plan.schedule == schedule }
+  claim if choice == :least_water and options == options_for(river, need) and best_of(options) is some(best) {
+    result is some(plan) and plan.verdict == :workable and plan.total == best.total
+  }
+
   match choice {
     :by_hand(schedule) => Plan(river, need, schedule)
     :lasting(days) if options.any(option => option.days == days) => even_plan(river, need, days)

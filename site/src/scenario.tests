@@ -1,4 +1,3 @@
-import ./planner { options_for }
 import ./samples { creek }
 
 fn schedule_for(river: River, choice: Choice) -> Schedule? {
