@@ -26,12 +26,12 @@ figcaption { margin: 0; padding: 0.3rem 1rem; color: var(--muted-foreground); fo
 text { fill: var(--foreground); font-size: 14px; font-weight: 600 }
 text { stroke: var(--sheet); stroke-width: 3; stroke-opacity: 0.7; stroke-linejoin: round; paint-order: stroke }
 .threshold-label { text-anchor: end }
-.peak-label:last-child { text-anchor: end; translate: -10px }
 
 .places { display: flex; margin: 0; background: #5d4330; color: #fdf3e3; font-size: 0.8rem; line-height: 1.3; text-align: center }
 .places div { display: grid; align-content: space-between; min-width: 0; padding: 0.4rem 0.2rem }
 .places div + div { border-left: 1px solid #fff3 }
 .places b, .places span { overflow: hidden; text-overflow: ellipsis; overflow-wrap: normal }
+.places.crowded { font-size: 0.6rem }
 .place { flex: 1 }
 .place.broken { background: #b32d1f }
 

@@ -91,7 +91,7 @@ view Levels(plan: Plan, scale: Scale) {
 }
 
 view Places(plan: Plan) {
-  <div class="places">
+  <div class="places" class.crowded={plan.river.stretches.size > 7}>
     <div class="dam"><b>"Dam"</b></div>
     for at, stretch in plan.river.stretches key at {
       is_over = plan.peak_at(at) > stretch.limit
