@@ -1,7 +1,7 @@
 // The planner only tries even schedules. This proves that it never turns down a length of release
 // for which some uneven schedule would have worked, and so leaves a wetland dry for no reason.
 import ./passage { left_at, yield_of }
-import ./plan { Plan, Schedule, all_fit, fits }
+import ./plan { Plan, Schedule, fits }
 import ./planner { even_plan }
 import ./river { Flow, Need, River }
 
@@ -9,8 +9,7 @@ pub proof fn even_works_if_any_does(river: River, need: Need, schedule: Schedule
   require Plan(river, need, schedule).verdict == :workable
   claim even_plan(river, need, schedule.size) is some(plan) and plan.verdict == :workable
 
-  // Some day delivers at least the average. No day of the even schedule releases more than that
-  // one.
+  // Some day delivers at least the average, and no day of the even schedule releases more.
   high = busy_day(river, schedule, need.ceil_div(schedule.size))
   prove every low: Flow {
     if low <= high { fits(river, low) }
@@ -38,6 +37,7 @@ proof fn less_fits(river: River, low: Flow, high: Flow) {
   prove every gauge in 0..river.stretches.size {
     left_at(river, low, gauge) <= left_at(river, high, gauge)
   } by {
+    // A smaller release is still no larger at any gauge, by induction down the river.
     less_stays_less(river, low, high, gauge)
   }
 }

@@ -58,14 +58,27 @@ fn model_total(river: River, need: Int, days: Int) -> Int? {
   total
 }
 
-test "the planner agrees with trying every release forward" (need: Small, existing: Small, threshold: Small, share: Small, parts: [(Small, Small, Small); 2]) {
-  var river = River { ..creek(), existing, inlet: Inlet { threshold, share: Tenths.units(1000 - share * 16) } }
+test "the planner agrees with trying every release forward" (
+  need: Small,
+  existing: Small,
+  threshold: Small,
+  share: Small,
+  parts: [(Small, Small, Small); 2],
+) {
+  var river = River {
+    ..creek(),
+    existing,
+    inlet: Inlet { threshold, share: Tenths.units(1000 - share * 16) },
+  }
+
   for at, (seepage, loss, limit) in parts {
     edit stretch = river.stretches[at]
-    (stretch.seepage, stretch.loss, stretch.limit) = (seepage, Tenths.units(loss * 7), 200 - limit * 3)
+    (stretch.seepage, stretch.loss, stretch.limit) =
+      (seepage, Tenths.units(loss * 7), 200 - limit * 3)
   }
 
   wanted = need + 1
-  totals = List.filled_by(wanted, at => model_total(river, wanted, at + 1)).filter_map(total => total)
+  totals =
+    List.filled_by(wanted, at => model_total(river, wanted, at + 1)).filter_map(total => total)
   expect best_of(options_for(river, wanted))?.total.released == totals.min()
 }

@@ -24,7 +24,9 @@ pub Scenario is Json
 pub fn chosen_plan(river: River, need: Need, choice: Choice, options: [Option]) -> Plan? {
   claim if result is some(plan) { plan.river == river and plan.need == need }
   claim if choice is :by_hand(schedule) { result is some(plan) and plan.schedule == schedule }
-  claim if choice == :least_water and options == options_for(river, need) and best_of(options) is some(best) {
+  claim if choice == :least_water
+      and options == options_for(river, need)
+      and best_of(options) is some(best) {
     result is some(plan) and plan.verdict == :workable and plan.total == best.total
   }
 
