@@ -2,7 +2,7 @@
 import icons { Icon }
 import ./lengths { LengthButtons }
 import ./passage { Ledger }
-import ./plan { Plan, Verdict, max_days }
+import ./plan { Plan, max_days }
 import ./state
 import ./timeline
 import ./words { ml }
@@ -18,8 +18,8 @@ pub view Answer(plan: Plan) {
   <Cautions plan={plan}/>
 }
 
-pub view VerdictBadge(verdict: Verdict) {
-  if verdict == :workable {
+pub view VerdictBadge(is_workable: Bool) {
+  if is_workable {
     <span class="badge success"><Icon name={icons.check}/>"Workable"</span>
   } else {
     <span class="badge danger"><Icon name={icons.x}/>"Not workable"</span>
@@ -28,7 +28,7 @@ pub view VerdictBadge(verdict: Verdict) {
 
 view Badges(plan: Plan) {
   <p class="row">
-    <VerdictBadge verdict={plan.verdict}/>
+    <VerdictBadge is_workable={plan.verdict == :workable}/>
     if state.choice is :by_hand(_) { <span class="badge">"Your own schedule"</span> }
     if plan.verdict == :workable and state.best is some(best) {
       extra = plan.total.released - best.total.released
@@ -82,7 +82,7 @@ view Cautions(plan: Plan) {
 
 pub view Unreachable() {
   <div class="answer" role="status">
-    <p><VerdictBadge verdict={:short}/></p>
+    <p><VerdictBadge is_workable={false}/></p>
     <h2>"No release can fill this wetland"</h2>
     <p class="problem danger">{words.why_unreachable(state.river)}</p>
   </div>

@@ -37,7 +37,7 @@ pub view ScheduleTable(plan: Plan) {
   <section class="panel schedule">
     <header class="row">
       <h2>"The daily schedule"</h2>
-      <VerdictBadge verdict={plan.verdict}/>
+      <VerdictBadge is_workable={plan.verdict == :workable}/>
       <button class="end" disabled={plan.verdict != :workable} on.click={download()}>
         <Icon name={icons.download}/>"Download CSV"
       </button>
