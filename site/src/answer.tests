@@ -1,4 +1,5 @@
-import test_tabs { css }
+import test_tabs { css, open_tab }
+import time { Date }
 import ./steps { enter, headline, open_page }
 
 with test_tabs
@@ -30,4 +31,25 @@ test "the page says when it's too late to open the dam" {
   tab = open_page()
   enter(tab, "Start filling on", "2000-01-05")
   expect tab.has_text(css(".alert"), "would have had to open already")
+}
+
+test "the dam can open today, but not yesterday" {
+  tab = open_tab("/")
+  in_six_weeks = Date.parse(tab.value("Start filling on")) else panic("the field has a date")
+  for (days_away, warnings) in [(10, 0), (9, 1)] {
+    start = in_six_weeks.plus_days(days_away - 42) else panic("that's near today")
+    enter(tab, "Start filling on", "{start}")
+    expect tab.count(css(".alert")) == warnings
+  }
+}
+
+test "a stretch is marked everywhere at one megaliter over its limit, and nowhere at the limit" {
+  tab = open_page()
+  tab.click("Shorter")
+  for (limit, marks) in [("5342", 0), ("5341", 1)] {
+    enter(tab, "Flow limit in The Narrows", limit)
+    for mark in [".problem", ".breach", ".place.broken", ".stretch .badge", ".figure .danger"] {
+      expect tab.count(css(mark)) == marks
+    }
+  }
 }

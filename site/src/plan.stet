@@ -81,3 +81,7 @@ pub fn Plan.peak_at(self, gauge: Size) -> Int { @river.existing + @peak_day().fl
 pub fn Plan.peak_day(self) -> Passage {
   @days.max_by(day => day.ledger.released) else panic("a schedule has at least one day")
 }
+
+pub fn Plan.breaks_limit(self, stretch: Size) -> Bool {
+  @peak_at(stretch) > @river.stretches[stretch].limit
+}

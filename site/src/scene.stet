@@ -75,7 +75,7 @@ view Levels(plan: Plan, scale: Scale) {
     "Threshold {plan.river.inlet.threshold.with_commas()}"
   </text>
   for at, stretch in plan.river.stretches key at {
-    if plan.peak_at(at) > stretch.limit {
+    if plan.breaks_limit(at) {
       y = scale.y(stretch.limit)
       <line class="breach" x1={scale.x(at)} x2={scale.x(at + 1)} y1={y} y2={y}/>
     }
@@ -94,7 +94,7 @@ view Places(plan: Plan) {
   <div class="places" class.crowded={plan.river.stretches.size > 7}>
     <div class="dam"><b>"Dam"</b></div>
     for at, stretch in plan.river.stretches key at {
-      is_over = plan.peak_at(at) > stretch.limit
+      is_over = plan.breaks_limit(at)
       <div class="place" class.broken={is_over}>
         <b>{words.stretch_name(plan.river, at)}</b>
         <span>"{if is_over { "over" } else { "limit" }} {stretch.limit.with_commas()}"</span>

@@ -47,9 +47,8 @@ pub view StretchList() {
 
 view StretchCard(stretch: Stretch) {
   live name = name_of(stretch)
-  live is_over = state.plan is some(plan)
-    and position_of(stretch) is some(at)
-    and plan.peak_at(at) > stretch.limit
+  live is_over =
+    state.plan is some(plan) and position_of(stretch) is some(at) and plan.breaks_limit(at)
 
   <div class="stretch">
     <div class="title">

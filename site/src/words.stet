@@ -33,8 +33,8 @@ pub fn schedule(plan: Plan) -> Text {
 pub fn problems(plan: Plan) -> List<Text> {
   var found = List<Text>()
   for at, stretch in plan.river.stretches {
+    if not plan.breaks_limit(at) { continue }
     peak = plan.peak_at(at)
-    if peak <= stretch.limit { continue }
     name = stretch_name(plan.river, at)
     found.push("{name} would carry {ml_a_day(peak)}, and its limit is {ml_a_day(stretch.limit)}.")
   }
