@@ -39,12 +39,6 @@ text { stroke: var(--sheet); stroke-width: 3; stroke-opacity: 0.7; stroke-linejo
 .dam { width: 9% }
 .beyond { width: 19% }
 
-@media (prefers-reduced-motion: no-preference) {
-  .ripples { animation: ripple 0.7s linear infinite }
-}
-
-@keyframes ripple { to { stroke-dashoffset: -16 } }
-
 @media (max-width: 40rem) {
   figure { margin-inline: -1rem; border-radius: 0 }
   text { font-size: 23px }

@@ -26,6 +26,7 @@ pub view Scene(plan: Plan, moment: F64) {
       <Inlet
         sill_y={@scale.y(plan.river.inlet.threshold)}
         is_flowing={timeline.is_filling(plan, moment)}
+        moment={moment}
       />
       <rect
         class="flow-existing"
@@ -56,12 +57,12 @@ view Bank(plan: Plan, scale: Scale) {
   <polyline class="bank-top" points={@line}/>
 }
 
-view Inlet(sill_y: F64, is_flowing: Bool) {
+view Inlet(sill_y: F64, is_flowing: Bool, moment: F64) {
   live course = "M{wetland_x} {sill_y}C{wetland_x} {sill_y - 30.0} {wetland_x - 22.0} {wetland_y + 50.0} {wetland_x} {wetland_y + 4.0}"
 
   <g class="inlet" class.flowing={is_flowing}>
     <path class="creek" d={@course}/>
-    <path class="ripples" d={@course}/>
+    <path class="ripples" d={@course} stroke-dashoffset={moment * -16.0}/>
     <rect class="sill" x={inlet_x} y={sill_y} width={inlet_width} height={bed_y - sill_y}/>
   </g>
 }
