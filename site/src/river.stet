@@ -65,6 +65,13 @@ pub fn River.delivered(self, arriving: Flow) -> Flow {
   claim result <= arriving
   claim if @existing + arriving <= @inlet.threshold { result == 0 }
   claim if @existing <= @inlet.threshold { result == @inlet.intake(@existing + arriving) }
+  claim @inlet.intake(@existing) + result == @inlet.intake(@existing + arriving)
+
+  // Once the river is over the inlet, a release is credited with its own share, to within 1 ML.
+  // That can be a fraction more than its share, as it's the whole inflow that rounds down.
+  claim if @existing >= @inlet.threshold {
+    (result - 1) * 1000 < arriving * @inlet.share.units < (result + 1) * 1000
+  }
 
   @inlet.intake(@existing + arriving) - @natural_intake()
 }
