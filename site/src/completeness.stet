@@ -1,6 +1,6 @@
 // The planner only tries even schedules. This proves that it never turns down a length of release
 // for which some uneven schedule would have worked, and so leaves a wetland dry for no reason.
-import ./passage { left_at, yield_of }
+import ./passage { left_at, less_stays_less, yield_of }
 import ./plan { Plan, Schedule, fits }
 import ./planner { even_plan }
 import ./river { Flow, Need, River }
@@ -37,14 +37,6 @@ proof fn less_fits(river: River, low: Flow, high: Flow) {
   prove every gauge in 0..river.stretches.size {
     left_at(river, low, gauge) <= left_at(river, high, gauge)
   } by {
-    // A smaller release is still no larger at any gauge, by induction down the river.
     less_stays_less(river, low, high, gauge)
   }
-}
-
-proof fn less_stays_less(river: River, low: Flow, high: Flow, gauge: Int) {
-  require low <= high and 0 <= gauge <= river.stretches.size
-  claim left_at(river, low, gauge) <= left_at(river, high, gauge)
-
-  if gauge > 0 { less_stays_less(river, low, high, gauge - 1) }
 }

@@ -39,6 +39,22 @@ pub spec fn yield_of(river: River, release: Flow) -> Flow {
   river.delivered(left_at(river, release, river.stretches.size))
 }
 
+// A smaller release is still no larger at any gauge, by induction down the river.
+pub proof fn less_stays_less(river: River, low: Flow, high: Flow, gauge: Int) {
+  require low <= high and 0 <= gauge <= river.stretches.size
+  claim left_at(river, low, gauge) <= left_at(river, high, gauge)
+
+  if gauge > 0 { less_stays_less(river, low, high, gauge - 1) }
+}
+
+pub spec fn is_passage_of(river: River, release: Flow, passage: Passage) -> Bool {
+  passage.flows.size == river.stretches.size + 1
+    and passage.ledger.released == release
+    and passage.ledger.lost == release - left_at(river, release, river.stretches.size)
+    and passage.ledger.wetland == yield_of(river, release)
+    and every gauge, flow in passage.flows { flow == left_at(river, release, gauge) }
+}
+
 pub fn follow(river: River, release: Flow) -> Passage {
   spec inlet = river.stretches.size
   claim result.flows.size == inlet + 1

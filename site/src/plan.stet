@@ -1,6 +1,8 @@
 // A daily release schedule, run down the river and judged. The page shows no schedule that hasn't
 // been through here, whether it was worked out or typed in.
-import ./passage { Ledger, Passage, follow, is_balanced, left_at, yield_of }
+import ./passage {
+  Ledger, Passage, follow, is_balanced, is_passage_of, left_at, less_stays_less, yield_of,
+}
 import ./river { Flow, Need, River }
 
 pub const max_days = 180
@@ -17,6 +19,12 @@ pub type Plan {
   pub readonly total: Ledger,
   pub readonly verdict: Verdict,
 }
+  // The days are those of this schedule on this river, and the total is theirs.
+  claim @days.size == @schedule.size
+  claim every at, day in @days { is_passage_of(@river, @schedule[at], day) }
+  claim @total.released == @schedule.sum(release => Int(release))
+  claim @total.lost == @days.sum(day => day.ledger.lost)
+  claim @total.wetland == @days.sum(day => day.ledger.wetland)
   // Released water equals losses, plus wetland inflow, plus what passes downstream.
   claim is_balanced(@total) and every day in @days { is_balanced(day.ledger) }
   // Nothing enters the wetland unless the river is above the threshold.
@@ -27,6 +35,7 @@ pub type Plan {
   }
   // A schedule is workable just when it breaks no limit, and the wetland gets what it needs.
   claim (@verdict == :workable) == (all_fit(@river, @schedule) and @total.wetland >= @need)
+  claim (@verdict == :over_limit) == not all_fit(@river, @schedule)
 
 // A stretch carries the most at its top, before it has lost anything.
 pub spec fn fits(river: River, release: Flow) -> Bool {
@@ -41,16 +50,15 @@ pub spec fn all_fit(river: River, schedule: [Flow]) -> Bool {
 
 pub fn Plan.new(river: River, need: Need, schedule: Schedule) -> Plan {
   claim result.river == river and result.need == need and result.schedule == schedule
-  claim result.days.size == schedule.size
   claim every at, release in schedule { result.days[at] == follow(river, release) }
-  claim result.total.lost == result.days.sum(day => day.ledger.lost)
-  claim result.total.released == schedule.sum(release => Int(release))
   claim result.total.wetland == schedule.sum(release => Int(yield_of(river, release)))
-  claim (result.verdict == :over_limit) == not all_fit(river, schedule)
 
   var days = List<Passage>(), total = Ledger { released: 0 }, is_over_limit = false
-  for release in schedule {
+  for at, release in schedule {
+    invariant is_over_limit == not all_fit(river, schedule[..at])
+
     day = follow(river, release)
+    prove overflows(river, day) == not fits(river, release)
     if overflows(river, day) { is_over_limit = true }
     total = total.plus(day.ledger)
     days.push(day)
@@ -75,13 +83,44 @@ table judge(is_over_limit: Bool, is_enough: Bool) -> Verdict {
 }
 
 // Returns the highest flow at a gauge, counting the existing flow.
-pub fn Plan.peak_at(self, gauge: Size) -> Int { @river.existing + @peak_day().flows[gauge] }
+pub fn Plan.peak_at(self, gauge: Size) -> Int {
+  require gauge <= @river.stretches.size
+  claim every day in @days { @river.existing + day.flows[gauge] <= result }
+  claim any day in @days { @river.existing + day.flows[gauge] == result }
+
+  @river.existing + @peak_day().flows[gauge]
+}
 
 // Returns the day with the largest release, which is the largest at every gauge.
 pub fn Plan.peak_day(self) -> Passage {
-  @days.max_by(day => day.ledger.released) else panic("a schedule has at least one day")
+  claim @days.has(result)
+  claim every day in @days {
+    every gauge in 0..=@river.stretches.size { day.flows[gauge] <= result.flows[gauge] }
+  }
+
+  peak = @days.max_by(day => day.ledger.released) else panic("a schedule has at least one day")
+  prove every day in @days {
+    every gauge in 0..=@river.stretches.size { day.flows[gauge] <= peak.flows[gauge] }
+  } by {
+    less_stays_less(@river, day.flows[0], peak.flows[0], gauge)
+  }
+
+  peak
 }
 
+// Says whether any day takes a stretch over its limit. The red marks and the sentences go by this.
 pub fn Plan.breaks_limit(self, stretch: Size) -> Bool {
+  require stretch < @river.stretches.size
+  claim result == any release in @schedule {
+    @river.existing + left_at(@river, release, stretch) > @river.stretches[stretch].limit
+  }
+
   @peak_at(stretch) > @river.stretches[stretch].limit
+}
+
+// A stretch or a day is marked as over a limit just when the verdict says that one is broken.
+pub proof fn marks_agree_with_verdict(plan: Plan) {
+  claim (plan.verdict == :over_limit)
+    == any at in 0..plan.river.stretches.size { plan.breaks_limit(at) }
+  claim (plan.verdict == :over_limit) == any day in plan.days { overflows(plan.river, day) }
 }

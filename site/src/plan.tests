@@ -23,3 +23,12 @@ test "a schedule that's both short and too high is called too high" {
 test "nothing is workable while the existing flow is over a limit" {
   expect Plan(River { ..creek(), existing: 1101 }, 1, [0]).verdict == :over_limit
 }
+
+test "the stretches that are marked are those that the highest day breaks, wherever it falls" {
+  (high, broken) = each((1101, [false, false]), (1800, [false, true]), (1801, [true, true]))
+  var schedule: List<Flow> = [600, 0, 1101]
+  schedule[each(0..3)] = high
+  plan = Plan(creek(), 1, schedule)
+  expect [plan.breaks_limit(0), plan.breaks_limit(1)] == broken
+  expect plan.peak_at(0) == 200 + high
+}

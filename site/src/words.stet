@@ -1,7 +1,7 @@
 // How the page words its figures.
 import time { Date }
 import zone
-import ./plan { Plan }
+import ./plan { Plan, marks_agree_with_verdict }
 import ./river { Percent, River }
 
 pub fn ml(volume: Int) -> Text { "{volume.with_commas()} ML" }
@@ -31,8 +31,17 @@ pub fn schedule(plan: Plan) -> Text {
 
 // Returns a sentence for each thing that stops a plan from being workable.
 pub fn problems(plan: Plan) -> List<Text> {
+  claim result.is_empty() == (plan.verdict == :workable)
+  claim result.size
+    == range_list(0, plan.river.stretches.size).count(at => plan.breaks_limit(at))
+      + (if plan.total.wetland < plan.need { 1 } else { 0 })
+
+  proof marks_agree_with_verdict(plan)
   var found = List<Text>()
   for at, stretch in plan.river.stretches {
+    invariant found.is_empty() == every earlier in 0..at { not plan.breaks_limit(earlier) }
+    invariant found.size == range_list(0, at).count(earlier => plan.breaks_limit(earlier))
+
     if not plan.breaks_limit(at) { continue }
     peak = plan.peak_at(at)
     name = stretch_name(plan.river, at)
