@@ -11,6 +11,17 @@ pub data Contrast { brisk: Plan, gentle: Plan, thinned: Plan }
 // The gentle releases have the chosen length if that's longer than the best, and otherwise three
 // times the best.
 pub fn contrast_for(river: River, need: Need, best: Days, chosen: Days) -> Contrast? {
+  claim if result is some(compared) {
+    compared.brisk == even_plan(river, need, best)
+      and compared.gentle == even_plan(river, need, compared.gentle.schedule.size)
+      and compared.gentle.schedule.size > best
+  }
+
+  claim if result is some(compared) {
+    compared.thinned.total.released == compared.brisk.total.released
+      and compared.thinned.schedule.size == compared.gentle.schedule.size
+  }
+
   days = if chosen > best { chosen } else { min(min(3 * best, max_days), need) }
   if days <= best { return none }
   brisk = try even_plan(river, need, best)
@@ -25,6 +36,8 @@ pub fn daily_toll(river: River) -> Flow? {
   claim every release: Flow {
     if result is some(toll) { (yield_of(river, release) == 0) == (release <= toll) }
   }
+
+  claim (result is none) == every release: Flow { yield_of(river, release) == 0 }
 
   (try release_for(river, 1)) - 1
 }

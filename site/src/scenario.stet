@@ -2,7 +2,7 @@
 import json { Json }
 import time { Date }
 import ./plan { Days, Plan, Schedule }
-import ./planner { Option, best_of, even_plan, options_for }
+import ./planner { Option, best_of, even_plan, is_even, options_for }
 import ./river { Need, River }
 
 // A date field reports a year such as 0002 while it's being typed, which this rules out.
@@ -28,6 +28,21 @@ pub fn chosen_plan(river: River, need: Need, choice: Choice, options: [Option]) 
       and options == options_for(river, need)
       and best_of(options) is some(best) {
     result is some(plan) and plan.verdict == :workable and plan.total == best.total
+  }
+
+  // Whatever isn't typed in is even, and delivers exactly the need.
+  claim if choice is not :by_hand(_) and result is some(plan) {
+    is_even(plan) and plan.total.wetland == need
+  }
+
+  // A chosen length is kept, even if it breaks a limit. It gives way to the least water only if
+  // some day would deliver nothing, or no release could deliver a day's part.
+  claim if choice is :lasting(days) and options == options_for(river, need) {
+    if days <= need and even_plan(river, need, days) is some(even) {
+      result == even
+    } else if best_of(options) is some(best) {
+      result == even_plan(river, need, best.days)
+    }
   }
 
   match choice {

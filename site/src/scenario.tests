@@ -19,3 +19,10 @@ test "the gentlest schedule stands in when none is workable" {
   river.stretches[0].limit = 300
   expect schedule_for(river, :least_water) == [576, 576, 576]
 }
+
+test "a chosen length is kept even though it breaks a limit" {
+  var river = creek()
+  river.stretches[0].limit = 776
+  expect schedule_for(river, :least_water) == [576, 576, 576]
+  expect schedule_for(river, :lasting(1)) == [582]
+}
