@@ -13,6 +13,33 @@ test "an inlet that's too high for the channel gets no schedule, and the stretch
     == ["The Narrows would carry 5,546 ML/day, and its limit is 5,000 ML/day."]
 }
 
+// The Narrows lets at most 636 ML a day into the wetland, which is 114,480 ML in 180 days.
+test "the page gives up only when even the longest release can't do it" {
+  tab = open_page()
+  enter(tab, "Volume needed", "114480")
+  expect headline(tab) == "Release 5,220 ML/day for 180 days"
+  enter(tab, "Volume needed", "114481")
+  expect headline(tab) == "No schedule of up to 180 days fits this river"
+}
+
+// 1 ML a day takes 2,280 ML into The Narrows, on top of 800, and 2 ML would take 2,282.
+test "a need is met even if only one megaliter a day gets through" {
+  tab = open_page()
+  enter(tab, "Volume needed", "3")
+  enter(tab, "Flow limit in The Narrows", "3080")
+  expect headline(tab) == "Release 2,926 ML/day for 3 days"
+  enter(tab, "Flow limit in The Narrows", "3079")
+  expect headline(tab) == "No schedule of up to 180 days fits this river"
+}
+
+test "a need that's beyond the largest release is explained" {
+  tab = open_page()
+  enter(tab, "Inlet share", "0.1")
+  enter(tab, "Volume needed", "1000000")
+  expect headline(tab) == "No release can fill this wetland"
+  expect tab.texts(css(".problem")) == ["It would take a release of more than 1,000,000 ML/day."]
+}
+
 test "a closed inlet is explained" {
   tab = open_page()
   enter(tab, "Inlet share", "0")

@@ -1,9 +1,39 @@
-// The planner only tries even schedules. This proves that it never turns down a length of release
-// for which some uneven schedule would have worked, and so leaves a wetland dry for no reason.
+// The planner only tries even schedules, and not every length. This proves that it never leaves a
+// wetland dry when some other schedule would have worked.
 import ./passage { left_at, less_stays_less, yield_of }
-import ./plan { Plan, Schedule, fits }
-import ./planner { even_plan }
+import ./plan { Days, Plan, Schedule, fits }
+import ./planner { best_of, even_plan, options_for, part_on }
 import ./river { Flow, Need, River }
+import ./scenario { Choice, chosen_plan }
+
+// The page says "No schedule of up to 180 days fits this river" when there's no best option.
+pub proof fn recommends_one_if_any_works(river: River, need: Need, schedule: Schedule) {
+  require Plan(river, need, schedule).verdict == :workable
+
+  spec options = options_for(river, need)
+  claim best_of(options) is not none
+  claim chosen_plan(river, need, :least_water, options) is some(plan) and plan.verdict == :workable
+
+  // A length above the need isn't tried, but `need` days of 1 ML ask no more of the river.
+  days = min(schedule.size, need)
+  high = busy_day(river, schedule, need.ceil_div(days))
+  even_works(river, need, days, high)
+}
+
+// The page says "No release can fill this wetland" when there's no plan at all.
+pub proof fn shows_one_if_any_delivers(
+  river: River,
+  need: Need,
+  schedule: Schedule,
+  choice: Choice,
+) {
+  require Plan(river, need, schedule).total.wetland >= need
+  claim chosen_plan(river, need, choice, options_for(river, need)) is not none
+
+  days = min(schedule.size, need)
+  high = busy_day(river, schedule, need.ceil_div(days))
+  even_stays_under(river, need, days, high)
+}
 
 pub proof fn even_works_if_any_does(river: River, need: Need, schedule: Schedule) {
   require Plan(river, need, schedule).verdict == :workable
@@ -11,11 +41,58 @@ pub proof fn even_works_if_any_does(river: River, need: Need, schedule: Schedule
 
   // Some day delivers at least the average, and no day of the even schedule releases more.
   high = busy_day(river, schedule, need.ceil_div(schedule.size))
+  even_works(river, need, schedule.size, high)
+}
+
+// This covers the lengths that aren't tried too.
+pub proof fn no_even_one_uses_less(river: River, need: Need, days: Days, other: Plan) {
+  require even_plan(river, need, days) == other and other.verdict == :workable
+  claim chosen_plan(river, need, :least_water, options_for(river, need)) is some(plan)
+    and plan.total.released <= other.total.released
+
+  if days > need { extra_days_are_idle(river, need, days, other) }
+}
+
+proof fn extra_days_are_idle(river: River, need: Need, days: Days, long: Plan) {
+  require days > need and even_plan(river, need, days) == long and long.verdict == :workable
+  claim even_plan(river, need, need) is some(plan)
+    and plan.verdict == :workable
+    and plan.total.released == long.total.released
+
+  prove every day in 0..days {
+    part_on(day, need, days) == if day < need { 1 } else { 0 }
+  }
+
+  prove every day in 0..need { part_on(day, need, need) == 1 }
+
+  even_works(river, need, need, long.schedule[0])
+  if even_plan(river, need, need) is some(plan) {
+    prove every day in 0..need { plan.schedule[day] == long.schedule[day] }
+    prove yield_of(river, 0) == 0
+    prove every day in need..days { long.schedule[day] == 0 }
+    prove long.schedule[..need] == plan.schedule
+    sum_bounds(long.schedule[need..], release => Int(release), 0, 0)
+  }
+}
+
+proof fn even_works(river: River, need: Need, days: Days, high: Flow) {
+  require yield_of(river, high) >= need.ceil_div(days) and fits(river, high)
+  claim even_plan(river, need, days) is some(plan) and plan.verdict == :workable
+
+  even_stays_under(river, need, days, high)
   prove every low: Flow {
     if low <= high { fits(river, low) }
   } by {
     if low <= high { less_fits(river, low, high) }
   }
+}
+
+proof fn even_stays_under(river: River, need: Need, days: Days, high: Flow) {
+  require yield_of(river, high) >= need.ceil_div(days)
+  claim even_plan(river, need, days) is some(plan)
+    and every release in plan.schedule { release <= high }
+
+  prove every day in 0..days { part_on(day, need, days) <= need.ceil_div(days) }
 }
 
 spec fn busy_day(river: River, schedule: [Flow], least: Int) -> Flow {

@@ -85,11 +85,19 @@ pub fn River.lift(self) -> Flow { max(@inlet.threshold - @existing, 0) }
 // Returns how many days water takes to get through the first `count` stretches.
 pub fn River.days_through(self, count: Size) -> Int {
   require count <= @stretches.size
+  claim 0 <= result <= 60 * count
 
   @stretches[..count].sum(stretch => stretch.delay)
 }
 
 pub fn River.travel_days(self) -> Int { @days_through(@stretches.size) }
+
+pub proof fn delays_add_up(river: River, stretch: Size) {
+  require stretch < river.stretches.size
+  claim river.days_through(stretch + 1)
+    == river.days_through(stretch) + river.stretches[stretch].delay
+  claim river.days_through(stretch) <= river.travel_days()
+}
 
 // Adds a stretch just above the inlet. It loses nothing and has the same limit as the one before
 // it, so the releases stay as they are until its figures are entered.

@@ -57,5 +57,7 @@ pub fn chosen_plan(river: River, need: Need, choice: Choice, options: [Option]) 
 
 // Days count from 0, which is the first day of the release.
 pub fn Scenario.date_of(self, day: Int) -> Date {
+  claim time.epoch_day(result) - time.epoch_day(@first_inflow) == day - @river.travel_days()
+
   @first_inflow.plus_days(day - @river.travel_days()) else panic("a FillDate is far from any limit")
 }

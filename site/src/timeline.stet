@@ -18,7 +18,11 @@ pub fn flow_at(plan: Plan, gauge: Size, day: Int) -> Int {
 
 // Returns how much of the release is in the wetland at the end of `day`.
 pub fn filled_by(plan: Plan, day: Int) -> Int {
-  arrived = (day + 1 - plan.river.travel_days()).clamp(0, plan.days.size)
+  claim never panics
+
+  prove every passage in plan.days { 0 <= passage.ledger.wetland <= max_flow }
+  eve = plan.river.travel_days() - 1
+  arrived = day.clamp(eve, last_day(plan)) - eve
   plan.days[..arrived].sum(passage => passage.ledger.wetland)
 }
 

@@ -1,0 +1,67 @@
+// Proves that the figures for each date follow from the schedule and the travel delays, and that
+// the river's rules hold date by date, as they do for each day's release.
+import ./plan { Plan }
+import ./river { delays_add_up, max_flow }
+import ./timeline { filled_by, flow_at, last_day }
+
+// The dam lets out the schedule from day 0, and nothing before or after it.
+pub proof fn dam_follows_schedule(plan: Plan, day: i32) {
+  claim flow_at(plan, 0, day) == plan.river.existing + (plan.schedule.get(day) else 0)
+}
+
+// What enters a stretch on one day leaves it after that stretch's delay, less its losses.
+pub proof fn stretch_delays_its_water(plan: Plan, at: Size, day: i32) {
+  require at < plan.river.stretches.size
+
+  spec stretch = plan.river.stretches[at]
+  spec existing = plan.river.existing
+  claim flow_at(plan, at + 1, Int(day) + stretch.delay) - existing
+    == stretch.outflow(flow_at(plan, at, day) - existing)
+}
+
+// Each day, the wetland gains what the inlet takes of that day's flow, beyond the existing flow's
+// part. So it gains nothing on a day when the river there isn't above the threshold.
+pub proof fn wetland_gains_from_that_days_flow(plan: Plan, day: i32) {
+  spec inlet = plan.river.inlet
+  spec flow = flow_at(plan, plan.river.stretches.size, day)
+  claim filled_by(plan, day) - filled_by(plan, Int(day) - 1)
+    == inlet.intake(flow) - inlet.intake(plan.river.existing)
+  claim if flow <= inlet.threshold { filled_by(plan, day) == filled_by(plan, Int(day) - 1) }
+
+  prove every passage in plan.days { 0 <= passage.ledger.wetland <= max_flow }
+  prove filled_by(plan, day) returns _
+  prove filled_by(plan, Int(day) - 1) returns _
+  prove flow_at(plan, plan.river.stretches.size, day) returns _
+  prove inlet.intake(flow) returns _
+  left_on = day - plan.river.travel_days()
+  prove filled_by(plan, day) - filled_by(plan, Int(day) - 1)
+    == (plan.days.get(left_on)?.ledger.wetland else 0)
+  prove inlet.intake(flow) - inlet.intake(plan.river.existing)
+    == (plan.days.get(left_on)?.ledger.wetland else 0)
+}
+
+// The wetland has none of the release until it arrives, and all of it by the last day shown.
+pub proof fn wetland_fills_between_its_dates(plan: Plan, day: i32) {
+  claim if day < plan.river.travel_days() { filled_by(plan, day) == 0 }
+  claim if day >= last_day(plan) { filled_by(plan, day) == plan.total.wetland }
+}
+
+// The last day shown is the one on which the last day's release passes the inlet.
+pub proof fn release_ends_on_last_day(plan: Plan, gauge: Size, day: i32) {
+  require gauge <= plan.river.stretches.size
+
+  spec inlet = plan.river.stretches.size
+  claim flow_at(plan, inlet, last_day(plan))
+    == plan.river.existing + plan.days[plan.days.size - 1].flows[inlet]
+  claim if day > last_day(plan) { flow_at(plan, gauge, day) == plan.river.existing }
+
+  if gauge < inlet { delays_add_up(plan.river, gauge) }
+}
+
+// A workable schedule floods neither end of any stretch, on any day.
+pub proof fn workable_never_floods(plan: Plan, at: Size, day: i32) {
+  require at < plan.river.stretches.size and plan.verdict == :workable
+
+  spec limit = plan.river.stretches[at].limit
+  claim flow_at(plan, at, day) <= limit and flow_at(plan, at + 1, day) <= limit
+}
