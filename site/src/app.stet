@@ -9,6 +9,9 @@ import ./stretch_list { StretchList }
 import ./toolbar { Toolbar }
 import ./working { Working }
 
+// No handler can offer a file except through the one function that refuses an unworkable schedule.
+claim never uses Files.download except [schedule_table.download]
+
 view Page() {
   <main class="page">
     <header class="masthead">

@@ -24,6 +24,8 @@ table Heading | label: Str {
 }
 
 fn download() {
+  claim before Files.download(_) { last csv_for returned some(_) }
+
   text = csv_for(state.scenario, state.plan else return) else return
   Files.download(File([text], "release-{state.scenario.date_of(0)}.csv"))
 }

@@ -31,6 +31,62 @@ test "only a workable schedule can be downloaded" {
   expect tab.is_disabled("Download CSV") and cells(tab, 1)[8] == "Over a limit"
 }
 
+fn download_lines(tab: BrowserTab) -> List<Text> {
+  tab.click("Download CSV")
+  files = tab.downloads()
+  files[files.size - 1].text().replace(`"`, "").lines().map(line => Text(line))
+}
+
+test "the file has every day of an uneven schedule, in order, across a leap day" {
+  tab = open_page()
+  enter(tab, "Start filling on", "2032-03-07")
+  for _ in 0..3 { tab.click("Add a day") }
+  for at, release in [5200, 2040, 0, 5090, 4800, 5220, 4473, 5100] {
+    enter(tab, "Release on day {at + 1}", "{release}")
+  }
+
+  expect download_lines(tab) == [
+    "Day,Leaves the dam,Release on top of existing flow (ML),Lost (ML),Into the wetland (ML),Downstream (ML),Reaches the inlet,River at the inlet (ML/day),Note",
+    "1,2032-02-26,5200,1924,630,2646,2032-03-07,4076,",
+    "2,2032-02-27,2040,948,0,1092,2032-03-08,1892,Too low",
+    "3,2032-02-28,0,0,0,0,2032-03-09,800,Too low",
+    "4,2032-02-29,5090,1890,600,2600,2032-03-10,4000,",
+    "5,2032-03-01,4800,1801,519,2480,2032-03-11,3799,",
+    "6,2032-03-02,5220,1930,636,2654,2032-03-12,4090,",
+    "7,2032-03-03,4473,1700,429,2344,2032-03-13,3573,",
+    "8,2032-03-04,5100,1893,602,2605,2032-03-14,4007,",
+  ]
+  expect tab.downloads().map(file => file.name) == ["release-2032-02-26.csv"]
+}
+
+// That's 100 days of 636 ML, and then 80 of 635.
+test "the file has all 180 days, though the table shows only a page of them" {
+  tab = open_page()
+  enter(tab, "Start filling on", "2030-11-01")
+  enter(tab, "Volume needed", "114400")
+  lines = download_lines(tab)
+  expect lines.size == 181 and tab.count(css(".schedule tbody tr")) < 180
+  expect lines[1] == "1,2030-10-22,5220,1930,636,2654,2030-11-01,4090,"
+  expect lines[100] == "100,2031-01-29,5220,1930,636,2654,2031-02-08,4090,"
+  expect lines[101] == "101,2031-01-30,5218,1930,635,2653,2031-02-09,4088,"
+  expect lines[180] == "180,2031-04-19,5218,1930,635,2653,2031-04-29,4088,"
+}
+
+test "a second file follows the changes made since the first" {
+  tab = open_page()
+  expect download_lines(tab)[1] == "1,2030-03-01,5090,1890,600,2600,2030-03-11,4000,"
+  enter(tab, "Delay in Red Gum Flats", "5")
+  tab.type("Release on day 1", "5100")
+  expect download_lines(tab)[1] == "1,2030-02-27,5100,1893,602,2605,2030-03-11,4007,"
+}
+
+test "a release that's too high stops the download, even while it's still being typed" {
+  tab = open_page()
+  tab.type("Release on day 3", "5632")
+  tab.click("Download CSV")
+  expect tab.downloads().is_empty() and tab.is_disabled("Download CSV")
+}
+
 test "a day that's typed too low puts nothing in the wetland" {
   tab = open_page()
   enter(tab, "Release on day 2", "2040")

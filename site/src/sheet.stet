@@ -2,7 +2,8 @@
 import csv
 import fields
 import time { Date }
-import ./plan { Plan, overflows }
+import ./passage { left_at, yield_of }
+import ./plan { Plan, fits, overflows }
 import ./river { Flow }
 import ./scenario { Scenario }
 
@@ -33,11 +34,47 @@ Row is csv.Csv {
   note as "Note"
 }
 
+// Row `at` has that day's release, what becomes of it, and the dates on which it leaves and
+// arrives.
+pub spec fn is_row_of(scenario: Scenario, plan: Plan, at: Int, row: Row) -> Bool {
+  river = plan.river
+  arriving = left_at(river, row.release, river.stretches.size)
+  row.day == at + 1
+    and plan.schedule.get(at) == row.release
+    and row.lost == row.release - arriving
+    and row.wetland == yield_of(river, row.release)
+    and row.release == row.lost + row.wetland + row.downstream
+    and row.at_inlet == river.existing + arriving
+    and if scenario.river == river {
+      time.epoch_day(row.arrives) == time.epoch_day(scenario.first_inflow) + at
+        and time.epoch_day(row.arrives) == time.epoch_day(row.leaves) + river.travel_days()
+    }
+}
+
+// An operator who follows the rows of a file breaks no limit, and fills the wetland.
+pub proof fn file_is_safe_to_follow(scenario: Scenario, plan: Plan) {
+  require csv_for(scenario, plan) is not none
+
+  spec rows = rows_for(scenario, plan)
+  claim every row in rows { fits(plan.river, row.release) }
+  claim rows.sum(row => row.wetland) >= plan.need
+
+  prove every at, row in rows { row.wetland == plan.days[at].ledger.wetland }
+  prove every count in 0..=rows.size {
+    rows[..count].sum(row => row.wetland) == plan.days[..count].sum(day => day.ledger.wetland)
+  }
+}
+
 pub fn rows_for(scenario: Scenario, plan: Plan) -> List<Row> {
+  claim result.size == plan.schedule.size
+  claim every at, row in result { is_row_of(scenario, plan, at, row) }
+
   List.filled_by(plan.days.size, at => row_for(scenario, plan, at))
 }
 
 fn row_for(scenario: Scenario, plan: Plan, at: Size) -> Row {
+  claim is_row_of(scenario, plan, at, result)
+
   river = plan.river
   day = plan.days[at]
   at_inlet = river.existing + day.flows[river.stretches.size]
