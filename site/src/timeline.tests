@@ -1,4 +1,5 @@
 import ./samples { creek }
+import ./slow_river { Sketch, Smalls, flooded, run_river, schedule_of }
 
 fn uneven() -> Plan { Plan(creek(), 380, [1100, 500, 1098]) }
 
@@ -31,4 +32,47 @@ test "the pool never grows while the river is drawn below the inlet" {
     expect not is_filling(uneven(), moment)
     expect fullness(uneven(), moment) == fullness(uneven(), moment - 0.1)
   }
+}
+
+test "every day's figures agree with a river that's run a day at a time" (
+  sketch: Sketch,
+  sizes: Smalls,
+) {
+  river = sketch.river()
+  plan = Plan(river, 50, schedule_of(sizes))
+  evenings = run_river(river, schedule_of(sizes).map(release => Int(release)))
+  expect last_day(plan) == evenings.size - 1
+  for day, evening in evenings {
+    expect List.filled_by(evening.gauges.size, gauge => flow_at(plan, gauge, day)) == evening.gauges
+    expect filled_by(plan, day) == evening.filled
+  }
+
+  broken = flooded(river, evenings)
+  expect List.filled_by(broken.size, at => plan.breaks_limit(at)) == broken
+  if broken.has(true) {
+    expect plan.verdict == :over_limit
+  } else if evenings[evenings.size - 1].filled < 50 {
+    expect plan.verdict == :short
+  } else {
+    expect plan.verdict == :workable
+  }
+}
+
+test "on any river the pool only grows, and only while the pulse is drawn over the inlet" (
+  sketch: Sketch,
+  sizes: Smalls,
+) {
+  river = sketch.river()
+  plan = Plan(river, 5000, schedule_of(sizes))
+  for quarter in (river.travel_days() - 2) * 4..=(last_day(plan) + 2) * 4 {
+    moment = F64(quarter) / 4.0
+    level = F64(river.existing) + pulse_in(plan, river.stretches.size - 1, 1.0, moment)
+    if level <= F64(river.inlet.threshold) {
+      expect fullness(plan, moment) == fullness(plan, moment - 0.25)
+    } else {
+      expect fullness(plan, moment) >= fullness(plan, moment - 0.25)
+    }
+  }
+
+  expect fullness(plan, F64(last_day(plan))) == F64(plan.total.wetland) / 5000.0
 }

@@ -1,0 +1,67 @@
+import ./planner { even_plan }
+import ./samples { creek }
+import ./slow_river { Sketch, Small, Smalls, flooded, run_river, schedule_of }
+
+fn scenario_for(plan: Plan) -> Scenario {
+  Scenario {
+    river: plan.river,
+    need: plan.need,
+    first_inflow: Date { year: 2032, month: 2, day: 27 },
+  }
+}
+
+fn number(cell: Str) -> Int { cell.to_int() else panic("the cell has a number") }
+
+fn day_number(cell: Str) -> Int {
+  Date.parse(cell)?.day_number() else panic("the cell has a date")
+}
+
+test "doing what a file says fills the wetland on its dates, and floods nothing" (
+  sketch: Sketch,
+  need: Small,
+  sizes: Smalls,
+  is_by_hand: Bool,
+) {
+  river = sketch.river()
+  plan = if is_by_hand {
+    Plan(river, need + 1, schedule_of(sizes))
+  } else {
+    even_plan(river, need + 1, sizes.size) else panic("a sketch's inlet can be reached")
+  }
+
+  text = csv_for(scenario_for(plan), plan) else return
+  var rows = csv.rows(text, ',')
+  _ = rows.remove(0)
+  expect rows.size == sizes.size
+
+  evenings = run_river(river, rows.map(row => number(row[2])))
+  expect not flooded(river, evenings).has(true)
+  expect rows[0][6] == "2032-02-27"
+  opened = day_number(rows[0][1])
+  var filled = 0
+  for at, row in rows {
+    [day, leaves, release, lost, wetland, downstream, arrives, at_inlet, _] =
+      row else panic("a row has nine cells")
+    expect number(day) == at + 1 and day_number(leaves) == opened + at
+    expect number(release) == number(lost) + number(wetland) + number(downstream)
+    evening = evenings[day_number(arrives) - opened]
+    filled += number(wetland)
+    expect evening.filled == filled and evening.gauges.last() == number(at_inlet)
+    expect number(at_inlet) == river.existing + number(release) - number(lost)
+  }
+
+  expect filled >= need + 1
+}
+
+// The creek is exactly at its threshold with a release of 574 ML, and at a limit with 1,101.
+test "a row's note changes just past the threshold, and just past a limit" {
+  plan = Plan(creek(), 1, [574, 575, 1101, 1102])
+  expect rows_for(scenario_for(plan), plan).map(row => (row.at_inlet, row.note))
+    == [(500, "Too low"), (501, ""), (880, ""), (880, "Over a limit")]
+}
+
+test "there's no file for a schedule that falls short, or for one that's over a limit" {
+  for plan in [Plan(creek(), 191, [1100]), Plan(creek(), 190, [1102])] {
+    expect csv_for(scenario_for(plan), plan) is none
+  }
+}
