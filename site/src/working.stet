@@ -55,7 +55,7 @@ view AboveStretch(plan: Plan, at: Size) {
     flow={peak.flows[at]}
   >
     "+{(peak.flows[at] - peak.flows[at + 1]).with_commas()} lost there, {words.days(stretch.delay)} sooner, "
-    if room < 0 {
+    if plan.breaks_limit(at) {
       <strong class="danger">"{(-room).with_commas()} over its limit"</strong>
     } else {
       "{room.with_commas()} under its limit"

@@ -1,5 +1,5 @@
 import test_tabs { css }
-import ./steps { open_page }
+import ./steps { enter, open_page }
 
 with test_tabs
 
@@ -35,4 +35,14 @@ test "each pulse is drawn at its own time and height" {
   }
 
   expect tab.texts(css(".when"))[3] == "Wed 6 Mar to Sun 10 Mar"
+}
+
+test "the working of an uneven schedule is for its highest day, and marks what that day breaks" {
+  tab = open_page()
+  enter(tab, "Release on day 2", "2040")
+  enter(tab, "Release on day 3", "5225")
+  expect tab.texts(css(".figure b"))
+    == ["637", "3,293", "3,893", "4,202", "4,925", "5,225"].map(flow => "{flow} ML/day")
+  expect tab.texts(css(".figure .danger")) == ["2 over its limit"]
+  expect tab.texts(css(".steps li:nth-child(4) .danger")) == ["2 over its limit"]
 }
