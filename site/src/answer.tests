@@ -52,6 +52,8 @@ test "the page says when the river would fill the wetland by itself" {
   enter(tab, "Existing flow", "3000")
   expect headline(tab) == "Release 2,271 ML/day for 6 days"
   expect tab.has_text(css(".alert"), "would supply 3,000 ML by itself in 15 days.")
+  enter(tab, "Volume needed", "3001")
+  expect tab.has_text(css(".alert"), "would supply 3,001 ML by itself in 16 days.")
 }
 
 test "the page says when it's too late to open the dam" {
@@ -79,4 +81,18 @@ test "a stretch is marked everywhere at one megaliter over its limit, and nowher
       expect tab.count(css(mark)) == marks
     }
   }
+}
+
+test "a schedule of one's own is judged as itself, even where no other would work" {
+  tab = open_page()
+  tab.click("Add a day")
+  enter(tab, "Inlet threshold", "4500")
+  expect headline(tab) == "5,090 ML/day for 6 days won't work"
+}
+
+test "one megaliter more than the best isn't called the least water" {
+  tab = open_page()
+  enter(tab, "Release on day 1", "5091")
+  expect tab.texts(css(".answer .badge"))
+    == ["Workable", "Your own schedule", "1 ML more than it needs to use"]
 }

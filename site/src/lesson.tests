@@ -10,6 +10,7 @@ test "a gentle release costs more, and the same water spread thin misses the wet
     == ["5,090 ML/day for 5 days", "3,644 ML/day for 15 days", "1,696 to 1,697 ML/day for 15 days"]
   expect tab.texts(css(".case dd"))
     == ["25,450 ML", "3,000 ML", "54,660 ML", "3,000 ML", "25,450 ML", "0 ML"]
+  expect tab.texts(css(".case .danger")) == ["0 ML"]
 }
 
 test "a day's column is stacked from the existing flow up" {

@@ -124,3 +124,24 @@ test "a schedule of one day with no release can be shown" {
   expect tab.is_disabled("Drop the last day")
   expect tab.texts(css(".balance dd")) == ["0 ML", "0 ML", "0 ML", "0 ML"]
 }
+
+test "the table gives the same verdict and reasons as the answer does" {
+  (release, badge, reasons) = each(
+    ("5220", "Workable", ""),
+    (
+      "5225",
+      "Not workable",
+      "The Narrows would carry 5,002 ML/day, and its limit is 5,000 ML/day.",
+    ),
+    ("5089", "Not workable", "The wetland gets 2,999 ML, which is 1 ML short."),
+  )
+  tab = open_page()
+  enter(tab, "Release on day 3", release)
+  expect tab.texts(css(".answer .badge"))[0] == badge
+  expect tab.texts(css(".schedule header .badge")).join("") == badge
+  for place in [".problem", ".schedule p.danger"] {
+    expect tab.texts(css(place)).join("") == reasons
+  }
+
+  expect tab.is_disabled("Download CSV") == (badge != "Workable")
+}
