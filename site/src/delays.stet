@@ -1,7 +1,7 @@
 // Proves that the figures for each date follow from the schedule and the travel delays, and that
 // the river's rules hold date by date, as they do for each day's release.
 import ./plan { Plan }
-import ./river { delays_add_up, max_flow }
+import ./river { delays_add_up }
 import ./timeline { filled_by, flow_at, last_day }
 
 // The dam lets out the schedule from day 0, and nothing before or after it.
@@ -24,20 +24,29 @@ pub proof fn stretch_delays_its_water(plan: Plan, at: Size, day: i32) {
 pub proof fn wetland_gains_from_that_days_flow(plan: Plan, day: i32) {
   spec inlet = plan.river.inlet
   spec flow = flow_at(plan, plan.river.stretches.size, day)
-  claim filled_by(plan, day) - filled_by(plan, Int(day) - 1)
-    == inlet.intake(flow) - inlet.intake(plan.river.existing)
-  claim if flow <= inlet.threshold { filled_by(plan, day) == filled_by(plan, Int(day) - 1) }
+  spec taken = inlet.intake(flow) - inlet.intake(plan.river.existing)
+  claim if filled_by(plan, day) returns today and filled_by(plan, Int(day) - 1) returns yesterday {
+    today - yesterday == taken and (flow > inlet.threshold or today == yesterday)
+  }
 
-  prove every passage in plan.days { 0 <= passage.ledger.wetland <= max_flow }
-  prove filled_by(plan, day) returns _
-  prove filled_by(plan, Int(day) - 1) returns _
-  prove flow_at(plan, plan.river.stretches.size, day) returns _
-  prove inlet.intake(flow) returns _
-  left_on = day - plan.river.travel_days()
-  prove filled_by(plan, day) - filled_by(plan, Int(day) - 1)
-    == (plan.days.get(left_on)?.ledger.wetland else 0)
-  prove inlet.intake(flow) - inlet.intake(plan.river.existing)
-    == (plan.days.get(left_on)?.ledger.wetland else 0)
+  gains_one_days_release(plan, day)
+  inlet_takes_one_days_release(plan, day)
+}
+
+spec fn inflow_on(plan: Plan, day: Int) -> Int {
+  plan.days.get(day - plan.river.travel_days())?.ledger.wetland else 0
+}
+
+proof fn gains_one_days_release(plan: Plan, day: i32) {
+  claim if filled_by(plan, day) returns today and filled_by(plan, Int(day) - 1) returns yesterday {
+    today - yesterday == inflow_on(plan, day)
+  }
+}
+
+proof fn inlet_takes_one_days_release(plan: Plan, day: i32) {
+  spec inlet = plan.river.inlet
+  claim inlet.intake(flow_at(plan, plan.river.stretches.size, day))
+    == inlet.intake(plan.river.existing) + inflow_on(plan, day)
 }
 
 // The wetland has none of the release until it arrives, and all of it by the last day shown.

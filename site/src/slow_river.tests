@@ -14,10 +14,21 @@ pub data Sketch { existing: Small, threshold: Small, bypass: Small, reaches: Rea
 pub fn Sketch.river(self) -> River {
   var stretches = List<Stretch>()
   for id, reach in @reaches {
-    stretches.push(Stretch { id, name: "", delay: reach.delay, seepage: reach.seepage / 4, loss: Tenths.units(reach.loss * 3), limit: 300 - reach.narrowing * 4 })
+    stretches.push(Stretch {
+      id,
+      name: "",
+      delay: reach.delay,
+      seepage: reach.seepage / 4,
+      loss: Tenths.units(reach.loss * 3),
+      limit: 300 - reach.narrowing * 4,
+    })
   }
 
-  River { existing: @existing, stretches, inlet: Inlet { threshold: @threshold, share: Tenths.units(1000 - @bypass * 13) } }
+  River {
+    existing: @existing,
+    stretches,
+    inlet: Inlet { threshold: @threshold, share: Tenths.units(1000 - @bypass * 13) },
+  }
 }
 
 pub fn schedule_of(sizes: Smalls) -> Schedule {

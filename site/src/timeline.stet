@@ -19,6 +19,7 @@ pub fn flow_at(plan: Plan, gauge: Size, day: Int) -> Int {
 // Returns how much of the release is in the wetland at the end of `day`.
 pub fn filled_by(plan: Plan, day: Int) -> Int {
   claim never panics
+  claim terminates
 
   prove every passage in plan.days { 0 <= passage.ledger.wetland <= max_flow }
   eve = plan.river.travel_days() - 1
