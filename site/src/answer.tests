@@ -1,4 +1,4 @@
-import test_tabs { css, open_tab }
+import test_tabs { css, open_tab, wait }
 import time { Date }
 import ./steps { enter, headline, open_page }
 
@@ -70,6 +70,20 @@ test "the dam can open today, but not yesterday" {
     enter(tab, "Start filling on", "{start}")
     expect tab.count(css(".alert")) == warnings
   }
+}
+
+test "a page that's left open overnight keeps its dates, and sees that one has passed" {
+  tab = open_tab("/")
+  in_six_weeks = Date.parse(tab.value("Start filling on")) else panic("the field has a date")
+  wait(24h)
+  expect tab.value("Start filling on") == "{in_six_weeks}"
+
+  // The dam would open on what is now today.
+  start = in_six_weeks.plus_days(11 - 42) else panic("that's near today")
+  enter(tab, "Start filling on", "{start}")
+  expect tab.count(css(".alert")) == 0
+  wait(24h)
+  expect tab.has_text(css(".alert"), "would have had to open already")
 }
 
 test "a stretch is marked everywhere at one megaliter over its limit, and nowhere at the limit" {

@@ -1,6 +1,7 @@
 // The scenario that's open, and all that follows from it.
 import locale
 import storage
+import time { Date }
 import extra/undo
 import ./examples { Example }
 import ./plan { Schedule }
@@ -11,10 +12,15 @@ import ./scenario { Choice, Scenario, chosen_plan }
 // This leaves time for the water in every example to arrive.
 const days_of_notice = 42
 
-pub var today = locale.local_date(Clock.now()) else panic("the clock gives a date")
+fn read_date() -> Date {
+  locale.local_date(Clock.now()) else panic("the clock gives a date")
+}
+
+var opened_on = read_date()
+pub var today = read_date()
 var history = undo.History<Scenario>.new(max_steps: 200)
 
-live starter = Example.swamp.scenario(@today.plus_days(days_of_notice) else @today)
+live starter = Example.swamp.scenario(@opened_on.plus_days(days_of_notice) else @opened_on)
 
 // The history is dropped when another tab saves, or Undo would erase that tab's work.
 live saved = storage.slot("scenario", @starter, on.outside_change: @history.clear())
@@ -29,6 +35,14 @@ pub live choice = @scenario.choice
 pub live options = options_for(@river, @need)
 pub live best = best_of(@options)
 pub live plan = chosen_plan(@river, @need, @choice, @options)
+
+// The page may be left open overnight, and still has to warn of a start that has passed.
+task follow_the_date {
+  loop {
+    await sleep(1m)
+    @today = read_date()
+  }
+}
 
 pub fn change(make_change: fn(edit Scenario)) {
   var next = copy @scenario
