@@ -30,17 +30,54 @@ The brief's three rules are claims on the type `Plan`, which every schedule on t
 2. **Nothing enters the wetland unless the river is above the threshold.**
 3. **A schedule that exceeds any stretch's limit is never judged workable,** and no file is made for it. One that keeps every limit and meets the need always is judged workable.
 
-These are proved too.
+These are proved too, for every river within the caps above.
+
+**The water** (river, passage, contrast)
 
 - The pulse never grows on its way down, and the wetland never drains the river to below its inlet.
-- A schedule that the page works out delivers exactly the volume needed. The release that's found for a day's part of it is the least that's enough.
-- The recommended schedule uses the least water of the workable even ones, which share the need equally among their days. An uneven one can sometimes save a little through rounding.
-- If any schedule of some length is workable, so is the even one of that length. So trying only those never leaves a wetland dry for no reason.
-- The daily toll that the page quotes is the largest release that puts nothing in the wetland.
+- A release is credited with exactly what it adds to the wetland's inflow. If the river is already over the inlet, that's within 1 ML a day, either way, of the inlet's share of what arrives.
+- The daily toll is the largest release that puts nothing in the wetland. "Same water, spread thin" releases as much as the short schedule, over as long as the gentle one.
+
+**The schedule** (upstream, planner, scenario, completeness)
+
+- A schedule that's worked out for the need is even. It delivers exactly that volume, in daily parts that differ by at most 1 ML, each by the least release that's enough.
+- If any schedule of up to 180 days is workable, even or not, a workable one is recommended. If any would deliver the need but for the limits, there's a schedule to show.
+- If any schedule of some length is workable, so is the even one of that length.
+- No workable even schedule uses less water than the recommended one. An uneven one can sometimes save a little through rounding.
+- A chosen length gets its even schedule, whether or not that breaks a limit. It gives way only if it has more days than the need has megaliters, or no release could deliver a day's part.
+
+**The limits** (plan, words)
+
+- The peak at each gauge is the highest flow of any day there, and a stretch counts as over its limit just when some day takes it over.
+- The verdict says that a limit is broken just when some stretch counts as over, and just when some day does.
+- There are as many sentences as such stretches, plus one for a shortfall, and so none just when the schedule is workable. What they say is only tested.
+
+**The dates** (delays, scenario)
+
+- Water leaves the dam as scheduled, and leaves each stretch after that stretch's delay, less its losses.
+- On each date the wetland gains just what the release adds to the inlet's take on that date, and so nothing unless the river there is above the threshold.
+- The wetland has none of the release before the date that was entered, and all that it will get by the date when the last day's release passes the inlet.
+- A workable schedule is over the limit at neither end of any stretch on any date.
+
+**The table and the file** (sheet, schedule_table, app)
+
+- There's one row for each day, in order, with that day's release, where it ends up and the flow at the inlet. It has the right two dates, given a plan for the scenario's own river.
+- The rows that a file is made from break no limit, and add up to at least the need. Their notes, and writing them out as CSV, are only tested.
+- Only one function starts a download, and only after a file's text has been made for a workable schedule. That the download holds that text is only tested. This proof assumes Stet's experimental model of a page.
+
+### Where the proofs stop
+
+They're about the figures, and no claim says what a view draws, or that the state and the views hand the rules the right river, options and day. So it's proved that there's a recommended schedule whenever one works, and tested that "No schedule of up to 180 days fits this river" shows only when there's none.
+
+The proofs cover the calls that return, and don't rule out a panic. The ranges of what's typed in or read from a save are checked at run time, as is any index or sum that the compiler couldn't prove safe.
 
 ## What's only tested
 
-Everything that's drawn or worded: the dates and travel delays, the scene and the charts, the sentences that name a broken limit, what's in the table and the file, the fields, saving and Undo. Page tests read these back and compare them with figures that were worked out separately. The planner is also compared with a slow model on generated rivers.
+- **Everything that's drawn or worded:** the headlines, badges and red marks, the scene and the charts, the table, the fields, saving and Undo, and the warning of a start that has passed. Page tests read these back and compare them with figures that were worked out separately.
+- **The file's text.** Page tests read back every cell of an uneven schedule's file, and the length and four rows of a 180-day one. On generated rivers, a test does what the file says on a slow model of the river, and checks its volumes and dates.
+- **The moving picture between whole days.** On generated rivers, the pool never shrinks, and grows only while the pulse is drawn over the inlet.
+
+In case a claim shares a mistake with its code, the planner is also compared with trying every release, and the daily figures and the verdict with that slow model, which runs the river a day at a time (slow_river.tests).
 
 ## The code
 
@@ -48,8 +85,9 @@ It's all in site/src.
 
 | | |
 |-|-|
-| The rules, in reading order | river, passage, upstream, plan, planner, completeness, scenario |
+| The rules, in reading order | river, passage, upstream, plan, planner, scenario |
 | Figures for the views | timeline, profile, contrast, sheet, words, examples |
+| Proofs that span several files | completeness, delays |
 | The state | state |
 | The views | app, toolbar, inputs, stretch_list, answer, player, scene, scenery, lesson, lengths, working, schedule_table |
 

@@ -65,12 +65,13 @@ proof fn extra_days_are_idle(river: River, need: Need, days: Days, long: Plan) {
 
   prove every day in 0..need { part_on(day, need, need) == 1 }
 
-  even_works(river, need, need, long.schedule[0])
   if even_plan(river, need, need) is some(plan) {
     prove every day in 0..need { plan.schedule[day] == long.schedule[day] }
     prove yield_of(river, 0) == 0
-    prove every day in need..days { long.schedule[day] == 0 }
+
+    // The long schedule is the short one, followed by days that release nothing.
     prove long.schedule[..need] == plan.schedule
+      and every day in need..days { long.schedule[day] == 0 }
     sum_bounds(long.schedule[need..], release => Int(release), 0, 0)
   }
 }
@@ -114,6 +115,7 @@ proof fn less_fits(river: River, low: Flow, high: Flow) {
   prove every gauge in 0..river.stretches.size {
     left_at(river, low, gauge) <= left_at(river, high, gauge)
   } by {
+    // A smaller release is still no larger at any gauge.
     less_stays_less(river, low, high, gauge)
   }
 }

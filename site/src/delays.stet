@@ -1,7 +1,6 @@
 // Proves that the figures for each date follow from the schedule and the travel delays, and that
 // the river's rules hold date by date, as they do for each day's release.
 import ./plan { Plan }
-import ./river { delays_add_up }
 import ./timeline { filled_by, flow_at, last_day }
 
 // The dam lets out the schedule from day 0, and nothing before or after it.
@@ -28,25 +27,6 @@ pub proof fn wetland_gains_from_that_days_flow(plan: Plan, day: i32) {
   claim if filled_by(plan, day) returns today and filled_by(plan, Int(day) - 1) returns yesterday {
     today - yesterday == taken and (flow > inlet.threshold or today == yesterday)
   }
-
-  gains_one_days_release(plan, day)
-  inlet_takes_one_days_release(plan, day)
-}
-
-spec fn inflow_on(plan: Plan, day: Int) -> Int {
-  plan.days.get(day - plan.river.travel_days())?.ledger.wetland else 0
-}
-
-proof fn gains_one_days_release(plan: Plan, day: i32) {
-  claim if filled_by(plan, day) returns today and filled_by(plan, Int(day) - 1) returns yesterday {
-    today - yesterday == inflow_on(plan, day)
-  }
-}
-
-proof fn inlet_takes_one_days_release(plan: Plan, day: i32) {
-  spec inlet = plan.river.inlet
-  claim inlet.intake(flow_at(plan, plan.river.stretches.size, day))
-    == inlet.intake(plan.river.existing) + inflow_on(plan, day)
 }
 
 // The wetland has none of the release until it arrives, and all of it by the last day shown.
@@ -63,8 +43,6 @@ pub proof fn release_ends_on_last_day(plan: Plan, gauge: Size, day: i32) {
   claim flow_at(plan, inlet, last_day(plan))
     == plan.river.existing + plan.days[plan.days.size - 1].flows[inlet]
   claim if day > last_day(plan) { flow_at(plan, gauge, day) == plan.river.existing }
-
-  if gauge < inlet { delays_add_up(plan.river, gauge) }
 }
 
 // A workable schedule floods neither end of any stretch, on any day.

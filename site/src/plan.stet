@@ -58,7 +58,6 @@ pub fn Plan.new(river: River, need: Need, schedule: Schedule) -> Plan {
     invariant is_over_limit == not all_fit(river, schedule[..at])
 
     day = follow(river, release)
-    prove overflows(river, day) == not fits(river, release)
     if overflows(river, day) { is_over_limit = true }
     total = total.plus(day.ledger)
     days.push(day)

@@ -92,6 +92,7 @@ pub fn River.days_through(self, count: Size) -> Int {
 
 pub fn River.travel_days(self) -> Int { @days_through(@stretches.size) }
 
+// Each gauge is its own stretch's delay behind the one above it.
 pub proof fn delays_add_up(river: River, stretch: Size) {
   require stretch < river.stretches.size
   claim river.days_through(stretch + 1)

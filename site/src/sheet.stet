@@ -58,11 +58,6 @@ pub proof fn file_is_safe_to_follow(scenario: Scenario, plan: Plan) {
   spec rows = rows_for(scenario, plan)
   claim every row in rows { fits(plan.river, row.release) }
   claim rows.sum(row => row.wetland) >= plan.need
-
-  prove every at, row in rows { row.wetland == plan.days[at].ledger.wetland }
-  prove every count in 0..=rows.size {
-    rows[..count].sum(row => row.wetland) == plan.days[..count].sum(day => day.ledger.wetland)
-  }
 }
 
 pub fn rows_for(scenario: Scenario, plan: Plan) -> List<Row> {

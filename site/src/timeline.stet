@@ -21,7 +21,6 @@ pub fn filled_by(plan: Plan, day: Int) -> Int {
   claim never panics
   claim terminates
 
-  prove every passage in plan.days { 0 <= passage.ledger.wetland <= max_flow }
   eve = plan.river.travel_days() - 1
   arrived = day.clamp(eve, last_day(plan)) - eve
   plan.days[..arrived].sum(passage => passage.ledger.wetland)
