@@ -110,3 +110,18 @@ test "one megaliter more than the best isn't called the least water" {
   expect tab.texts(css(".answer .badge"))
     == ["Workable", "Your own schedule", "1 ML more than it needs to use"]
 }
+
+// At 2%, 150 ML takes 7,500 ML at the inlet, however little the river is already over it.
+test "a release isn't credited with a part of a megaliter that the existing flow brings" {
+  tab = open_page()
+  for name in ["Granite Gorge", "Red Gum Flats", "The Narrows", "Lignum Plains"] {
+    enter(tab, "Seepage in {name}", "0")
+  }
+
+  enter(tab, "Inlet share", "2")
+  enter(tab, "Volume needed", "150")
+  for existing in ["2500", "2549", "2550"] {
+    enter(tab, "Existing flow", existing)
+    expect headline(tab) == "Release 2,171 ML/day for 5 days"
+  }
+}
