@@ -33,6 +33,10 @@ pub type Plan {
     day.ledger.wetland == 0
       or @river.existing + day.flows[@river.stretches.size] > @river.inlet.threshold
   }
+  // The wetland is never credited with more than its share of the released water that reaches it.
+  claim every day in @days {
+    day.ledger.wetland * 1000 <= (day.ledger.released - day.ledger.lost) * @river.inlet.share.units
+  }
   // A schedule is workable just when it breaks no limit, and the wetland gets what it needs.
   claim (@verdict == :workable) == (all_fit(@river, @schedule) and @total.wetland >= @need)
   claim (@verdict == :over_limit) == not all_fit(@river, @schedule)

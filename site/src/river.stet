@@ -63,6 +63,7 @@ pub fn Inlet.intake(self, flow: Int) -> Int {
 // release gets no credit for what the existing flow would have put there anyway.
 pub fn River.delivered(self, arriving: Flow) -> Flow {
   claim result <= arriving
+  claim result * 1000 <= arriving * @inlet.share.units
   claim if @existing + arriving <= @inlet.threshold { result == 0 }
   claim if @existing <= @inlet.threshold { result == @inlet.intake(@existing + arriving) }
   claim @inlet.intake(@existing) + result == @inlet.intake(@existing + arriving)
