@@ -35,7 +35,7 @@ These are proved too, for every river within the caps above.
 **The water** (river, passage, contrast)
 
 - The pulse never grows on its way down, and the wetland never drains the river to below its inlet.
-- A release is credited with exactly what it adds to the wetland's inflow. If the river is already over the inlet, that's within 1 ML a day, either way, of the inlet's share of what arrives.
+- A release is credited with the inlet's share of its own water above the threshold, rounded down, and so never with any of the existing flow's.
 - The daily toll is the largest release that puts nothing in the wetland. "Same water, spread thin" releases as much as the short schedule, over as long as the gentle one.
 
 **The schedule** (upstream, planner, scenario, completeness)
@@ -55,7 +55,7 @@ These are proved too, for every river within the caps above.
 **The dates** (delays, scenario)
 
 - Water leaves the dam as scheduled, and leaves each stretch after that stretch's delay, less its losses.
-- On each date the wetland gains just what the release adds to the inlet's take on that date, and so nothing unless the river there is above the threshold.
+- On each date the wetland gains what the release adds to the inlet's take on that date, and so nothing unless the river there is above the threshold. If the river is already over the inlet, rounding may leave out 1 ML of that.
 - The wetland has none of the release before the date that was entered, and all that it will get by the date when the last day's release passes the inlet.
 - A workable schedule is over the limit at neither end of any stretch on any date.
 

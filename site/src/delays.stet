@@ -19,13 +19,15 @@ pub proof fn stretch_delays_its_water(plan: Plan, at: Size, day: i32) {
 }
 
 // Each day, the wetland gains what the inlet takes of that day's flow, beyond the existing flow's
-// part. So it gains nothing on a day when the river there isn't above the threshold.
+// part, less at most 1 ML of rounding. It gains nothing unless the river there tops the threshold.
 pub proof fn wetland_gains_from_that_days_flow(plan: Plan, day: i32) {
   spec inlet = plan.river.inlet
   spec flow = flow_at(plan, plan.river.stretches.size, day)
   spec taken = inlet.intake(flow) - inlet.intake(plan.river.existing)
+  spec rounding = if plan.river.existing > inlet.threshold { 1 } else { 0 }
   claim if filled_by(plan, day) returns today and filled_by(plan, Int(day) - 1) returns yesterday {
-    today - yesterday == taken and (flow > inlet.threshold or today == yesterday)
+    taken - rounding <= today - yesterday <= taken
+      and (flow > inlet.threshold or today == yesterday)
   }
 }
 

@@ -44,7 +44,7 @@ fn model_inflow(river: River, release: Int) -> Int? {
   }
 
   (over, share) = (river.existing - river.inlet.threshold, river.inlet.share.units)
-  max(over + flow, 0) * share / 1000 - max(over, 0) * share / 1000
+  (max(over + flow, 0) - max(over, 0)) * share / 1000
 }
 
 fn model_total(river: River, need: Int, days: Int) -> Int? {

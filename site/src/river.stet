@@ -66,15 +66,14 @@ pub fn River.delivered(self, arriving: Flow) -> Flow {
   claim result * 1000 <= arriving * @inlet.share.units
   claim if @existing + arriving <= @inlet.threshold { result == 0 }
   claim if @existing <= @inlet.threshold { result == @inlet.intake(@existing + arriving) }
-  claim @inlet.intake(@existing) + result == @inlet.intake(@existing + arriving)
 
-  // Once the river is over the inlet, a release is credited with its own share, to within 1 ML.
-  // That can be a fraction more than its share, as it's the whole inflow that rounds down.
-  claim if @existing >= @inlet.threshold {
-    (result - 1) * 1000 < arriving * @inlet.share.units < (result + 1) * 1000
-  }
+  // Once the river is over the inlet, a release is credited with its own share, rounded down.
+  claim if @existing >= @inlet.threshold { arriving * @inlet.share.units < (result + 1) * 1000 }
 
-  @inlet.intake(@existing + arriving) - @natural_intake()
+  // The existing flow's share rounds down too, so together they may leave 1 ML uncounted.
+  claim 0 <= @inlet.intake(@existing + arriving) - @inlet.intake(@existing) - result <= 1
+
+  max(arriving - @lift(), 0) * @inlet.share.units / whole
 }
 
 // Returns what the wetland takes in a day with no release at all.

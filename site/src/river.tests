@@ -27,11 +27,11 @@ test "a release gets no credit for a river that's already over the inlet" {
   expect high.delivered(60) == 30
 }
 
-test "a release can complete a megaliter that the existing flow began" {
+test "a release doesn't complete a megaliter that the existing flow began" {
   // By itself this river would put in 100.5 ML, which rounds down.
   high = River { ..creek(), existing: 701 }
   expect high.natural_intake() == 100
-  expect [0, 1, 2, 3].map(arriving => high.delivered(arriving)) == [0, 1, 1, 2]
+  expect [0, 1, 2, 3].map(arriving => high.delivered(arriving)) == [0, 0, 1, 1]
 }
 
 test "delays add up along the river" {

@@ -55,7 +55,7 @@ pub fn run_river(river: River, releases: [Int]) -> List<Evening> {
     }
 
     if water is some(arriving) {
-      filled += taken(river.inlet, river.existing + arriving) - taken(river.inlet, river.existing)
+      filled += taken(river, arriving)
       passed += 1
     }
 
@@ -70,8 +70,14 @@ fn after_losses(stretch: Stretch, flow: Int) -> Int {
   unsoaked - (unsoaked * stretch.loss.units).ceil_div(1000)
 }
 
-fn taken(inlet: Inlet, flow: Int) -> Int {
-  if flow > inlet.threshold { (flow - inlet.threshold) * inlet.share.units / 1000 } else { 0 }
+// Stacks the released megaliters on the existing flow, and takes a share of those over the inlet.
+fn taken(river: River, arriving: Int) -> Int {
+  var thousandths = 0
+  for level in river.existing + 1..=river.existing + arriving {
+    if level > river.inlet.threshold { thousandths += river.inlet.share.units }
+  }
+
+  thousandths / 1000
 }
 
 // Says of each stretch whether either end of it was ever over its limit.

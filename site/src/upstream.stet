@@ -14,8 +14,7 @@ fn arrival_for(river: River, wanted: Need) -> Need? {
 
   share = river.inlet.share.units
   if share == 0 { return none }
-  above_threshold = ((wanted + river.natural_intake()) * whole).ceil_div(share)
-  Need.of(river.inlet.threshold + above_threshold - river.existing)
+  Need.of(river.lift() + (wanted * whole).ceil_div(share))
 }
 
 fn inflow_for(stretch: Stretch, wanted: Need) -> Need? {
