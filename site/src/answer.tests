@@ -1,6 +1,6 @@
 import test_tabs { css, open_tab, wait }
 import time { Date }
-import ./steps { enter, headline, open_page }
+import ./steps { enter, enter_schedule, headline, open_page }
 
 with test_tabs
 
@@ -124,4 +124,25 @@ test "a release isn't credited with a part of a megaliter that the existing flow
     enter(tab, "Existing flow", existing)
     expect headline(tab) == "Release 2,171 ML/day for 5 days"
   }
+}
+
+// A release of 100 ML soaks away before the inlet, and one of 2,040 ML passes below it.
+test "the dates leave out the days that release, bring or deliver nothing" {
+  tab = open_page()
+  enter_schedule(tab, [0, 100, 5090, 5090, 5090, 5090, 5090, 2040, 0])
+  expect tab.texts(css(".dates strong")) == ["Sat 2 Mar", "Wed 13 Mar", "Sun 17 Mar"]
+  expect tab.texts(css(".readout dd"))[0] == "Wed 13 Mar"
+  tab.click("Download CSV")
+  expect tab.downloads()[0].name == "release-2030-03-02.csv"
+}
+
+test "it isn't too late if the days that have passed release nothing" {
+  tab = open_tab("/")
+  in_six_weeks = Date.parse(tab.value("Start filling on")) else panic("the field has a date")
+  start = in_six_weeks.plus_days(9 - 42) else panic("that's near today")
+  enter(tab, "Start filling on", "{start}")
+  tab.click("Add a day")
+  expect tab.count(css(".alert")) == 1
+  enter(tab, "Release on day 1", "0")
+  expect tab.is_enabled("Download CSV") and tab.count(css(".alert")) == 0
 }

@@ -12,4 +12,13 @@ pub fn enter(tab: BrowserTab, field: Str, text: Str) {
   tab.press("enter")
 }
 
+// Types a schedule over the one that's shown, which mustn't be longer.
+pub fn enter_schedule(tab: BrowserTab, releases: [Int]) {
+  for at, release in releases {
+    field = "Release on day {at + 1}"
+    if not tab.is_visible(field) { tab.click("Add a day") }
+    enter(tab, field, "{release}")
+  }
+}
+
 pub fn headline(tab: BrowserTab) -> Text { tab.texts(css(".answer h2")).join("") }

@@ -1,5 +1,5 @@
 import test_tabs { css }
-import ./steps { enter, open_page }
+import ./steps { enter, enter_schedule, open_page }
 
 with test_tabs
 
@@ -45,4 +45,24 @@ test "the working of an uneven schedule is for its highest day, and marks what t
     == ["637", "3,293", "3,893", "4,202", "4,925", "5,225"].map(flow => "{flow} ML/day")
   expect tab.texts(css(".figure .danger")) == ["2 over its limit"]
   expect tab.texts(css(".steps li:nth-child(4) .danger")) == ["2 over its limit"]
+}
+
+test "each pulse has the dates on which there's water in it" {
+  tab = open_page()
+  enter_schedule(tab, [0, 100, 5090, 5090, 2040, 0])
+  expect tab.texts(css(".when")) == [
+    "Wed 13 Mar to Thu 14 Mar",
+    "Wed 13 Mar to Fri 15 Mar",
+    "Sun 10 Mar to Tue 12 Mar",
+    "Fri 8 Mar to Sun 10 Mar",
+    "Mon 4 Mar to Thu 7 Mar",
+    "Sat 2 Mar to Tue 5 Mar",
+  ]
+  expect tab.texts(css(".figure small"))[0] == "1,200 ML over 2 days"
+}
+
+test "a wetland that stays dry has no dates for filling" {
+  tab = open_page()
+  tab.click("Try it: Same water, spread thin")
+  expect tab.texts(css(".when"))[..2] == ["No water", "Mon 11 Mar to Mon 25 Mar"]
 }
