@@ -3,8 +3,8 @@ import icons { Icon }
 import ./lengths { LengthButtons }
 import ./passage { Ledger }
 import ./plan { Plan, max_days }
+import ./spans { key_days }
 import ./state
-import ./timeline
 import ./words { ml }
 
 pub view Answer(plan: Plan) {
@@ -42,13 +42,15 @@ view Badges(plan: Plan) {
 }
 
 view Workable(plan: Plan) {
+  live days = key_days(plan)
+
   <h2>"Release {words.schedule(plan)}"</h2>
   <p class="dates">
-    "Open the dam on " <DateOf day={0}/>
+    "Open the dam on " <DateOf day={@days.opens}/>
     ", on top of the existing {words.ml_a_day(plan.river.existing)}. The water reaches the inlet on "
-    <DateOf day={plan.river.travel_days()}/>
+    <DateOf day={@days.arrives}/>
     ", and the wetland has {ml(plan.total.wetland)} by the end of "
-    <DateOf day={timeline.last_day(plan)}/> "."
+    <DateOf day={@days.fills}/> "."
   </p>
 }
 
@@ -67,7 +69,7 @@ view Unworkable(plan: Plan) {
 view Cautions(plan: Plan) {
   live natural = plan.river.natural_intake()
 
-  if plan.verdict == :workable and state.scenario.date_of(0) < state.today {
+  if plan.verdict == :workable and state.scenario.date_of(key_days(plan).opens) < state.today {
     <p class="alert warning">
       "The dam would have had to open already. Start filling on a later date."
     </p>

@@ -2,6 +2,7 @@
 import icons { Icon }
 import ./plan { Plan }
 import ./scene { Scene }
+import ./spans { pulse_span }
 import ./state
 import ./timeline
 import ./words { ml, ml_a_day }
@@ -17,7 +18,8 @@ pub view Player(plan: Plan) {
   var is_playing = false
 
   live end = timeline.last_day(plan) + 1
-  live moment = min(@moved_to else F64(plan.river.travel_days()), F64(@end))
+  live arrival = pulse_span(plan, plan.river.stretches.size)?.first else plan.river.travel_days()
+  live moment = min(@moved_to else F64(@arrival), F64(@end))
   live day = @moment.round().to_int_clamped(first_day, @end)
 
   fn toggle() {

@@ -5,6 +5,7 @@ import extra/data_table
 import ./answer { VerdictBadge }
 import ./plan { Plan, max_days }
 import ./sheet { Row, csv_for, rows_for }
+import ./spans { key_days }
 import ./state
 import ./words
 
@@ -26,8 +27,9 @@ table Heading | label: Str {
 fn download() {
   claim before Files.download(_) { last csv_for returned some(_) }
 
-  text = csv_for(state.scenario, state.plan else return) else return
-  Files.download(File([text], "release-{state.scenario.date_of(0)}.csv"))
+  plan = state.plan else return
+  text = csv_for(state.scenario, plan) else return
+  Files.download(File([text], "release-{state.scenario.date_of(key_days(plan).opens)}.csv"))
 }
 
 pub view ScheduleTable(plan: Plan) {

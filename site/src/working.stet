@@ -1,5 +1,6 @@
 // Shows the working, one gauge at a time from the wetland up to the dam.
 import ./plan { Plan }
+import ./spans { Span, filling_span, pulse_span }
 import ./state
 import ./timeline
 import ./words { ml_a_day }
@@ -8,6 +9,7 @@ pub view Working(plan: Plan) {
   live river = plan.river
   live inlet = @river.stretches.size
   live peak = plan.peak_day()
+  live inflows = plan.days.map(day => day.ledger.wetland)
 
   <section class="panel">
     <h2>"Working upstream"</h2>
@@ -17,9 +19,9 @@ pub view Working(plan: Plan) {
     <ol class="steps">
       <li class="wetland">
         <Figure place="Into the wetland" flow={@peak.ledger.wetland}>
-          "{words.ml(plan.total.wetland)} over {words.days(plan.days.size)}"
+          "{words.ml(plan.total.wetland)} over {words.days(@inflows.count(inflow => inflow > 0))}"
         </Figure>
-        <Pulse plan={plan} gauge={@inlet} flows={plan.days.map(day => day.ledger.wetland)}/>
+        <Pulse plan={plan} gauge={@inlet} flows={@inflows} span={filling_span(plan)}/>
       </li>
       for gauge in reverse 0..=@inlet {
         <li class="release">
@@ -28,7 +30,12 @@ pub view Working(plan: Plan) {
           } else {
             <AboveStretch plan={plan} at={gauge}/>
           }
-          <Pulse plan={plan} gauge={gauge} flows={plan.days.map(day => Int(day.flows[gauge]))}/>
+          <Pulse
+            plan={plan}
+            gauge={gauge}
+            flows={plan.days.map(day => Int(day.flows[gauge]))}
+            span={pulse_span(plan, gauge)}
+          />
         </li>
       }
     </ol>
@@ -72,10 +79,8 @@ view Figure(place: Str, flow: Int, children: view()) {
 }
 
 // Every pulse is drawn on the same days and to the same scale.
-view Pulse(plan: Plan, gauge: Size, flows: List<Int>) {
+view Pulse(plan: Plan, gauge: Size, flows: List<Int>, span: Span?) {
   start = plan.river.days_through(gauge)
-  first = words.date(state.scenario.date_of(start))
-  last = words.date(state.scenario.date_of(start + flows.size - 1))
   top = max(plan.peak_day().ledger.released, 1)
 
   <svg
@@ -86,7 +91,12 @@ view Pulse(plan: Plan, gauge: Size, flows: List<Int>) {
   >
     for day, flow in flows key day { <rect x={start + day} width="0.96" height={flow}/> }
   </svg>
-  <small class="when">
-    if flows.size == 1 { {first} } else { "{first} to {last}" }
-  </small>
+  <small class="when">{dates_of(span)}</small>
+}
+
+fn dates_of(span: Span?) -> Text {
+  days = span else return "No water"
+  first = words.date(state.scenario.date_of(days.first))
+  last = words.date(state.scenario.date_of(days.last))
+  if days.first == days.last { first } else { "{first} to {last}" }
 }

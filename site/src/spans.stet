@@ -1,0 +1,65 @@
+// The days on which a plan's water starts and stops. These don't follow from a schedule's length,
+// since a day may release nothing, or too little to reach the inlet or get over it.
+import ./plan { Plan }
+import ./timeline { flow_at, passing }
+
+// Both days are included, and count as the timeline's do.
+pub data Span { first: Int, last: Int }
+
+spec fn covers(span: Span?, day: Int) -> Bool {
+  span is some(days) and days.first <= day <= days.last
+}
+
+spec fn is_raised(plan: Plan, gauge: Size, day: Int) -> Bool {
+  flow_at(plan, gauge, day) > plan.river.existing
+}
+
+spec fn is_gaining(plan: Plan, day: Int) -> Bool {
+  passing(plan, plan.river.stretches.size, day) is some(passage) and passage.ledger.wetland > 0
+}
+
+// Returns the first and last days on which the release raises the river at a gauge.
+pub fn pulse_span(plan: Plan, gauge: Size) -> Span? {
+  require gauge <= plan.river.stretches.size
+  claim every day: i32 {
+    if is_raised(plan, gauge, day) { covers(result, day) }
+  }
+
+  claim if result is some(span) {
+    is_raised(plan, gauge, span.first) and is_raised(plan, gauge, span.last)
+  }
+
+  span_of(plan.days.map(day => Int(day.flows[gauge])), plan.river.days_through(gauge))
+}
+
+// Returns the first and last days on which any of the release enters the wetland.
+pub fn filling_span(plan: Plan) -> Span? {
+  claim every day: i32 {
+    if is_gaining(plan, day) { covers(result, day) }
+  }
+
+  claim if result is some(span) { is_gaining(plan, span.first) and is_gaining(plan, span.last) }
+
+  span_of(plan.days.map(day => day.ledger.wetland), plan.river.travel_days())
+}
+
+fn span_of(flows: [Int], delay: Int) -> Span? {
+  Span { first: delay, last: delay + flows.size - 1 }
+}
+
+pub data KeyDays { opens: Int, arrives: Int, fills: Int }
+
+// Returns when the dam opens, when its water reaches the inlet, and when the wetland has it all.
+pub fn key_days(plan: Plan) -> KeyDays {
+  require plan.verdict == :workable
+  claim pulse_span(plan, 0)?.first == result.opens
+  claim pulse_span(plan, plan.river.stretches.size)?.first == result.arrives
+  claim filling_span(plan)?.last == result.fills
+
+  (some(at_dam), some(at_inlet), some(filling)) = (
+    pulse_span(plan, 0),
+    pulse_span(plan, plan.river.stretches.size),
+    filling_span(plan),
+  ) else panic("a workable plan delivers some water")
+  KeyDays { opens: at_dam.first, arrives: at_inlet.first, fills: filling.last }
+}
