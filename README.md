@@ -52,11 +52,12 @@ These are proved too, for every river within the caps above.
 - The verdict says that a limit is broken just when some stretch counts as over, and just when some day does.
 - There are as many sentences as such stretches, plus one for a shortfall, and so none just when the schedule is workable. What they say is only tested.
 
-**The dates** (delays, scenario)
+**The dates** (delays, scenario, spans)
 
 - Water leaves the dam as scheduled, and leaves each stretch after that stretch's delay, less its losses.
 - On each date the wetland gains what the release adds to the inlet's take on that date, and so nothing unless the river there is above the threshold. If the river is already over the inlet, rounding may leave out 1 ML of that.
 - The wetland has none of the release before the date that was entered, and all that it will get by the date when the last day's release passes the inlet.
+- The dam opens on the first day that releases anything, the water reaches the inlet on the first day that any does, and the wetland has it all on the last day that any enters. Each gauge's first and last days are those on which the release raises the river there.
 - A workable schedule is over the limit at neither end of any stretch on any date.
 
 **The table and the file** (sheet, schedule_table, app)
@@ -86,7 +87,7 @@ It's all in site/src.
 | | |
 |-|-|
 | The rules, in reading order | river, passage, upstream, plan, planner, scenario |
-| Figures for the views | timeline, profile, contrast, sheet, words, examples |
+| Figures for the views | timeline, spans, profile, contrast, sheet, words, examples |
 | Proofs that span several files | completeness, delays |
 | The state | state |
 | The views | app, toolbar, inputs, stretch_list, answer, player, scene, scenery, lesson, lengths, working, schedule_table |

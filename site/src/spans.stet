@@ -44,7 +44,9 @@ pub fn filling_span(plan: Plan) -> Span? {
 }
 
 fn span_of(flows: [Int], delay: Int) -> Span? {
-  Span { first: delay, last: delay + flows.size - 1 }
+  first = try flows.find_where(flow => flow > 0)
+  last = try flows.find_last_where(flow => flow > 0)
+  Span { first: delay + first, last: delay + last }
 }
 
 pub data KeyDays { opens: Int, arrives: Int, fills: Int }
