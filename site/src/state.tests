@@ -1,4 +1,4 @@
-import test_tabs { open_tab }
+import test_tabs { BrowserTab, open_tab }
 import ./steps { enter, headline, open_page }
 
 with test_tabs
@@ -38,6 +38,21 @@ test "two tabs keep each other's entries, and neither can undo the other's" {
   for tab in [first, second] {
     expect tab.value("Volume needed") == "4000" and tab.value("Existing flow") == "1500"
   }
+}
+
+// Changes the save as another tab would, before this one has been told.
+fn save_unheard(tab: BrowserTab, from: Str, to: Str) {
+  text = tab.stored(:local, "scenario") else panic("the date was saved")
+  expect text.contains(from)
+  tab.store(:local, "scenario", text.replace(from, to), is_heard: false)
+}
+
+test "a tab that hasn't heard of a lower limit doesn't put the old one back" {
+  tab = open_page()
+  save_unheard(tab, `"limit":5000`, `"limit":4000`)
+  enter(tab, "Volume needed", "3100")
+  tab.reload()
+  expect tab.value("Flow limit in The Narrows") == "4000" and tab.value("Volume needed") == "3100"
 }
 
 test "a save that can't be read gives way to the first example" {
