@@ -55,6 +55,57 @@ test "a tab that hasn't heard of a lower limit doesn't put the old one back" {
   expect tab.value("Flow limit in The Narrows") == "4000" and tab.value("Volume needed") == "3100"
 }
 
+type Edit = field | stretch | add | remove | reorder | length | release | undo | redo
+
+fn make(tab: BrowserTab, kind: Edit) {
+  match kind {
+    :field => enter(tab, "Volume needed", "3100")
+    :stretch => enter(tab, "Seepage in The Narrows", "70")
+    :add => tab.click("Add a stretch")
+    :remove => tab.click("Remove Lignum Plains")
+    :reorder => {
+      tab.focus("Move Lignum Plains")
+      for key in ["space", "up", "space"] { tab.press(key) }
+    }
+    :length => tab.click("10 days: 40,070 ML")
+    :release => enter(tab, "Release on day 2", "5100")
+    :undo => tab.click("Undo")
+    :redo => tab.click("Redo")
+  }
+}
+
+// Opens a page that has a step to undo and one to redo.
+fn open_midway() -> BrowserTab {
+  tab = open_page()
+  enter(tab, "Volume needed", "2000")
+  tab.click("Undo")
+  tab
+}
+
+test "no kind of edit loses a save that the tab hasn't heard of, and nor does undoing it" {
+  kind = Edit.all[each(0..Edit.all.size)]
+  tab = open_midway()
+
+  // The other tab removes the first stretch, so the rest are no longer where this one saw them.
+  gorge = `{"id":1,"name":"Granite Gorge","delay":2,"seepage":40,"loss":5.0,"limit":8000},`
+  save_unheard(tab, gorge, "")
+  make(tab, kind)
+  expect not tab.is_visible("Remove Granite Gorge") and tab.is_visible("Remove Red Gum Flats")
+  expect tab.value("Seepage in The Narrows") == (if kind == :stretch { "70" } else { "60" })
+  while tab.is_enabled("Undo") { tab.click("Undo") }
+  tab.reload()
+  expect not tab.is_visible("Remove Granite Gorge") and tab.value("Volume needed") == "3000"
+}
+
+test "a release that's typed goes into the schedule as another tab left it" {
+  (day, answer) =
+    each((2, "4,000 to 5,200 ML/day for 3 days"), (5, "4,000 to 4,200 ML/day for 3 days"))
+  tab = open_page()
+  save_unheard(tab, `"least_water"`, `{"by_hand":[4000,4100,4200]}`)
+  enter(tab, "Release on day {day}", "5200")
+  expect headline(tab) == "{answer} won't work"
+}
+
 test "a save that can't be read gives way to the first example" {
   tab = open_page()
   text = tab.stored(:local, "scenario") else panic("the date was saved")
@@ -67,5 +118,9 @@ test "the calculator still works when nothing can be saved" {
   tab = open_page()
   tab.set_storage_full(true)
   enter(tab, "Existing flow", "1500")
+  expect headline(tab) == "Release 4,077 ML/day for 5 days"
+  enter(tab, "Volume needed", "4000")
+  expect tab.value("Existing flow") == "1500"
+  tab.click("Undo")
   expect headline(tab) == "Release 4,077 ML/day for 5 days"
 }
