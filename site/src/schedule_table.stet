@@ -4,6 +4,7 @@ import icons { Icon }
 import extra/data_table
 import ./answer { VerdictBadge }
 import ./plan { Plan, max_days }
+import ./river { Flow }
 import ./sheet { Row, csv_for, rows_for }
 import ./spans { key_days }
 import ./state
@@ -71,6 +72,11 @@ pub view ScheduleTable(plan: Plan) {
   </section>
 }
 
+fn set_release(day: Int, release: Flow) {
+  // Another tab may just have dropped that day.
+  state.change_schedule(it => if day <= it.size { it[day - 1] = release })
+}
+
 view Cell(row: Row, field: Str) {
   heading = Heading.from_name(field) else return
 
@@ -81,7 +87,7 @@ view Cell(row: Row, field: Str) {
       aria-label="Release on day {row.day}"
       inputmode="numeric"
       value={row.release}
-      on.change={state.change_schedule(it => it[row.day - 1] = value)}
+      on.change={set_release(row.day, value)}
     />
     :lost => "{row.lost.with_commas()}"
     :wetland => "{row.wetland.with_commas()}"

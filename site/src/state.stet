@@ -44,37 +44,50 @@ task follow_the_date {
   }
 }
 
-pub fn change(make_change: fn(edit Scenario)) {
-  var next = copy @scenario
-  make_change(edit next)
-  if next == @scenario { return }
-  @history.record(@scenario)
-  @saved.set(next)
+// This edits the newest save, which may be another tab's and not what's shown.
+pub fn change(make_change: pure fn(edit Scenario)) {
+  before = @saved.change(it => {
+    newest = copy it
+    make_change(edit it)
+    newest
+  })
+
+  if before != @scenario { @history.record(before) }
 }
 
 pub fn go_back() {
   var next = copy @scenario
-  if @history.undo(edit next) { @saved.set(next) }
+  if @history.undo(edit next) { return_to(next) }
 }
 
 pub fn go_forward() {
   var next = copy @scenario
-  if @history.redo(edit next) { @saved.set(next) }
+  if @history.redo(edit next) { return_to(next) }
 }
 
-pub fn change_stretch(id: Int, make_change: fn(edit Stretch)) {
-  at = @river.stretches.find_where(stretch => stretch.id == id) else return
-  change(it => make_change(edit it.river.stretches[at]))
+// A step of the history is a whole scenario, so it may only replace the one that's shown.
+fn return_to(step: Scenario) {
+  shown = copy @scenario
+  @saved.change(it => if it == shown { it = copy step })
 }
 
-pub fn choose(take choice: Choice) { change(it => it.choice = choice) }
+pub fn change_stretch(id: Int, make_change: pure fn(edit Stretch)) {
+  change(it => {
+    at = it.river.stretches.find_where(stretch => stretch.id == id) else return
+    make_change(edit it.river.stretches[at])
+  })
+}
 
-// Changes the schedule that's shown, which then stays as it is when the river changes.
-pub fn change_schedule(make_change: fn(edit List<Flow>)) {
-  shown = @plan else return
-  var releases: List<Flow> = shown.schedule
-  make_change(edit releases)
-  choose(:by_hand(Schedule.of(releases) else return))
+pub fn choose(choice: Choice) { change(it => it.choice = copy choice) }
+
+// Changes the chosen schedule, which then stays as it is when the river changes.
+pub fn change_schedule(make_change: pure fn(edit List<Flow>)) {
+  change(it => {
+    chosen = chosen_plan(it.river, it.need, it.choice, options_for(it.river, it.need)) else return
+    var releases: List<Flow> = chosen.schedule
+    make_change(edit releases)
+    it.choice = :by_hand(Schedule.of(releases) else return)
+  })
 }
 
 pub fn open(example: Example) { change(it => it = example.scenario(it.first_inflow)) }

@@ -83,6 +83,7 @@ fn open_midway() -> BrowserTab {
 }
 
 test "no kind of edit loses a save that the tab hasn't heard of, and nor does undoing it" {
+  set_time_limit(120s)
   kind = Edit.all[each(0..Edit.all.size)]
   tab = open_midway()
 

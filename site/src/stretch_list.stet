@@ -15,9 +15,11 @@ fn name_of(stretch: Stretch) -> Text {
 }
 
 fn reorder(move: sortable.Move<Int>) {
-  var stretches: List<Stretch> = state.river.stretches
-  move.apply(edit stretches, stretch => stretch.id)
-  state.change(it => it.river.stretches = stretches)
+  state.change(it => {
+    var stretches: List<Stretch> = it.river.stretches
+    move.apply(edit stretches, stretch => stretch.id)
+    it.river.stretches = stretches
+  })
 }
 
 pub view StretchList() {
