@@ -18,3 +18,12 @@ test "an example replaces the river but not the date, and Undo brings one's own 
   tab.click("Undo")
   expect headline(tab) == "Release 5,090 to 5,100 ML/day for 5 days"
 }
+
+test "picking an example isn't enough to lose one's own river" {
+  tab = open_page()
+  enter(tab, "Name of The Narrows", "Barmah Choke")
+  tab.click("Examples")
+  tab.click("A large lake, a month away")
+  tab.reload()
+  expect tab.is_visible("Name of Barmah Choke")
+}
