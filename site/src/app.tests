@@ -1,6 +1,6 @@
 // The figures in the page tests were worked out apart from this code, by trying releases forward.
 import sim { always }
-import test_tabs { css, open_tab }
+import test_tabs { BrowserTab, css, open_tab }
 import ./steps { enter, headline, open_page }
 
 with test_tabs
@@ -50,4 +50,50 @@ test "however the page is used, it never calls a schedule workable beside a brok
     () => tab.count(css(".breach")) == 0 or not tab.is_visible("Workable"),
     () => tab.run_random_steps(100),
   )
+}
+
+// Finds the page's buttons by going round it with Tab, so that one added later is found too.
+fn buttons_of(tab: BrowserTab) -> List<Text> {
+  var names = List<Text>()
+  tab.focus("Examples")
+  while not names.has("Examples") {
+    // Tabbing through a date's parts would take Chromium, which is much slower.
+    if tab.is_focused("Start filling on") { tab.focus("Inlet threshold") }
+    tab.press("tab")
+    if tab.count(css("button:focus")) == 1 { names.push(tab.name_of(css("button:focus"))) }
+  }
+
+  // The handles are for dragging.
+  names.filter(name => not name.starts_with("Move "))
+}
+
+test "no press loses what was typed without asking, unless it says what it takes away" {
+  set_time_limit(120s)
+  (field, text) = each(
+    ("Release on day 2", "5100"),
+    ("Volume needed", "3100"),
+    ("Flow limit in The Narrows", "5100"),
+  )
+  tab = open_page()
+  enter(tab, field, text)
+  buttons = buttons_of(tab).filter(name => name != "Undo" and name != "Remove The Narrows")
+  expect buttons.has("Longer") and buttons.has("Drop the last day")
+
+  // Tab doesn't stop at the chart's columns or the menu's items.
+  var ways: List<List<Text>> = [[css("button.column:first-of-type")]]
+  for name in buttons { ways.push([name]) }
+  tab.click("Examples")
+  for title in tab.texts(css("[role=menuitem]")) { ways.push(["Examples", title]) }
+  tab.press("escape")
+
+  save = tab.stored(:local, "scenario")
+  var losers = List<List<Text>>()
+  for presses in ways {
+    tab.store(:local, "scenario", save)
+    for target in presses { tab.click(target) }
+    tab.press("escape")
+    if not tab.is_visible(field) or tab.value(field) != text { losers.push(presses) }
+  }
+
+  expect losers == []
 }
