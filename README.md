@@ -2,7 +2,7 @@
 
 A river calculator that works upstream from what a wetland needs to the dam release that will deliver it. It's a web page with no server, written in Stet. Stet's pages are experimental, and this one has been tried only in Chromium.
 
-Enter the volume needed, the inlet's threshold and share, the existing flow, and each stretch's delay, losses and limit. The page gives a dated daily schedule, and **Play the release** shows the pulse shrinking on its way down. **Shorter** and **Longer** show what other lengths cost. You can also type over any day's release, and download a workable schedule as CSV. Your entries stay in your browser.
+Enter the volume needed, the inlet's threshold and share, the existing flow, and each stretch's delay, losses and limit. The page gives a dated daily schedule, and **Play the release** shows the pulse shrinking on its way down. **Shorter** and **Longer** show what other lengths cost. You can also type over any day's release, and download a workable schedule as CSV. Your entries stay in your browser, which keeps one river and one schedule, so the page asks before an example or another schedule replaces what you typed.
 
     stet run --watch    # serves the page, and needs Node 22.15 or later
     stet test           # a few of the tests need Chromium
@@ -92,7 +92,7 @@ It's all in site/src.
 | The state | state |
 | The views | app, toolbar, inputs, stretch_list, answer, player, scene, scenery, lesson, lengths, working, schedule_table |
 
-The page uses Stet's look, data_table, sortable, undo, menus, tooltips and icons. It leaves out these parts:
+The page uses Stet's look, data_table, sortable, undo, dialog, menus, tooltips and icons. It leaves out these parts:
 
 - data_table's grid, since only one column can be edited, and plain fields show that at a glance.
 - toasts, since Undo is always in the toolbar.

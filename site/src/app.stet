@@ -1,3 +1,4 @@
+import widgets/dialog
 import widgets/tooltips
 import ./answer { Answer, Balance, Unreachable }
 import ./inputs { RiverFields, WetlandFields }
@@ -45,6 +46,7 @@ view Page() {
         </small>
       </div>
     }
+    <dialog.ConfirmDialog/>
     <tooltips.Tooltips/>
   </main>
 }

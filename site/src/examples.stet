@@ -20,6 +20,12 @@ pub fn Example.scenario(self, first_inflow: FillDate) -> Scenario {
   Scenario { river, need: @need, first_inflow }
 }
 
+pub fn is_example(scenario: Scenario) -> Bool {
+  Example.all.any(example => {
+    example.need == scenario.need and example.scenario(scenario.first_inflow).river == scenario.river
+  })
+}
+
 fn swamp_river() -> River {
   River {
     existing: 800,

@@ -18,14 +18,16 @@ pub view LengthButtons(plan: Plan) {
     <button disabled={@longer is none} on.click={choose_length(@longer)}>
       <Icon name={icons.plus}/>"Longer"
     </button>
-    <button disabled={state.choice == :least_water} on.click={state.choose(:least_water)}>
+    <button disabled={state.choice == :least_water} on.click={_ = await state.choose(:least_water)}>
       "Use least water"
     </button>
   </div>
 }
 
-fn choose_length(option: Option?) {
-  if option is some(chosen) { state.choose(:lasting(chosen.days)) }
+action choose_length(option: Option?) {
+  skip if running
+
+  if option is some(chosen) { _ = await state.choose(:lasting(chosen.days)) }
 }
 
 // The chart goes well past the best length, and always as far as the chosen one.

@@ -47,3 +47,16 @@ test "a chosen length is judged again when the river changes" {
   enter(tab, "Flow limit in The Narrows", "4500")
   expect headline(tab) == "4,729 ML/day for 6 days won't work"
 }
+
+test "a length replaces a typed schedule only once that's agreed" {
+  tab = open_page()
+  enter(tab, "Release on day 1", "5100")
+  for (reply, answer) in [
+    ("Cancel", "5,090 to 5,100 ML/day for 5"),
+    ("Replace", "4,729 ML/day for 6"),
+  ] {
+    tab.click("Longer")
+    tab.click(reply)
+    expect headline(tab) == "Release {answer} days"
+  }
+}

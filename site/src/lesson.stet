@@ -62,9 +62,10 @@ view Comparison(compared: Contrast) {
   </small>
 }
 
-fn try_out(choice: Choice) {
-  state.choose(choice)
-  Window.focus("overview")
+action try_out(choice: Choice) {
+  skip if running
+
+  if await state.choose(choice) { Window.focus("overview") }
 }
 
 // The drawing's units are days and megaliters, so its areas are volumes.

@@ -49,3 +49,11 @@ test "each case can be tried" {
   tab.click("Try it: Short and high")
   expect headline(tab) == "Release 5,090 ML/day for 5 days"
 }
+
+test "a case that replaces a typed schedule still moves the focus to the answer" {
+  tab = open_page()
+  enter(tab, "Release on day 1", "5100")
+  tab.click("Try it: Long and gentle")
+  tab.click("Replace")
+  expect headline(tab) == "Release 3,644 ML/day for 15 days" and tab.is_focused(css("#overview"))
+}

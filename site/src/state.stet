@@ -3,7 +3,9 @@ import locale
 import storage
 import time { Date }
 import extra/undo
-import ./examples { Example }
+import widgets/dialog
+import ./contrast { contrast_for }
+import ./examples { Example, is_example }
 import ./plan { Schedule }
 import ./planner { best_of, options_for }
 import ./river { Flow, Stretch }
@@ -35,6 +37,11 @@ pub live choice = @scenario.choice
 pub live options = options_for(@river, @need)
 pub live best = best_of(@options)
 pub live plan = chosen_plan(@river, @need, @choice, @options)
+
+// "Same water, spread thin" is kept as a schedule by hand too, but nobody typed it.
+live has_typed_schedule = @choice is :by_hand(schedule)
+  and not (@best is some(best)
+    and contrast_for(@river, @need, best.days, schedule.size)?.thinned.schedule == schedule)
 
 // The page may be left open overnight, and still has to warn of a start that has passed.
 task follow_the_date {
@@ -78,8 +85,6 @@ pub fn change_stretch(id: Int, make_change: pure fn(edit Stretch)) {
   })
 }
 
-pub fn choose(choice: Choice) { change(it => it.choice = copy choice) }
-
 // Changes the chosen schedule, which then stays as it is when the river changes.
 pub fn change_schedule(make_change: pure fn(edit List<Flow>)) {
   change(it => {
@@ -90,4 +95,28 @@ pub fn change_schedule(make_change: pure fn(edit List<Flow>)) {
   })
 }
 
-pub fn open(example: Example) { change(it => it = example.scenario(it.first_inflow)) }
+// Returns false if the manager would rather keep a schedule that she typed, here or in another tab.
+pub fn choose(choice: Choice) -> Bool {
+  @saved.read_again()
+  if @has_typed_schedule and not await may_replace("your own schedule") { return false }
+  change(it => it.choice = copy choice)
+  true
+}
+
+pub action open(example: Example) {
+  skip if running
+
+  @saved.read_again()
+  has_entries = @has_typed_schedule or not is_example(@scenario)
+  if has_entries and not await may_replace("your entries with this example") { return }
+  change(it => it = example.scenario(it.first_inflow))
+}
+
+fn may_replace(what: Str) -> Bool {
+  await dialog.confirm(
+    "Replace {what}?",
+    detail: "You can undo this, but only until the page is closed or reloaded.",
+    accept: "Replace",
+    is_destructive: true,
+  )
+}

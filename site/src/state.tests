@@ -55,7 +55,7 @@ test "a tab that hasn't heard of a lower limit doesn't put the old one back" {
   expect tab.value("Flow limit in The Narrows") == "4000" and tab.value("Volume needed") == "3100"
 }
 
-type Edit = field | stretch | add | remove | reorder | length | release | undo | redo
+type Edit = field | stretch | add | remove | reorder | length | release | example | undo | redo
 
 fn make(tab: BrowserTab, kind: Edit) {
   match kind {
@@ -69,6 +69,10 @@ fn make(tab: BrowserTab, kind: Edit) {
     }
     :length => tab.click("10 days: 40,070 ML")
     :release => enter(tab, "Release on day 2", "5100")
+    :example => {
+      for target in ["Examples", "A large lake, a month away"] { tab.click(target) }
+      tab.press("escape")
+    }
     :undo => tab.click("Undo")
     :redo => tab.click("Redo")
   }
@@ -105,6 +109,14 @@ test "a release that's typed goes into the schedule as another tab left it" {
   save_unheard(tab, `"least_water"`, `{"by_hand":[4000,4100,4200]}`)
   enter(tab, "Release on day {day}", "5200")
   expect headline(tab) == "{answer} won't work"
+}
+
+test "a length doesn't replace a schedule that another tab has just typed, without asking" {
+  tab = open_page()
+  save_unheard(tab, `"least_water"`, `{"by_hand":[4000,4100,4200]}`)
+  tab.click("Longer")
+  tab.click("Cancel")
+  expect headline(tab) == "4,000 to 4,200 ML/day for 3 days won't work"
 }
 
 test "a save that can't be read gives way to the first example" {

@@ -14,6 +14,7 @@ test "an example replaces the river but not the date, and Undo brings one's own 
   enter(tab, "Release on day 1", "5100")
   tab.click("Examples")
   tab.click(title)
+  tab.click("Replace")
   expect headline(tab) == answer and tab.value("Start filling on") == "2030-03-11"
   tab.click("Undo")
   expect headline(tab) == "Release 5,090 to 5,100 ML/day for 5 days"
@@ -26,4 +27,15 @@ test "picking an example isn't enough to lose one's own river" {
   tab.click("A large lake, a month away")
   tab.reload()
   expect tab.is_visible("Name of Barmah Choke")
+}
+
+test "one example gives way to another without a question, whatever its date and length" {
+  tab = open_page()
+  tab.click("Longer")
+  for title in ["A large lake, a month away", "The same swamp in a wet spring"] {
+    tab.click("Examples")
+    tab.click(title)
+  }
+
+  expect headline(tab) == "Release 2,920 ML/day for 5 days"
 }
