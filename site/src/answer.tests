@@ -56,6 +56,13 @@ test "the page says when the river would fill the wetland by itself" {
   expect tab.has_text(css(".alert"), "would supply 3,001 ML by itself in 16 days.")
 }
 
+test "a wetland that no release can reach may still be filling by itself" {
+  tab = open_page()
+  enter(tab, "Existing flow", "3000")
+  enter(tab, "Loss in The Narrows", "100")
+  expect tab.screen().contains("would supply 3,000 ML by itself in 15 days.")
+}
+
 test "the page says when it's too late to open the dam" {
   tab = open_page()
   enter(tab, "Start filling on", "2000-01-05")
