@@ -63,6 +63,20 @@ test "a wetland that no release can reach may still be filling by itself" {
   expect tab.screen().contains("would supply 3,000 ML by itself in 15 days.")
 }
 
+test "every kind of answer says that the river is already over the inlet" {
+  (field, text, answer) = each(
+    ("Volume needed", "3000", "Release 2,271 ML/day for 6 days"),
+    ("Release on day 1", "0", "0 to 2,271 ML/day for 6 days won't work"),
+    ("Flow limit in The Narrows", "3000", "No schedule of up to 180 days fits this river"),
+    ("Seepage in The Narrows", "1000000", "No release can fill this wetland"),
+  )
+  tab = open_page()
+  enter(tab, "Existing flow", "3000")
+  enter(tab, field, text)
+  expect headline(tab) == answer
+  expect tab.screen().contains("would supply 3,000 ML by itself in 15 days.")
+}
+
 test "the page says when it's too late to open the dam" {
   tab = open_page()
   enter(tab, "Start filling on", "2000-01-05")
