@@ -15,7 +15,7 @@ pub view Answer(plan: Plan) {
     </div>
     <LengthButtons plan={plan}/>
   </div>
-  <Cautions plan={plan}/>
+  <LateStart plan={plan}/>
 }
 
 pub view VerdictBadge(is_workable: Bool) {
@@ -66,18 +66,21 @@ view Unworkable(plan: Plan) {
   for at, problem in words.problems(plan) key at { <p class="problem danger">{problem}</p> }
 }
 
-view Cautions(plan: Plan) {
-  live natural = plan.river.natural_intake()
-
+view LateStart(plan: Plan) {
   if plan.verdict == :workable and state.scenario.date_of(key_days(plan).opens) < state.today {
     <p class="alert warning">
       "The dam would have had to open already. Start filling on a later date."
     </p>
   }
+}
+
+pub view HighRiver() {
+  live natural = state.river.natural_intake()
+
   if @natural > 0 {
     <p class="alert">
-      "The river is already over the inlet, and would supply {ml(plan.need)} by itself in "
-      "{words.days(plan.need.ceil_div(@natural))}. This page counts only released water, which comes on top of that."
+      "The river is already over the inlet, and would supply {ml(state.need)} by itself in "
+      "{words.days(state.need.ceil_div(@natural))}. This page counts only released water, which comes on top of that."
     </p>
   }
 }

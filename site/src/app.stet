@@ -1,6 +1,6 @@
 import widgets/dialog
 import widgets/tooltips
-import ./answer { Answer, Balance, Unreachable }
+import ./answer { Answer, Balance, HighRiver, Unreachable }
 import ./inputs { RiverFields, WetlandFields }
 import ./lesson { Lesson }
 import ./player { Player }
@@ -23,12 +23,11 @@ view Page() {
       <Toolbar/>
     </header>
     <section id="overview" class="panel overview" tabindex="-1" aria-label="The answer">
+      if state.plan is some(plan) { <Answer plan={plan}/> } else { <Unreachable/> }
+      <HighRiver/>
       if state.plan is some(plan) {
-        <Answer plan={plan}/>
         <Player plan={plan}/>
         <Balance total={plan.total}/>
-      } else {
-        <Unreachable/>
       }
     </section>
     <div class="entries">
