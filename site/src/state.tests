@@ -1,4 +1,4 @@
-import test_tabs { BrowserTab, open_tab }
+import test_tabs { BrowserTab, css, open_tab }
 import ./steps { enter, headline, open_page }
 
 with test_tabs
@@ -119,12 +119,16 @@ test "a length doesn't replace a schedule that another tab has just typed, witho
   expect headline(tab) == "4,000 to 4,200 ML/day for 3 days won't work"
 }
 
-test "a save that can't be read gives way to the first example" {
+test "a save that can't be read gives way to the first example, and the page says so" {
   tab = open_page()
   text = tab.stored(:local, "scenario") else panic("the date was saved")
   tab.store(:local, "scenario", text.replace(`"need":3000`, `"need":-5`))
   tab.reload()
   expect tab.value("Volume needed") == "3000" and tab.value("Start filling on") != "2030-03-11"
+  expect tab.texts(css(".alert"))
+    == ["Your saved entries couldn't be read, so this is an example river, and not yours."]
+  enter(tab, "Volume needed", "4000")
+  expect tab.count(css(".alert")) == 0
 }
 
 test "the calculator still works when nothing can be saved" {
