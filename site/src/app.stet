@@ -23,6 +23,11 @@ view Page() {
       <Toolbar/>
     </header>
     <section id="overview" class="panel overview" tabindex="-1" aria-label="The answer">
+      if state.is_save_unreadable {
+        <p class="alert warning">
+          "Your saved entries couldn't be read, so this is an example river, and not yours."
+        </p>
+      }
       if state.plan is some(plan) { <Answer plan={plan}/> } else { <Unreachable/> }
       <HighRiver/>
       if state.plan is some(plan) {

@@ -27,6 +27,7 @@ live starter = Example.swamp.scenario(@opened_on.plus_days(days_of_notice) else 
 // The history is dropped when another tab saves, or Undo would erase that tab's work.
 live saved = storage.slot("scenario", @starter, on.outside_change: @history.clear())
 
+pub live is_save_unreadable = @saved.is_unreadable
 pub live can_undo = @history.can_undo()
 pub live can_redo = @history.can_redo()
 
