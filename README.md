@@ -36,7 +36,7 @@ These are proved too, for every river within the caps above.
 
 - The pulse never grows on its way down, and the wetland never drains the river to below its inlet.
 - A release is credited with the inlet's share of its own water above the threshold, rounded down, and so never with any of the existing flow's.
-- The daily toll is the largest release that puts nothing in the wetland. "Same water, spread thin" releases as much as the short schedule, over as long as the gentle one.
+- The daily toll is the largest release that puts nothing in the wetland. "Same water, spread thin" releases as much as the short schedule, over as long as the gentle one and on the same river. There is such a comparison whenever a longer release is possible.
 
 **The schedule** (upstream, planner, scenario, completeness)
 

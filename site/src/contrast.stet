@@ -20,6 +20,13 @@ pub fn contrast_for(river: River, need: Need, best: Days, chosen: Days) -> Contr
   claim if result is some(compared) {
     compared.thinned.total.released == compared.brisk.total.released
       and compared.thinned.schedule.size == compared.gentle.schedule.size
+      and compared.thinned.river == river
+      and compared.thinned.need == need
+  }
+
+  // There's a comparison whenever a longer release is possible.
+  claim if best < min(need, max_days) and even_plan(river, need, best) is not none {
+    result is not none
   }
 
   days = if chosen > best { chosen } else { min(min(3 * best, max_days), need) }

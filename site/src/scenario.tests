@@ -26,3 +26,7 @@ test "a chosen length is kept even though it breaks a limit" {
   expect schedule_for(river, :least_water) == [576, 576, 576]
   expect schedule_for(river, :lasting(1)) == [582]
 }
+
+test "whatever can be entered is read back from its save" (scenario: Scenario) {
+  expect json.try_decode<Scenario>(json.encode(scenario)) == scenario
+}
