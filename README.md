@@ -9,6 +9,16 @@ Enter the volume needed, the inlet's threshold and share, the existing flow, and
     stet prove
     stet release        # writes the site to site/dist
 
+## Open questions
+
+The brief doesn't settle these, or the model below.
+
+1. **Should a release that had to start before today be offered?** It gets a warning, but is still "Workable", and its file doesn't carry the warning. The page could refuse the file, but then one that's under way couldn't be downloaded again.
+2. **Should a refused entry stop a download?** Type a limit as "4 500" and go straight to Download CSV. A notice says that it isn't valid, and the file is made for the old limit. The download could wait for a second press.
+3. **Is "Least water" right for the best even schedule?** On the first example, an uneven one saves 6 ML of 25,450 through rounding. With no seepage and the river over the inlet, rounding also picks the length, such as 13 days in place of 10 to save 1 ML. The page could prefer the shortest within some margin.
+4. **Should the page keep more?** It keeps one river, and a reload loses Undo and any entry that's still being typed. It could keep named rivers, and drafts.
+5. **Is the page meant to be printed?** A print has only the table's current page, 25 days at first, and the page's dates have no year. The file has every day, and the years.
+
 ## The model
 
 The brief left these open, and a water manager should check that they suit her river.
