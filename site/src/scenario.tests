@@ -27,6 +27,20 @@ test "a chosen length is kept even though it breaks a limit" {
   expect schedule_for(river, :lasting(1)) == [582]
 }
 
+test "a real save is read" {
+  text = `{"river":{"existing":200,"stretches":[`
+    + `{"id":1,"name":"Upper","delay":1,"seepage":100,"loss":10.0,"limit":2000},`
+    + `{"id":2,"name":"Lower","delay":2,"seepage":50,"loss":20.0,"limit":1100}],`
+    + `"inlet":{"threshold":500,"share":50.0}},`
+    + `"need":380,"first_inflow":"2030-03-11","choice":{"by_hand":[1100,0]}}`
+  expect json.try_decode<Scenario>(text) == Scenario {
+    river: creek(),
+    need: 380,
+    first_inflow: Date { year: 2030, month: 3, day: 11 },
+    choice: :by_hand([1100, 0]),
+  }
+}
+
 test "whatever can be entered is read back from its save" (scenario: Scenario) {
   expect json.try_decode<Scenario>(json.encode(scenario)) == scenario
 }
