@@ -1,5 +1,5 @@
 import test_tabs { BrowserTab, css }
-import ./steps { enter, headline, open_page }
+import ./steps { download_lines, enter, headline, open_page }
 
 with test_tabs
 
@@ -29,12 +29,6 @@ test "only a workable schedule can be downloaded" {
   expect lines[5] == "5,2030-03-05,5090,1890,600,2600,2030-03-15,4000,"
   tab.click("Shorter")
   expect tab.is_disabled("Download CSV") and cells(tab, 1)[8] == "Over a limit"
-}
-
-fn download_lines(tab: BrowserTab) -> List<Text> {
-  tab.click("Download CSV")
-  files = tab.downloads()
-  files[files.size - 1].text().replace(`"`, "").lines().map(line => Text(line))
 }
 
 test "the file has every day of an uneven schedule, in order, across a leap day" {

@@ -22,3 +22,17 @@ pub fn enter_schedule(tab: BrowserTab, releases: [Int]) {
 }
 
 pub fn headline(tab: BrowserTab) -> Text { tab.texts(css(".answer h2")).join("") }
+
+// Presses Download CSV, which has to make one file.
+pub fn download_lines(tab: BrowserTab) -> List<Text> {
+  before = tab.downloads().size
+  tab.click("Download CSV")
+  files = tab.downloads()
+  expect files.size == before + 1
+  files[before].text().replace(`"`, "").lines().map(line => Text(line))
+}
+
+// Downloads a file, and returns one of its columns without the heading.
+pub fn download_column(tab: BrowserTab, column: Int) -> List<Text> {
+  download_lines(tab)[1..].map(line => Text(line.split(',').list()[column]))
+}
