@@ -1,5 +1,5 @@
-import test_tabs { BrowserTab, css }
-import ./steps { download_column, open_page }
+import test_tabs { BrowserTab, css, open_blank_tab }
+import ./steps { download_column, enter, open_page }
 
 with test_tabs
 
@@ -29,4 +29,95 @@ test "a release that isn't valid gets no file, until it's put back" {
 
   expect tab.value("Release on day 2") == "5090"
   expect download_column(tab, 2) == ["5090", "5090", "5090", "5090", "5090"]
+}
+
+// Finds the entries' and the table's fields by going round the page with Tab, so that one added
+// later is found too. A name is left out, since any text will do for one, and it isn't in the file.
+fn fields_of(tab: BrowserTab) -> List<Text> {
+  var names = List<Text>()
+  tab.focus("Examples")
+  loop {
+    // Tabbing through a date's parts would take Chromium, which is much slower.
+    if tab.is_focused("Start filling on") { tab.focus("Inlet threshold") } else { tab.press("tab") }
+    if tab.is_focused("Examples") {
+      return names.filter(name => not name.starts_with("Name of "))
+    }
+
+    field = css("input:focus:not([type=range])")
+    if tab.count(field) == 1 { names.push(tab.name_of(field)) }
+  }
+}
+
+test "no field that's blank or out of range gets a file, and each is named" {
+  set_time_limit(120s)
+  (has_entered, is_blank) = (each(false, true), each(false, true))
+  tab = open_page()
+  fields = fields_of(tab)
+  expect fields.size == tab.count(css("input:not([type=range], [maxlength])"))
+  for field in fields {
+    out_of_range = if field == "Start filling on" { "0203-03-11" } else { "1000001" }
+    tab.type(field, if is_blank { "" } else { out_of_range })
+    if has_entered { tab.press("enter") }
+    tab.click("Download CSV")
+    expect_no_file(tab, field)
+  }
+
+  expect download_column(tab, 2) == ["5090", "5090", "5090", "5090", "5090"]
+}
+
+type Press = click | double_click | tap | focus_and_click | click_alone
+
+fn open_with_touch() -> BrowserTab {
+  tab = open_blank_tab()
+  tab.add_touch_screen()
+  tab.visit("/")
+  tab
+}
+
+// The last two are how software presses a button, as for someone who controls the page by voice.
+fn press_download(tab: BrowserTab, press: Press) {
+  if press == :focus_and_click { tab.focus("Download CSV") }
+  match press {
+    :click => tab.click("Download CSV")
+    :double_click => tab.double_click("Download CSV")
+    :tap => tab.tap("Download CSV")
+    :focus_and_click | :click_alone => tab.fire_event("Download CSV", "click")
+  }
+}
+
+test "however Download CSV is pressed, text that isn't valid stops that press and no other" {
+  set_time_limit(120s)
+  press = Press.all[each(0..Press.all.size)]
+  tab = open_with_touch()
+  for (field, has_entered) in [("Flow limit in The Narrows", false), ("Release on day 2", true)] {
+    tab.type(field, "4 500")
+    if has_entered { tab.press("enter") }
+    press_download(tab, press)
+    expect_no_file(tab, field)
+  }
+
+  expect tab.value("Release on day 2") == "5090"
+  press_download(tab, press)
+  expect not tab.downloads().is_empty() and not tab.screen().contains("No file was made")
+}
+
+test "however Download CSV is pressed, a valid entry that's still being typed is in the file" {
+  set_time_limit(120s)
+  press = Press.all[each(0..Press.all.size)]
+  tab = open_with_touch()
+  enter(tab, "Release on day 2", "5 100")
+  tab.type("Release on day 2", "5100")
+  press_download(tab, press)
+  expect not tab.downloads().is_empty()
+  for file in tab.downloads() { expect file.text().contains(",5100,1893,602,2605,") }
+}
+
+test "a field that was left, and so put back, doesn't stop a later press" {
+  (left_for, is_by_key) = (each("Existing flow", "Download CSV"), each(false, true))
+  tab = open_page()
+  tab.type("Release on day 1", "5100 ML")
+  tab.focus(left_for)
+  expect tab.value("Release on day 1") == "5090"
+  if is_by_key { tab.press_in("Download CSV", "enter") } else { tab.click("Download CSV") }
+  expect tab.downloads().size == 1
 }
