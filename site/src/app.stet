@@ -1,6 +1,7 @@
 import widgets/dialog
 import widgets/tooltips
 import ./answer { Answer, Balance, HighRiver, Unreachable }
+import ./entry
 import ./inputs { RiverFields, WetlandFields }
 import ./lesson { Lesson }
 import ./player { Player }
@@ -10,11 +11,11 @@ import ./stretch_list { StretchList }
 import ./toolbar { Toolbar }
 import ./working { Working }
 
-// No handler can offer a file except through the one function that refuses an unworkable schedule.
+// No handler can offer a file except through the one function that checks the entries and verdict.
 claim never uses Files.download except [schedule_table.download]
 
 view Page() {
-  <main class="page">
+  <main class="page" on.focusout={entry.check_fields()}>
     <header class="masthead">
       <hgroup>
         <h1>"Water for the Wetland"</h1>

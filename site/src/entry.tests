@@ -89,14 +89,20 @@ test "however Download CSV is pressed, text that isn't valid stops that press an
   set_time_limit(120s)
   press = Press.all[each(0..Press.all.size)]
   tab = open_with_touch()
-  for (field, has_entered) in [("Flow limit in The Narrows", false), ("Release on day 2", true)] {
-    tab.type(field, "4 500")
-    if has_entered { tab.press("enter") }
-    press_download(tab, press)
-    expect_no_file(tab, field)
+  for has_entered in [false, true] {
+    for field in ["Flow limit in The Narrows", "Release on day 2"] {
+      before = tab.value(field)
+      tab.type(field, "4 500")
+      if has_entered { tab.press("enter") }
+      press_download(tab, press)
+      expect_no_file(tab, field)
+
+      // The page puts the field back only once it has been left.
+      if press == :click_alone { enter(tab, field, before) }
+      expect tab.value(field) == before
+    }
   }
 
-  expect tab.value("Release on day 2") == "5090"
   press_download(tab, press)
   expect not tab.downloads().is_empty() and not tab.screen().contains("No file was made")
 }
@@ -105,9 +111,13 @@ test "however Download CSV is pressed, a valid entry that's still being typed is
   set_time_limit(120s)
   press = Press.all[each(0..Press.all.size)]
   tab = open_with_touch()
-  enter(tab, "Release on day 2", "5 100")
+  is_correction = each(false, true)
+  if is_correction { enter(tab, "Release on day 2", "5 100") }
   tab.type("Release on day 2", "5100")
   press_download(tab, press)
+
+  // A field stays marked as not valid until it's entered or left, and a click alone does neither.
+  if is_correction and press == :click_alone { return expect_no_file(tab, "Release on day 2") }
   expect not tab.downloads().is_empty()
   for file in tab.downloads() { expect file.text().contains(",5100,1893,602,2605,") }
 }
@@ -120,4 +130,22 @@ test "a field that was left, and so put back, doesn't stop a later press" {
   expect tab.value("Release on day 1") == "5090"
   if is_by_key { tab.press_in("Download CSV", "enter") } else { tab.click("Download CSV") }
   expect tab.downloads().size == 1
+}
+
+test "nor does it stop a press by software, once the focus has been elsewhere" {
+  tab = open_page()
+  tab.type("Release on day 1", "5100 ML")
+  tab.focus("Existing flow")
+  press_download(tab, :focus_and_click)
+  expect tab.downloads().size == 1
+}
+
+test "on a phone, the field's own notice neither takes the press nor hides the reason" {
+  tab = open_with_touch()
+  tab.resize(390, 800)
+  tab.type("Flow limit in The Narrows", "4 500")
+  press_download(tab, each(Press.click, Press.tap))
+  expect_no_file(tab, "Flow limit in The Narrows")
+  reason = tab.bounding_box(css("#no-file"))
+  expect 0.0 <= reason.y and reason.y + reason.height <= tab.bounding_box(css("#notices")).y
 }

@@ -16,6 +16,7 @@ pub view WetlandFields() {
       "Start filling on"
       <input
         type="date"
+        aria-label="Start filling on"
         value={state.scenario.first_inflow}
         on.change={state.change(it => it.first_inflow = value)}
       />

@@ -3,6 +3,7 @@ import browser
 import icons { Icon }
 import extra/data_table
 import ./answer { VerdictBadge }
+import ./entry
 import ./plan { Plan, max_days }
 import ./river { Flow }
 import ./sheet { Row, csv_for, rows_for }
@@ -25,8 +26,18 @@ table Heading | label: Str {
   note        | "Note"
 }
 
+// This is the field whose text stopped the last press of Download CSV.
+var stopped_by: Text? = none
+
 fn download() {
+  claim before Files.download(_) { last entry.finish returned none }
   claim before Files.download(_) { last csv_for returned some(_) }
+
+  @stopped_by = await entry.finish()
+  if @stopped_by is not none {
+    Window.scroll_into_view("no-file")
+    return
+  }
 
   plan = state.plan else return
   text = csv_for(state.scenario, plan) else return
@@ -43,10 +54,22 @@ pub view ScheduleTable(plan: Plan) {
     <header class="row">
       <h2>"The daily schedule"</h2>
       <VerdictBadge is_workable={plan.verdict == :workable}/>
-      <button class="end" disabled={plan.verdict != :workable} on.click={download()}>
+      // A double click is one press, or its second half would find the field put back.
+      <button
+        class="end download"
+        disabled={plan.verdict != :workable}
+        on.mousedown={if event.click_count == 1 { entry.check_fields() }}
+        on.keydown={entry.check_fields()}
+        on.click={if event.click_count <= 1 or @stopped_by is none { await download() }}
+      >
         <Icon name={icons.download}/>"Download CSV"
       </button>
     </header>
+    if @stopped_by is some(field) {
+      <p id="no-file" class="alert danger" role="alert">
+        "No file was made, because what you entered for “{field}” wasn't valid."
+      </p>
+    }
     <p class="lede">
       "Each row follows one day's release, in megaliters. Type over a release to try a schedule of your own."
     </p>
