@@ -1,4 +1,5 @@
 import test_tabs { BrowserTab, css, open_tab }
+import time { Date }
 
 // Opens Brolga Swamp, to start filling on Monday 11 March 2030.
 pub fn open_page() -> BrowserTab {
@@ -35,4 +36,12 @@ pub fn download_lines(tab: BrowserTab) -> List<Text> {
 // Downloads a file, and returns one of its columns without the heading.
 pub fn download_column(tab: BrowserTab, column: Int) -> List<Text> {
   download_lines(tab)[1..].map(line => Text(line.split(',').list()[column]))
+}
+
+// A test's clock starts on Monday 1 March 2027, and the first example's water takes 10 days.
+pub fn open_to_fill_in(days: Int) -> BrowserTab {
+  tab = open_tab("/")
+  start = Date { year: 2027, month: 3, day: 1 }.plus_days(days) else panic("that's near today")
+  enter(tab, "Start filling on", "{start}")
+  tab
 }
