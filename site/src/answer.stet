@@ -3,6 +3,7 @@ import icons { Icon }
 import ./lengths { LengthButtons }
 import ./passage { Ledger }
 import ./plan { Plan, max_days }
+import ./sheet { is_late }
 import ./spans { key_days }
 import ./state
 import ./words { ml }
@@ -67,7 +68,7 @@ view Unworkable(plan: Plan) {
 }
 
 view LateStart(plan: Plan) {
-  if plan.verdict == :workable and state.scenario.date_of(key_days(plan).opens) < state.today {
+  if is_late(state.scenario, plan, state.today) {
     <p class="alert warning">
       "The dam would have had to open already. Start filling on a later date."
     </p>

@@ -40,14 +40,14 @@ fn download() {
   }
 
   plan = state.plan else return
-  text = csv_for(state.scenario, plan) else return
+  text = csv_for(state.scenario, plan, state.today) else return
   Files.download(File([text], "release-{state.scenario.date_of(key_days(plan).opens)}.csv"))
 }
 
 pub view ScheduleTable(plan: Plan) {
   live columns =
     Heading.all.map(heading => data_table.column(heading.name, heading.label, sortable: false))
-  live rows = rows_for(state.scenario, plan)
+  live rows = rows_for(state.scenario, plan, state.today)
   live table = data_table.table(@rows, row => "{row.day}", @columns)
 
   <section class="panel schedule">

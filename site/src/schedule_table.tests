@@ -181,3 +181,14 @@ test "the headline's dates give their years, and the table's don't" {
   expect tab.texts(css(".dates strong")) == ["Tue 22 Oct 2030", "Fri 1 Nov 2030", "Tue 29 Apr 2031"]
   expect cells(tab, 1)[1] == "Tue 22 Oct"
 }
+
+// The page looks at the clock once a minute, and the reload has it do so at half past each.
+test "a file that's made just after midnight goes by the new date, and so do the warnings" {
+  tab = open_to_fill_in(10)
+  wait(30s)
+  tab.reload()
+  wait(15h - 20s)
+  expect late_warnings(tab) == [false, false]
+  expect download_column(tab, 8) == ["Date has passed", "", "", "", ""]
+  expect late_warnings(tab) == [true, true]
+}

@@ -4,8 +4,9 @@ import fields
 import time { Date }
 import ./passage { left_at, yield_of }
 import ./plan { Plan, fits, overflows }
-import ./river { Flow }
+import ./river { Flow, River }
 import ./scenario { Scenario }
+import ./spans { key_days }
 
 // `day` counts from 1.
 pub data Row {
@@ -51,18 +52,35 @@ pub spec fn is_row_of(scenario: Scenario, plan: Plan, at: Int, row: Row) -> Bool
     }
 }
 
-// An operator who follows the rows of a file breaks no limit, and fills the wetland.
-pub proof fn file_is_safe_to_follow(scenario: Scenario, plan: Plan) {
-  require csv_for(scenario, plan) is not none
+// A row has the most serious note that's true of it, and otherwise none.
+pub spec fn is_noted(river: River, today: Date, row: Row) -> Bool {
+  if not fits(river, row.release) { return row.note == "Over a limit" }
+  if row.release > 0 and row.leaves < today { return row.note == "Date has passed" }
+  row.note == (if row.at_inlet <= river.inlet.threshold { "Too low" } else { "" })
+}
 
-  spec rows = rows_for(scenario, plan)
+// An operator who follows the rows of a file breaks no limit, and fills the wetland.
+pub proof fn file_is_safe_to_follow(scenario: Scenario, plan: Plan, today: Date) {
+  require csv_for(scenario, plan, today) is not none
+
+  spec rows = rows_for(scenario, plan, today)
   claim every row in rows { fits(plan.river, row.release) }
   claim rows.sum(row => row.wetland) >= plan.need
 }
 
-pub fn rows_for(scenario: Scenario, plan: Plan) -> List<Row> {
+// Says whether a workable schedule gets the warning of a late start.
+pub fn is_late(scenario: Scenario, plan: Plan, today: Date) -> Bool {
+  claim result
+    == (plan.verdict == :workable
+      and any row in rows_for(scenario, plan, today) { row.note == "Date has passed" })
+
+  plan.verdict == :workable and scenario.date_of(key_days(plan).opens) < today
+}
+
+pub fn rows_for(scenario: Scenario, plan: Plan, today: Date) -> List<Row> {
   claim result.size == plan.schedule.size
   claim every at, row in result { is_row_of(scenario, plan, at, row) }
+  claim every row in result { is_noted(plan.river, today, row) }
 
   List.filled_by(plan.days.size, at => row_for(scenario, plan, at))
 }
@@ -93,13 +111,13 @@ table note_for(is_over_limit: Bool, is_over_inlet: Bool) -> Str {
 }
 
 // A file doesn't carry the page's warnings, so there's none for a schedule that won't work.
-pub fn csv_for(scenario: Scenario, plan: Plan) -> Text? {
+pub fn csv_for(scenario: Scenario, plan: Plan, today: Date) -> Text? {
   claim (result is none) == (plan.verdict != :workable)
 
   if plan.verdict != :workable { return none }
   var writer = csv.Writer.for_people(',')
   writer.write_header<Row>()
-  for row in rows_for(scenario, plan) {
+  for row in rows_for(scenario, plan, today) {
     writer.write_record(row) catch _ { panic("a Row fits its own header") }
   }
 

@@ -2,6 +2,8 @@ import ./planner { even_plan }
 import ./samples { creek }
 import ./slow_river { Sketch, Small, Smalls, flooded, run_river, schedule_of }
 
+const long_before = Date { year: 2030, month: 1, day: 1 }
+
 fn scenario_for(plan: Plan) -> Scenario {
   Scenario {
     river: plan.river,
@@ -21,6 +23,7 @@ test "doing what a file says fills the wetland on its dates, and floods nothing"
   need: Small,
   sizes: Smalls,
   is_by_hand: Bool,
+  lateness: Small,
 ) {
   river = sketch.river()
   plan = if is_by_hand {
@@ -29,7 +32,9 @@ test "doing what a file says fills the wetland on its dates, and floods nothing"
     even_plan(river, need + 1, sizes.size) else panic("a sketch's inlet can be reached")
   }
 
-  text = csv_for(scenario_for(plan), plan) else return
+  // Today is anything from a week before the dam's first day to well after its last.
+  today = scenario_for(plan).date_of(lateness / 2 - 7)
+  text = csv_for(scenario_for(plan), plan, today) else return
   var rows = csv.rows(text, ',')
   _ = rows.remove(0)
   expect rows.size == sizes.size
@@ -40,7 +45,7 @@ test "doing what a file says fills the wetland on its dates, and floods nothing"
   opened = day_number(rows[0][1])
   var filled = 0
   for at, row in rows {
-    [day, leaves, release, lost, wetland, downstream, arrives, at_inlet, _] =
+    [day, leaves, release, lost, wetland, downstream, arrives, at_inlet, note] =
       row else panic("a row has nine cells")
     expect number(day) == at + 1 and day_number(leaves) == opened + at
     expect number(release) == number(lost) + number(wetland) + number(downstream)
@@ -48,20 +53,23 @@ test "doing what a file says fills the wetland on its dates, and floods nothing"
     filled += number(wetland)
     expect evening.filled == filled and evening.gauges.last() == number(at_inlet)
     expect number(at_inlet) == river.existing + number(release) - number(lost)
+    expect (note == "Date has passed")
+      == (number(release) > 0 and day_number(leaves) < today.day_number())
   }
 
   expect filled >= need + 1
+  expect is_late(scenario_for(plan), plan, today) == text.contains("Date has passed")
 }
 
 // The creek is exactly at its threshold with a release of 574 ML, and at a limit with 1,101.
 test "a row's note changes just past the threshold, and just past a limit" {
   plan = Plan(creek(), 1, [574, 575, 1101, 1102])
-  expect rows_for(scenario_for(plan), plan).map(row => (row.at_inlet, row.note))
+  expect rows_for(scenario_for(plan), plan, long_before).map(row => (row.at_inlet, row.note))
     == [(500, "Too low"), (501, ""), (880, ""), (880, "Over a limit")]
 }
 
 test "there's no file for a schedule that falls short, or for one that's over a limit" {
   for plan in [Plan(creek(), 191, [1100]), Plan(creek(), 190, [1102])] {
-    expect csv_for(scenario_for(plan), plan) is none
+    expect csv_for(scenario_for(plan), plan, long_before) is none
   }
 }
