@@ -55,7 +55,9 @@ view Workable(plan: Plan) {
   </p>
 }
 
-view DateOf(day: Int) { <strong>{words.date(state.scenario.date_of(day))}</strong> }
+view DateOf(day: Int) {
+  <strong>{words.date_with_year(state.scenario.date_of(day))}</strong>
+}
 
 view Unworkable(plan: Plan) {
   if state.best is none and state.choice is not :by_hand(_) {
@@ -67,7 +69,7 @@ view Unworkable(plan: Plan) {
   for at, problem in words.problems(plan) key at { <p class="problem danger">{problem}</p> }
 }
 
-view LateStart(plan: Plan) {
+pub view LateStart(plan: Plan) {
   if is_late(state.scenario, plan, state.today) {
     <p class="alert warning">
       "The dam would have had to open already. Start filling on a later date."

@@ -86,7 +86,7 @@ test "the page says when it's too late to open the dam" {
 test "the dam can open today, but not yesterday" {
   tab = open_tab("/")
   in_six_weeks = Date.parse(tab.value("Start filling on")) else panic("the field has a date")
-  for (days_away, warnings) in [(10, 0), (9, 1)] {
+  for (days_away, warnings) in [(10, 0), (9, 2)] {
     start = in_six_weeks.plus_days(days_away - 42) else panic("that's near today")
     enter(tab, "Start filling on", "{start}")
     expect tab.count(css(".alert")) == warnings
@@ -151,7 +151,7 @@ test "a release isn't credited with a part of a megaliter that the existing flow
 test "the dates leave out the days that release, bring or deliver nothing" {
   tab = open_page()
   enter_schedule(tab, [0, 100, 5090, 5090, 5090, 5090, 5090, 2040, 0])
-  expect tab.texts(css(".dates strong")) == ["Sat 2 Mar", "Wed 13 Mar", "Sun 17 Mar"]
+  expect tab.texts(css(".dates strong")) == ["Sat 2 Mar 2030", "Wed 13 Mar 2030", "Sun 17 Mar 2030"]
   expect tab.texts(css(".readout dd"))[0] == "Wed 13 Mar"
   tab.click("Download CSV")
   expect tab.downloads()[0].name == "release-2030-03-02.csv"
@@ -163,7 +163,7 @@ test "it isn't too late if the days that have passed release nothing" {
   start = in_six_weeks.plus_days(9 - 42) else panic("that's near today")
   enter(tab, "Start filling on", "{start}")
   tab.click("Add a day")
-  expect tab.count(css(".alert")) == 1
+  expect tab.count(css(".alert")) == 2
   enter(tab, "Release on day 1", "0")
   expect tab.is_enabled("Download CSV") and tab.count(css(".alert")) == 0
 }

@@ -9,7 +9,7 @@ test "the page opens on a worked answer whose water adds up" {
   tab = open_page()
   expect tab.texts(css(".answer .badge")) == ["Workable", "Least water"]
   expect headline(tab) == "Release 5,090 ML/day for 5 days"
-  expect tab.texts(css(".dates strong")) == ["Fri 1 Mar", "Mon 11 Mar", "Fri 15 Mar"]
+  expect tab.texts(css(".dates strong")) == ["Fri 1 Mar 2030", "Mon 11 Mar 2030", "Fri 15 Mar 2030"]
   expect tab.texts(css(".balance dd")) == ["25,450 ML", "9,450 ML", "3,000 ML", "13,000 ML"]
   expect tab.count(css(".alert")) == 0
 }

@@ -2,7 +2,7 @@
 import browser
 import icons { Icon }
 import extra/data_table
-import ./answer { VerdictBadge }
+import ./answer { LateStart, VerdictBadge }
 import ./entry
 import ./plan { Plan, max_days }
 import ./river { Flow }
@@ -39,6 +39,7 @@ fn download() {
     return
   }
 
+  state.update_today()
   plan = state.plan else return
   text = csv_for(state.scenario, plan, state.today) else return
   Files.download(File([text], "release-{state.scenario.date_of(key_days(plan).opens)}.csv"))
@@ -70,6 +71,7 @@ pub view ScheduleTable(plan: Plan) {
         "No file was made, because what you entered for “{field}” wasn't valid."
       </p>
     }
+    <LateStart plan={plan}/>
     <p class="lede">
       "Each row follows one day's release, in megaliters. Type over a release to try a schedule of your own."
     </p>

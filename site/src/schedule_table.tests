@@ -106,7 +106,7 @@ test "one day that's typed too high spoils the schedule, until it's dropped" {
 test "a schedule of one's own stays put when the river changes" {
   tab = open_page()
   tab.click("Add a day")
-  expect tab.has_text(css(".dates"), "has 3,600 ML by the end of Sat 16 Mar.")
+  expect tab.has_text(css(".dates"), "has 3,600 ML by the end of Sat 16 Mar 2030.")
   enter(tab, "Existing flow", "300")
   expect tab.texts(css(".problem")) == ["The wetland gets 2,400 ML, which is 600 ML short."]
 }

@@ -7,6 +7,7 @@ import ./plan { Plan, fits, overflows }
 import ./river { Flow, River }
 import ./scenario { Scenario }
 import ./spans { key_days }
+import ./timeline { flow_at }
 
 // `day` counts from 1.
 pub data Row {
@@ -74,7 +75,22 @@ pub fn is_late(scenario: Scenario, plan: Plan, today: Date) -> Bool {
     == (plan.verdict == :workable
       and any row in rows_for(scenario, plan, today) { row.note == "Date has passed" })
 
-  plan.verdict == :workable and scenario.date_of(key_days(plan).opens) < today
+  if plan.verdict != :workable { return false }
+  opens = key_days(plan).opens
+  spec rows = rows_for(scenario, plan, today)
+  prove 0 <= opens < plan.schedule.size and plan.schedule[opens] > 0
+  prove every at in 0..opens {
+    flow_at(plan, 0, at) == plan.river.existing + plan.schedule[at]
+  }
+
+  prove every at in 0..opens { plan.schedule[at] == 0 }
+  prove every at, row in rows { row.leaves == scenario.date_of(at) }
+  prove every at, row in rows {
+    (row.note == "Date has passed") == (plan.schedule[at] > 0 and scenario.date_of(at) < today)
+  }
+
+  prove every at in opens..rows.size { scenario.date_of(opens) <= scenario.date_of(at) }
+  scenario.date_of(opens) < today
 }
 
 pub fn rows_for(scenario: Scenario, plan: Plan, today: Date) -> List<Row> {
@@ -82,35 +98,39 @@ pub fn rows_for(scenario: Scenario, plan: Plan, today: Date) -> List<Row> {
   claim every at, row in result { is_row_of(scenario, plan, at, row) }
   claim every row in result { is_noted(plan.river, today, row) }
 
-  List.filled_by(plan.days.size, at => row_for(scenario, plan, at))
+  List.filled_by(plan.days.size, at => row_for(scenario, plan, today, at))
 }
 
-fn row_for(scenario: Scenario, plan: Plan, at: Size) -> Row {
-  claim is_row_of(scenario, plan, at, result)
+fn row_for(scenario: Scenario, plan: Plan, today: Date, at: Size) -> Row {
+  claim is_row_of(scenario, plan, at, result) and is_noted(plan.river, today, result)
 
   river = plan.river
   day = plan.days[at]
   at_inlet = river.existing + day.flows[river.stretches.size]
+  leaves = scenario.date_of(at)
+  release = plan.schedule[at]
+  is_past = release > 0 and leaves < today
   Row {
     day: at + 1,
-    leaves: scenario.date_of(at),
-    release: plan.schedule[at],
+    leaves,
+    release,
     lost: day.ledger.lost,
     wetland: day.ledger.wetland,
     downstream: day.ledger.downstream,
     arrives: scenario.date_of(at + river.travel_days()),
     at_inlet,
-    note: note_for(overflows(river, day), at_inlet > river.inlet.threshold),
+    note: note_for(overflows(river, day), is_past, at_inlet > river.inlet.threshold),
   }
 }
 
-table note_for(is_over_limit: Bool, is_over_inlet: Bool) -> Str {
-  true  | _     => "Over a limit"
-  false | false => "Too low"
-  false | true  => ""
+table note_for(is_over_limit: Bool, is_past: Bool, is_over_inlet: Bool) -> Str {
+  true  | _     | _     => "Over a limit"
+  false | true  | _     => "Date has passed"
+  false | false | false => "Too low"
+  false | false | true  => ""
 }
 
-// A file doesn't carry the page's warnings, so there's none for a schedule that won't work.
+// A file doesn't carry the page's verdict, so there's none for a schedule that won't work.
 pub fn csv_for(scenario: Scenario, plan: Plan, today: Date) -> Text? {
   claim (result is none) == (plan.verdict != :workable)
 

@@ -48,9 +48,11 @@ live has_typed_schedule = @choice is :by_hand(schedule)
 task follow_the_date {
   loop {
     await sleep(1m)
-    @today = read_date()
+    update_today()
   }
 }
+
+pub fn update_today() { @today = read_date() }
 
 // This edits the newest save, which may be another tab's and not what's shown.
 pub fn change(make_change: pure fn(edit Scenario)) {

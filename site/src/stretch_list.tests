@@ -6,7 +6,8 @@ with test_tabs
 test "a longer delay opens the dam earlier, and the wetland fills on the same days" {
   tab = open_page()
   enter(tab, "Delay in Red Gum Flats", "5")
-  expect tab.texts(css(".dates strong")) == ["Wed 27 Feb", "Mon 11 Mar", "Fri 15 Mar"]
+  expect tab.texts(css(".dates strong"))
+    == ["Wed 27 Feb 2030", "Mon 11 Mar 2030", "Fri 15 Mar 2030"]
 }
 
 test "a stretch's limit and losses change the answer" {

@@ -16,6 +16,8 @@ pub fn percent(part: Percent) -> Text {
 
 pub fn date(day: Date) -> Text { zone.format("%a %-d %b", day.start_of_day()) }
 
+pub fn date_with_year(day: Date) -> Text { "{date(day)} {day.year}" }
+
 pub fn stretch_name(river: River, at: Size) -> Text {
   name = river.stretches[at].name.trim()
   if name.is_empty() { "Stretch {at + 1}" } else { name }
