@@ -131,6 +131,18 @@ test "a save that can't be read gives way to the first example, and the page say
   expect tab.count(css(".alert")) == 0
 }
 
+test "a save in which two stretches share an id can't be read" {
+  tab = open_page()
+  text = tab.stored(:local, "scenario") else panic("the date was saved")
+  tab.store(:local, "scenario", text.replace(`"id":3`, `"id":1`))
+  tab.reload()
+  expect tab.texts(css(".alert"))
+    == ["Your saved entries couldn't be read, so this is an example river, and not yours."]
+  enter(tab, "Flow limit in The Narrows", "4500")
+  expect tab.value("Flow limit in Granite Gorge") == "8000"
+  expect tab.value("Flow limit in The Narrows") == "4500"
+}
+
 test "the calculator still works when nothing can be saved" {
   tab = open_page()
   tab.set_storage_full(true)
