@@ -34,6 +34,13 @@ pub type Stretches = List<Stretch> where 1 <= it.size <= max_stretches
 // measured after its own losses.
 pub data River { existing: Flow, stretches: Stretches, inlet: Inlet }
 
+// An edit finds its stretch by the id, so no two may share one.
+pub spec fn has_distinct_ids(river: River) -> Bool {
+  every later, stretch in river.stretches {
+    every earlier in 0..later { river.stretches[earlier].id != stretch.id }
+  }
+}
+
 // Returns how much of the released water that enters this stretch in a day comes out of it.
 pub fn Stretch.outflow(self, inflow: Flow) -> Flow {
   claim result <= inflow
@@ -103,6 +110,8 @@ pub proof fn delays_add_up(river: River, stretch: Size) {
 // Adds a stretch just above the inlet. It loses nothing and has the same limit as the one before
 // it, so the releases stay as they are until its figures are entered.
 pub fn River.add_stretch(edit self) {
+  claim if has_distinct_ids(old self) { has_distinct_ids(self) }
+
   if @stretches.size == max_stretches { return }
   var id = 1
   while @stretches.any(stretch => stretch.id == id) { id += 1 }
@@ -111,6 +120,8 @@ pub fn River.add_stretch(edit self) {
 }
 
 pub fn River.remove_stretch(edit self, id: Int) {
+  claim if has_distinct_ids(old self) { has_distinct_ids(self) }
+
   at = @stretches.find_where(stretch => stretch.id == id) else return
   if @stretches.size > 1 { _ = @stretches.remove(at) }
 }

@@ -3,7 +3,7 @@ import json { Json }
 import time { Date }
 import ./plan { Days, Plan, Schedule }
 import ./planner { Option, best_of, even_plan, is_even, options_for }
-import ./river { Need, River }
+import ./river { Need, River, has_distinct_ids }
 
 // A date field reports a year such as 0002 while it's being typed, which this rules out.
 pub type FillDate = Date where 2000 <= it.year <= 2199, "Enter a date from 2000 to 2199."
@@ -19,6 +19,15 @@ pub data Scenario {
 }
 
 pub Scenario is Json
+
+// The ids are checked here, since a narrower `where` on a saved type means giving up its old saves.
+pub fn read_save(text: Str) -> Scenario? {
+  spec decoded = json.try_decode<Scenario>(text)
+  claim result
+    == (if decoded is some(found) and has_distinct_ids(found.river) { decoded } else { none })
+
+  json.try_decode<Scenario>(text)
+}
 
 // If nothing is workable, this returns the gentlest schedule, which shows what's in the way.
 pub fn chosen_plan(river: River, need: Need, choice: Choice, options: [Option]) -> Plan? {

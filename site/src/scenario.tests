@@ -1,3 +1,4 @@
+import ./river { Stretch }
 import ./samples { creek }
 
 fn schedule_for(river: River, choice: Choice) -> Schedule? {
@@ -33,7 +34,7 @@ test "a real save is read" {
     + `{"id":2,"name":"Lower","delay":2,"seepage":50,"loss":20.0,"limit":1100}],`
     + `"inlet":{"threshold":500,"share":50.0}},`
     + `"need":380,"first_inflow":"2030-03-11","choice":{"by_hand":[1100,0]}}`
-  expect json.try_decode<Scenario>(text) == Scenario {
+  expect read_save(text) == Scenario {
     river: creek(),
     need: 380,
     first_inflow: Date { year: 2030, month: 3, day: 11 },
@@ -43,4 +44,14 @@ test "a real save is read" {
 
 test "whatever can be entered is read back from its save" (scenario: Scenario) {
   expect json.try_decode<Scenario>(json.encode(scenario)) == scenario
+}
+
+type Id = Int where 1 <= it <= 6
+type Ids = List<Id> where 1 <= it.size <= 6
+
+test "a save opens just when each id picks out one stretch" (base: Scenario, ids: Ids) {
+  var scenario = copy base
+  scenario.river.stretches = ids.map(id => Stretch { ..creek().stretches[0], id })
+  is_clear = ids.all(id => ids.count(other => other == id) == 1)
+  expect read_save(json.encode(scenario)) == (if is_clear { some(scenario) } else { none })
 }

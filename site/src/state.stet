@@ -9,7 +9,7 @@ import ./examples { Example, is_example }
 import ./plan { Schedule }
 import ./planner { best_of, options_for }
 import ./river { Flow, Stretch }
-import ./scenario { Choice, Scenario, chosen_plan }
+import ./scenario { Choice, Scenario, chosen_plan, read_save }
 
 // This leaves time for the water in every example to arrive.
 const days_of_notice = 42
@@ -25,7 +25,8 @@ var history = undo.History<Scenario>.new(max_steps: 200)
 live starter = Example.swamp.scenario(@opened_on.plus_days(days_of_notice) else @opened_on)
 
 // The history is dropped when another tab saves, or Undo would erase that tab's work.
-live saved = storage.slot("scenario", @starter, on.outside_change: @history.clear())
+live saved =
+  storage.slot("scenario", @starter, from_text: read_save, on.outside_change: @history.clear())
 
 pub live is_save_unreadable = @saved.is_unreadable
 pub live can_undo = @history.can_undo()

@@ -143,6 +143,19 @@ test "a save in which two stretches share an id can't be read" {
   expect tab.value("Flow limit in The Narrows") == "4500"
 }
 
+test "every example's save still opens, as stretches are removed, added and moved" {
+  set_time_limit(120s)
+  tab = open_page()
+  for target in ["Examples", Example.all[each(0..Example.all.size)].title] { tab.click(target) }
+  remove = css(`.stretches li:nth-child(2) [aria-label^="Remove"]`)
+  for target in [remove, "Add a stretch", "Add a stretch"] { tab.click(target) }
+  tab.focus("Move Stretch {tab.count(css(".stretch"))}")
+  for key in ["space", "up", "up", "space"] { tab.press(key) }
+  stretches = tab.count(css(".stretch"))
+  tab.reload()
+  expect tab.count(css(".stretch")) == stretches and tab.value("Start filling on") == "2030-03-11"
+}
+
 test "the calculator still works when nothing can be saved" {
   tab = open_page()
   tab.set_storage_full(true)
