@@ -26,7 +26,13 @@ pub fn read_save(text: Str) -> Scenario? {
   claim result
     == (if decoded is some(found) and has_distinct_ids(found.river) { decoded } else { none })
 
-  json.try_decode<Scenario>(text)
+  scenario = try json.try_decode<Scenario>(text)
+  stretches = scenario.river.stretches
+  for at, stretch in stretches {
+    if stretches[..at].any(earlier => earlier.id == stretch.id) { return none }
+  }
+
+  scenario
 }
 
 // If nothing is workable, this returns the gentlest schedule, which shows what's in the way.
