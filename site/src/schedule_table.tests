@@ -1,5 +1,7 @@
 import test_tabs { BrowserTab, css, wait }
-import ./steps { download_column, download_lines, enter, headline, open_page, open_to_fill_in }
+import ./steps {
+  download_column, download_lines, enter, headline, open_page, open_to_fill_in, open_with_schedule,
+}
 
 with test_tabs
 
@@ -101,6 +103,46 @@ test "one day that's typed too high spoils the schedule, until it's dropped" {
   expect tab.is_disabled("Download CSV")
   tab.click("Drop the last day")
   expect headline(tab) == "Release 5,090 ML/day for 5 days"
+}
+
+fn releases_shown(tab: BrowserTab, first: Int, last: Int) -> List<Int?> {
+  List.filled_by(last - first + 1, at => tab.value("Release on day {first + at}").to_int())
+}
+
+test "a release that's too high on the second page marks that day, and changes no other" {
+  tab = open_page()
+  enter(tab, "Volume needed", "20,000")
+  expect headline(tab) == "Release 5,180 ML/day for 32 days"
+  tab.click("Next page")
+  enter(tab, "Release on day 30", "5632")
+  expect releases_shown(tab, 26, 32) == [5180, 5180, 5180, 5180, 5632, 5180, 5180]
+  expect notes(tab) == ["", "", "", "", "Over a limit", "", ""]
+  expect tab.texts(css(".problem"))
+    == ["The Narrows would carry 5,342 ML/day, and its limit is 5,000 ML/day."]
+  expect tab.is_disabled("Download CSV")
+  tab.click("Previous page")
+  expect releases_shown(tab, 1, 25).all(release => release == 5180)
+}
+
+// No two releases are the same, so one that's shown or written on the wrong day can't pass.
+test "on every page of every size, a release that's typed changes its own day alone" {
+  set_time_limit(120s)
+  size = each(10, 25, 50, 100)
+  var expected = List.filled_by(max_days, at => 4001 + at)
+  tab = open_with_schedule(expected)
+  tab.type("Rows per page", "{size}")
+  for first in 1..=max_days by size {
+    if first > 1 { tab.click("Next page") }
+    last = min(first + size - 1, max_days)
+    for day in [first, last] {
+      expected[day - 1] = 5000 + day
+      enter(tab, "Release on day {day}", "{5000 + day}")
+    }
+
+    expect releases_shown(tab, first, last) == expected[first - 1..last].map(it => some(it))
+  }
+
+  expect download_column(tab, 2) == expected.map(release => "{release}")
 }
 
 test "a schedule of one's own stays put when the river changes" {

@@ -22,6 +22,15 @@ pub fn enter_schedule(tab: BrowserTab, releases: [Int]) {
   }
 }
 
+// Opens the page on a schedule that was typed in earlier, which is quicker than typing a long one.
+pub fn open_with_schedule(releases: [Int]) -> BrowserTab {
+  tab = open_page()
+  text = tab.stored(:local, "scenario") else panic("the date was saved")
+  choice = `{"by_hand":[` + releases.map(release => "{release}").join(",") + "]}"
+  tab.store(:local, "scenario", text.replace(`"least_water"`, choice))
+  tab
+}
+
 pub fn headline(tab: BrowserTab) -> Text { tab.texts(css(".answer h2")).join("") }
 
 // Presses Download CSV, which has to make one file.
