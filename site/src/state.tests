@@ -1,5 +1,5 @@
-import test_tabs { BrowserTab, css, open_tab }
-import ./steps { enter, headline, open_page }
+import test_tabs { BrowserTab, css, open_tab, role }
+import ./steps { enter, headline, open_page, open_with_schedule }
 
 with test_tabs
 
@@ -117,6 +117,66 @@ test "a length doesn't replace a schedule that another tab has just typed, witho
   tab.click("Longer")
   tab.click("Cancel")
   expect headline(tab) == "4,000 to 4,200 ML/day for 3 days won't work"
+}
+
+test "a typed schedule that's longer than the recommended one isn't replaced without asking" {
+  tab = open_page()
+  tab.click("Add a day")
+  enter(tab, "Release on day 6", "4000")
+  tab.click("Shorter")
+  expect tab.is_visible("Replace your own schedule?")
+  tab.click("Cancel")
+  expect tab.count(css(".schedule tbody tr")) == 6
+  for at, release in [5090, 5090, 5090, 5090, 5090, 4000] {
+    expect tab.value("Release on day {at + 1}") == "{release}"
+  }
+
+  expect tab.texts(css(".balance .wetland dd")) == ["3,298 ML"]
+}
+
+// This is "Same water, spread thin" over 7 days, which is the first example's 25,450 ML.
+const thinned: List<Int> = [3636, 3636, 3636, 3636, 3636, 3635, 3635]
+
+// Most of these are easily taken for a schedule that the page worked out.
+test "whatever schedule was typed, everything that would replace it asks first" {
+  set_time_limit(120s)
+  releases = each(
+    List.filled(2, 5090),
+    List.filled(5, 5090),
+    List.filled(6, 4729),
+    List.filled(40, 0),
+    thinned.reversed(),
+    [3637] + thinned[1..],
+    thinned[..6] + [3634],
+    thinned + [0],
+  )
+  tab = open_with_schedule(releases)
+  save = tab.stored(:local, "scenario")
+  for target in [
+    "Shorter", "Longer", "Use least water", "10 days: 40,070 ML", "Try it: Short and high",
+    "Try it: Long and gentle", "Try it: Same water, spread thin", "The same swamp in a wet spring",
+  ] {
+    if not tab.is_visible(target) { tab.click("Examples") }
+    tab.click(target)
+    expect tab.has_text(role(:dialog), "Replace your")
+    tab.click("Cancel")
+    expect tab.stored(:local, "scenario") == save
+  }
+}
+
+test "a typed schedule is asked about even when no other would work" {
+  tab = open_with_schedule(thinned)
+  enter(tab, "Inlet threshold", "4500")
+  tab.click("Longer")
+  expect tab.is_visible("Replace your own schedule?")
+}
+
+test "the lesson's own thin schedule gives way without a question" {
+  tab = open_page()
+  for target in ["7 days: 31,296 ML", "Try it: Same water, spread thin"] { tab.click(target) }
+  for at, release in thinned { expect tab.value("Release on day {at + 1}") == "{release}" }
+  tab.click("Shorter")
+  expect headline(tab) == "Release 4,729 ML/day for 6 days"
 }
 
 test "a save that can't be read gives way to the first example, and the page says so" {
