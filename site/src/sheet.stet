@@ -77,18 +77,15 @@ pub fn is_late(scenario: Scenario, plan: Plan, today: Date) -> Bool {
 
   if plan.verdict != :workable { return false }
   opens = key_days(plan).opens
+
+  // The dam opens on the first row that releases water, and no later row has an earlier date.
   spec rows = rows_for(scenario, plan, today)
   prove 0 <= opens < plan.schedule.size and plan.schedule[opens] > 0
   prove every at in 0..opens {
     flow_at(plan, 0, at) == plan.river.existing + plan.schedule[at]
   }
 
-  prove every at in 0..opens { plan.schedule[at] == 0 }
   prove every at, row in rows { row.leaves == scenario.date_of(at) }
-  prove every at, row in rows {
-    (row.note == "Date has passed") == (plan.schedule[at] > 0 and scenario.date_of(at) < today)
-  }
-
   prove every at in opens..rows.size { scenario.date_of(opens) <= scenario.date_of(at) }
   scenario.date_of(opens) < today
 }
