@@ -2,26 +2,28 @@
 
 A river calculator that works upstream from what a wetland needs to the dam release that will deliver it. It's a web page with no server, written in Stet. Stet's pages are experimental, and this one has been tried only in Chromium.
 
-Enter the volume needed, the inlet's threshold and share, the existing flow, and each stretch's delay, losses and limit. The page gives a dated daily schedule, and **Play the release** shows the pulse shrinking on its way down. **Shorter** and **Longer** show what other lengths cost. You can also type over any day's release, and download a workable schedule as CSV. Your entries stay in your browser, which keeps one river and one schedule, so the page asks before an example or another schedule replaces what you typed.
+Enter the volume needed, the inlet's threshold and share, the existing flow, and each stretch's delay, losses and limit. The page gives a dated daily schedule, and **Play the release** shows the pulse shrinking on its way down. **Shorter** and **Longer** show what other lengths cost. You can also type over any day's release, and download a workable schedule as CSV. Your entries stay in your browser, and the page asks before an example or another schedule replaces what you typed.
 
     stet run --watch    # serves the page, and needs Node 22.15 or later
     stet test           # a few of the tests need Chromium
     stet prove
     stet release        # writes the site to site/dist
 
-## Open questions
+## The rules
 
-The brief doesn't settle these, or the model below.
+**The file** is the record to hand on, with every day and its year. A print needn't have every day, and has only the table's current page.
 
-1. **Should a release that had to start before today be offered?** It gets a warning, but is still "Workable", and its file doesn't carry the warning. The page could refuse the file, but then one that's under way couldn't be downloaded again.
-2. **Should a refused entry stop a download?** Type a limit as "4 500" and go straight to Download CSV. A notice says that it isn't valid, and the file is made for the old limit. The download could wait for a second press.
-3. **Is "Least water" right for the best even schedule?** On the first example, an uneven one saves 6 ML of 25,450 through rounding. With no seepage and the river over the inlet, rounding also picks the length, such as 13 days in place of 10 to save 1 ML. The page could prefer the shortest within some margin.
-4. **Should the page keep more?** It keeps one river, and a reload loses Undo and any entry that's still being typed. It could keep named rivers, and drafts.
-5. **Is the page meant to be printed?** A print has only the table's current page, 25 days at first, and the page's dates have no year. The file has every day, and the years.
+- **A press of Download CSV never makes a file from an old figure in place of one that's still being entered.** A valid entry goes into the file. If a field's text isn't valid, that press makes no file, and the page names the field until the next press. A double click is one press.
+- A field that's left with such text, as by that press or by Tab, gets its old value back, with a notice. Once it shows a valid value, the next press works as usual.
+- **A schedule that had to start before today is still "Workable",** and can be downloaded, since it may be under way. It gets a warning, in the answer and beside Download CSV, just when some row of its file says "Date has passed".
+- A row's note, in the table and the file, is the first of these that's true: "Over a limit"; "Date has passed", if it releases water before today; and "Too low", if the river at the inlet isn't above the threshold. Today is the device's date, which is read every minute and as a file is made.
+- The headline's three dates give the year, and the page's other dates don't.
+
+**"Least water"** means the least among even schedules, with no margin. A tie goes to the shortest.
+
+**One river is kept,** with one schedule. A reload may lose Undo and a half-typed entry. Every save that the page wrote opens. One that can't be read, as when two stretches share an id, gives way to the first example, with a notice.
 
 ## The model
-
-The brief left these open, and a water manager should check that they suit her river.
 
 - **The inlet takes its share of the flow above the threshold,** and not of the whole river.
 - **The existing flow is steady,** and the same in every stretch. The release comes on top of it, and the losses come out of the release alone.
@@ -29,7 +31,6 @@ The brief left these open, and a water manager should check that they suit her r
 - Each day, a stretch soaks up a fixed seepage and then loses a percentage of the rest. Losses round up, and the wetland's inflow rounds down.
 - A limit applies to the whole flow at the top of its stretch. A flow that equals the limit is allowed.
 - Delays are whole days, and the pulse doesn't spread out. The wetland loses nothing as it fills, and nothing limits how fast the river rises or falls.
-- "Workable" is about water. A schedule that would have had to start before today gets a separate warning.
 - A release lasts up to 180 days, a river has up to 12 stretches of up to 60 days each, and each flow or volume that's entered is at most 1,000,000 ML.
 
 ## What's proved
@@ -73,8 +74,13 @@ These are proved too, for every river within the caps above.
 **The table and the file** (sheet, schedule_table, app)
 
 - There's one row for each day, in order, with that day's release, where it ends up and the flow at the inlet. It has the right two dates, given a plan for the scenario's own river.
-- The rows that a file is made from break no limit, and add up to at least the need. Their notes, and writing them out as CSV, are only tested.
-- Only one function starts a download, and only after a file's text has been made for a workable schedule. That the download holds that text is only tested. This proof assumes Stet's experimental model of a page.
+- Each row has the note that the rules above give it. A schedule counts as late just when it's workable and some row says "Date has passed". Showing the two warnings is only tested.
+- The rows that a file is made from break no limit, and add up to at least the need. Writing them out as CSV is only tested.
+- Only one function starts a download, and only after the check of the fields has found nothing and a file's text has been made for a workable schedule. That the check finds every refused entry, and that the download holds that text, are only tested. This proof assumes Stet's experimental model of a page.
+
+**The save** (scenario, river)
+
+- A save is read just when its JSON holds a scenario in which no two stretches share an id. Adding or removing a stretch keeps the ids apart. That the examples and moving a stretch do so, and that what's saved reads back, are only tested.
 
 ### Where the proofs stop
 
@@ -84,8 +90,11 @@ The proofs cover the calls that return, and don't rule out a panic. The ranges o
 
 ## What's only tested
 
-- **Everything that's drawn or worded:** the headlines, badges and red marks, the scene and the charts, the table, the fields, saving and Undo, and the warning of a start that has passed. Page tests read these back and compare them with figures that were worked out separately.
-- **The file's text.** Page tests read back every cell of an uneven schedule's file, and the length and four rows of a 180-day one. On generated rivers, a test does what the file says on a slow model of the river, and checks its volumes and dates.
+- **Everything that's drawn or worded:** the headlines, badges and red marks, the scene and the charts, the table, the fields, saving and Undo, and the warnings of a start that has passed. Page tests read these back and compare them with figures that were worked out separately.
+- **An entry that's cut off by Download CSV.** Every number and date is tried blank and out of range, with and without Enter. Two of them are also tried with a double click, a tap and a press by software.
+- **A typed schedule.** A release is typed on every page of the table, at every page size, and has to change its own day alone. Each kind of button that replaces a schedule has to ask first, for schedules of many lengths.
+- **That a tie for the least water goes to the shortest schedule.**
+- **The file's text.** Page tests read back every cell of an uneven schedule's file, and the length and four rows of a 180-day one. On generated rivers, a test does what the file says on a slow model of the river, and checks its volumes, its dates and which days have passed.
 - **The moving picture between whole days.** On generated rivers, the pool never shrinks, and grows only while the pulse is drawn over the inlet.
 
 In case a claim shares a mistake with its code, the planner is also compared with trying every release, and the daily figures and the verdict with that slow model, which runs the river a day at a time (slow_river.tests).
@@ -99,7 +108,7 @@ It's all in site/src.
 | The rules, in reading order | river, passage, upstream, plan, planner, scenario |
 | Figures for the views | timeline, spans, profile, contrast, sheet, words, examples |
 | Proofs that span several files | completeness, delays |
-| The state | state |
+| The state | state, entry |
 | The views | app, toolbar, inputs, stretch_list, answer, player, scene, scenery, lesson, lengths, working, schedule_table |
 
 The page uses Stet's look, data_table, sortable, undo, dialog, menus, tooltips and icons. It leaves out these parts:
