@@ -2,7 +2,7 @@
 
 A river calculator that works upstream from what a wetland needs to the dam release that will deliver it. It's a web page with no server, written in Stet. Stet's pages are experimental, and this one has been tried only in Chromium.
 
-Enter the volume needed, the inlet's threshold and share, the existing flow, and each stretch's delay, losses and limit. The page gives a dated daily schedule, and **Play the release** shows the pulse shrinking on its way down. **Shorter** and **Longer** show what other lengths cost. You can also type over any day's release, and download a workable schedule as CSV. Your entries stay in your browser, and the page asks before an example or another schedule replaces what you typed.
+Enter the volume needed, the inlet's threshold and share, the existing flow, and each stretch's delay, losses and limit. The page gives a dated daily schedule, and **Play the release** shows the pulse shrinking on its way down. **Shorter** and **Longer** show what other lengths cost. Paste a forecast, and the schedule is planned around it, and **Find the best start** looks for the rise that saves most water. You can also type over any day's release, and download a workable schedule as CSV. Your entries stay in your browser, and the page asks before an example or another schedule replaces what you typed.
 
     stet run --watch    # serves the page, and needs Node 22.15 or later
     stet test           # a few of the tests need Chromium
@@ -14,22 +14,39 @@ Enter the volume needed, the inlet's threshold and share, the existing flow, and
 **The file** is the record to hand on, with every day and its year. A print needn't have every day, and has only the table's current page.
 
 - **A press of Download CSV never makes a file from an old figure in place of one that's still being entered.** A valid entry goes into the file. If a field's text isn't valid, that press makes no file, and the page names the field until the next press. A double click is one press.
-- A field that's left with such text, as by that press or by Tab, gets its old value back, with a notice. Once it shows a valid value, the next press works as usual.
+- A field that's left with such text, as by that press or by Tab, gets its old value back, with a notice. Once it shows a valid value, the next press works as usual. The forecast's box keeps its text instead, and stops every press until that's mended.
 - **A schedule that had to start before today is still "Workable",** and can be downloaded, since it may be under way. It gets a warning, in the answer and beside Download CSV, just when some row of its file says "Date has passed".
 - A row's note, in the table and the file, is the first of these that's true: "Over a limit"; "Date has passed", if it releases water before today; and "Too low", if the river at the inlet isn't above the threshold. Today is the device's date, which is read every minute and as a file is made.
-- The headline's three dates give the year, and the page's other dates don't.
+- The table and the file end with the existing flow that each day's release rides on.
+- The headline's dates and those of "From the river itself" give the year, and the page's other dates don't.
 
-**"Least water"** means the least among even schedules, with no margin. A tie goes to the shortest.
+**The forecast** is up to 90 lines for consecutive dates, each a date, a tab or a comma, and the flow at the inlet with no release. Dates are like 2030-03-11 or 11/3/2030, from 2000 to 2199. A flow is a whole number up to 1,000,000, and may have thousands commas, or quotes round it as in a CSV file.
+
+- It takes effect when the box is left, and is then shown in one standard form. An empty box means no forecast.
+- If the text isn't valid, it stays, the old forecast stands, and the page names the first bad line. Blank lines are ignored, but count in a line's number.
+- Refused text isn't saved. It goes at a reload, when an example is opened, or when Undo or Redo changes the forecast.
+- **What the inlet would take by itself on the forecast's dates counts toward the need,** rounded down daily, whatever the start. Releases supply the rest. If there's no rest, no schedule is shown, and a typed one is kept for later.
+- A typed schedule keeps its releases, and is judged afresh when the forecast or the start changes.
+- The daily toll and "Working upstream" are for the first day with the largest release.
+
+**An even schedule** shares the rest equally among its days. A day that can't take its part within the limits takes the most it can, and the others share the remainder. Odd megaliters go to the first days with room, and each day has the least release that's enough.
+
+- If no schedule of that length is workable, the parts are simply equal. Only a day whose part would take a release of over 1,000,000 ML passes some of it on, so that there's still a schedule to show.
+- A length with more days than the rest has megaliters is offered only if its last day releases something.
+
+**"Least water"** means the least among even schedules from the start that's entered, with no margin. A tie goes to the shortest.
+
+**Find the best start** tries the present start and each forecast date, except any whose day 1 would leave before today. It sets the one whose recommended schedule releases least, and shows that schedule. Ties go to the shortest, and then the earliest. It asks before replacing a typed schedule, and one Undo reverses it. If none is workable, it says so and changes nothing.
 
 **One river is kept,** with one schedule. A reload may lose Undo and a half-typed entry. Every save that the page wrote opens. One that can't be read, as when two stretches share an id, gives way to the first example, with a notice.
 
 ## The model
 
 - **The inlet takes its share of the flow above the threshold,** and not of the whole river.
-- **The existing flow is steady,** and the same in every stretch. The release comes on top of it, and the losses come out of the release alone.
-- **Only released water counts toward the need.** If the river is already over the inlet, the page says how soon it would fill the wetland by itself.
+- **A rise travels with the water.** Each day's release rides, in every stretch, on the flow that's forecast for the date when it reaches the inlet, or on Existing flow if that date has no forecast. The losses come out of the release alone.
+- **Outside the forecast's dates, only released water counts toward the need.** If Existing flow is already over the inlet, the page says how soon that would fill the wetland by itself.
 - Each day, a stretch soaks up a fixed seepage and then loses a percentage of the rest. Losses round up, and the wetland's inflow rounds down.
-- A limit applies to the whole flow at the top of its stretch. A flow that equals the limit is allowed.
+- A limit applies to the whole flow at the top of its stretch. A flow that equals the limit is allowed. Every day of a schedule is held to the limits, even one that releases nothing, but the days before and after it aren't.
 - Delays are whole days, and the pulse doesn't spread out. The wetland loses nothing as it fills, and nothing limits how fast the river rises or falls.
 - A release lasts up to 180 days, a river has up to 12 stretches of up to 60 days each, and each flow or volume that's entered is at most 1,000,000 ML.
 
