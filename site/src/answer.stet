@@ -72,7 +72,7 @@ view Unworkable(plan: Plan) {
 pub view LateStart(plan: Plan) {
   if is_late(state.scenario, plan, state.today) {
     <p class="alert warning">
-      "The dam would have had to open already. Start filling on a later date."
+      "The dam would have had to open already. Unless it did, start filling on a later date."
     </p>
   }
 }

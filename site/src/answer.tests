@@ -80,7 +80,8 @@ test "every kind of answer says that the river is already over the inlet" {
 test "the page says when it's too late to open the dam" {
   tab = open_page()
   enter(tab, "Start filling on", "2000-01-05")
-  expect tab.has_text(css(".alert"), "would have had to open already")
+  warning = "The dam would have had to open already. Unless it did, start filling on a later date."
+  expect tab.texts(css(".alert")) == [warning, warning]
 }
 
 test "the dam can open today, but not yesterday" {
