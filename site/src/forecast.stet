@@ -1,0 +1,83 @@
+// The daily forecast of the flow at the inlet, and the text that it's pasted as.
+import json { Json }
+import time { Date }
+import unicode
+import ./river { Flow }
+import ./scenario { FillDate }
+
+pub const max_lines = 90
+const start_of_2200 = Date { year: 2200, month: 1, day: 1 }.day_number()
+
+pub type Flows = List<Flow> where 1 <= it.size <= max_lines
+
+// `flows` has the river's flow with no release, for consecutive dates from `first`. Each is a
+// FillDate, since it may become the start.
+pub data Forecast { first: FillDate, flows: Flows }
+  where first.day_number() + flows.size <= start_of_2200
+
+pub Forecast is Json
+
+pub fn Forecast.date_at(self, at: Size) -> FillDate {
+  require at < @flows.size
+  claim time.epoch_day(result) == time.epoch_day(@first) + at
+
+  @first.plus_days(at) else panic("a FillDate is far from any limit")
+}
+
+pub table Fault | reason: Str {
+  no_separator  | "needs a date, then a tab or a comma, and then a flow"
+  bad_date      | "needs a real date from 2000 to 2199, like 2030-03-11 or 11/3/2030"
+  bad_flow      | "needs a flow that's a whole number from 0 to 1,000,000"
+  out_of_order  | "needs the date that follows the one before it"
+  too_many      | "is past the 90 days that a forecast can have"
+}
+
+// `number` counts from 1, and counts blank lines too, so that the line can be found.
+pub data BadLine { number: Int, fault: Fault }
+
+// Returns none if there's nothing but blank lines, and fails at the first line that's bad.
+pub fn read_forecast(text: Str) -> Forecast? {
+  var first: FillDate? = none, flows = List<Flow>()
+  for at, padded in text.lines() {
+    line = unicode.trim(padded)
+    if line.is_empty() { continue }
+
+    number = at + 1
+    if flows.size == max_lines { fail BadLine { number, fault: :too_many } }
+    (date_text, flow_text) = cut_line(line) else fail BadLine { number, fault: :no_separator }
+    date = read_date(date_text) else fail BadLine { number, fault: :bad_date }
+    flow = read_flow(flow_text) else fail BadLine { number, fault: :bad_flow }
+    if first is none { first = date }
+    if first?.plus_days(flows.size) != date { fail BadLine { number, fault: :out_of_order } }
+    flows.push(flow)
+  }
+
+  Forecast { first: try first, flows }
+}
+
+// A date has no tab or comma in it, so the first of either ends it.
+fn cut_line(line: Str) -> (Str, Str)? {
+  end = try line.bytes.find_where(byte => byte is '\t' | ',')
+  (unicode.trim(line[..end]), unicode.trim(line[end + 1..]))
+}
+
+fn read_date(text: Str) -> FillDate? {
+  [day, month, year] = text.split('/').list() else return FillDate.of(try Date.parse(text))
+  FillDate.of(try Date.of(try read_digits(year), try read_digits(month), try read_digits(day)))
+}
+
+// A comma is only taken for a thousands mark where it can't be a decimal one, as in "1,40" or
+// "0,400". A CSV file puts quotes round a number that has one.
+fn read_flow(text: Str) -> Flow? {
+  bare = text.strip_prefix(`"`)?.strip_suffix(`"`) else text
+  flow = try Flow.of(try read_digits(bare.replace(",", "")))
+  if bare.has(',') and bare != flow.with_commas() { return none }
+  flow
+}
+
+fn read_digits(text: Str) -> Int? { text.bytes.parse_digits(10) }
+
+pub fn write_forecast(forecast: Forecast?) -> Text {
+  dated = forecast else return ""
+  List.filled_by(dated.flows.size, at => "{dated.date_at(at)}, {dated.flows[at]}").join("\n")
+}
