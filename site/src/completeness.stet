@@ -67,7 +67,7 @@ proof fn extra_days_are_idle(river: River, need: Need, days: Days, long: Plan) {
 
   if even_plan(river, need, need) is some(plan) {
     prove every day in 0..need { plan.schedule[day] == long.schedule[day] }
-    prove yield_of(river, 0) == 0
+    prove yield_of(river, river.existing, 0) == 0
 
     // The long schedule is the short one, followed by days that release nothing.
     prove long.schedule[..need] == plan.schedule
@@ -77,19 +77,20 @@ proof fn extra_days_are_idle(river: River, need: Need, days: Days, long: Plan) {
 }
 
 proof fn even_works(river: River, need: Need, days: Days, high: Flow) {
-  require yield_of(river, high) >= need.ceil_div(days) and fits(river, high)
+  require yield_of(river, river.existing, high) >= need.ceil_div(days)
+    and fits(river, river.existing, high)
   claim even_plan(river, need, days) is some(plan) and plan.verdict == :workable
 
   even_stays_under(river, need, days, high)
   prove every low: Flow {
-    if low <= high { fits(river, low) }
+    if low <= high { fits(river, river.existing, low) }
   } by {
     if low <= high { less_fits(river, low, high) }
   }
 }
 
 proof fn even_stays_under(river: River, need: Need, days: Days, high: Flow) {
-  require yield_of(river, high) >= need.ceil_div(days)
+  require yield_of(river, river.existing, high) >= need.ceil_div(days)
   claim even_plan(river, need, days) is some(plan)
     and every release in plan.schedule { release <= high }
 
@@ -97,11 +98,12 @@ proof fn even_stays_under(river: River, need: Need, days: Days, high: Flow) {
 }
 
 spec fn busy_day(river: River, schedule: [Flow], least: Int) -> Flow {
-  require schedule.sum(release => Int(yield_of(river, release))) > (least - 1) * schedule.size
-  claim schedule.has(result) and yield_of(river, result) >= least
+  require schedule.sum(release => Int(yield_of(river, river.existing, release)))
+    > (least - 1) * schedule.size
+  claim schedule.has(result) and yield_of(river, river.existing, result) >= least
 
   last = schedule[schedule.size - 1]
-  if yield_of(river, last) >= least {
+  if yield_of(river, river.existing, last) >= least {
     last
   } else {
     busy_day(river, schedule[..schedule.size - 1], least)
@@ -109,8 +111,8 @@ spec fn busy_day(river: River, schedule: [Flow], least: Int) -> Flow {
 }
 
 proof fn less_fits(river: River, low: Flow, high: Flow) {
-  require low <= high and fits(river, high)
-  claim fits(river, low)
+  require low <= high and fits(river, river.existing, high)
+  claim fits(river, river.existing, low)
 
   prove every gauge in 0..river.stretches.size {
     left_at(river, low, gauge) <= left_at(river, high, gauge)

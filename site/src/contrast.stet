@@ -39,12 +39,14 @@ pub fn contrast_for(river: River, need: Need, best: Days, chosen: Days) -> Contr
 }
 
 // Returns the largest daily release that puts nothing in the wetland.
-pub fn daily_toll(river: River) -> Flow? {
+pub fn daily_toll(river: River, existing: Flow) -> Flow? {
   claim every release: Flow {
-    if result is some(toll) { (yield_of(river, release) == 0) == (release <= toll) }
+    if result is some(toll) {
+      (yield_of(river, existing, release) == 0) == (release <= toll)
+    }
   }
 
-  claim (result is none) == every release: Flow { yield_of(river, release) == 0 }
+  claim (result is none) == every release: Flow { yield_of(river, existing, release) == 0 }
 
-  (try release_for(river, 1)) - 1
+  (try release_for(river, existing, 1)) - 1
 }

@@ -1,6 +1,6 @@
 import ./samples { creek }
 
-expect daily_toll(creek()) == 575
+expect daily_toll(creek(), 200) == 575
 
 test "the thinned release is the best one's water, spread out" {
   expect contrast_for(creek(), 380, 2, 3)?.thinned.schedule == [734, 733, 733]

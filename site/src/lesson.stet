@@ -7,7 +7,7 @@ import ./state
 import ./words { ml }
 
 pub view Lesson(plan: Plan) {
-  live toll = daily_toll(plan.river)
+  live toll = daily_toll(plan.river, plan.peak_day().existing)
   live compared = if state.best is some(best) {
     contrast_for(plan.river, plan.need, best.days, plan.schedule.size)
   } else {

@@ -21,9 +21,13 @@ pub fn Ledger.plus(self, other: Ledger) -> Ledger {
   }
 }
 
-// `flows` has what's left of the release at each gauge. Gauge 0 is at the dam, and there's one at
-// the end of each stretch, so the last is at the inlet.
-pub data Passage { flows: List<Flow>, ledger: Ledger }
+// `existing` is the flow that the release rides on, in every stretch. `flows` has what's left of
+// the release at each gauge. Gauge 0 is at the dam, and there's one at the end of each stretch, so
+// the last is at the inlet.
+pub data Passage { existing: Flow, flows: List<Flow>, ledger: Ledger }
+
+// Returns the whole flow at a gauge, counting the existing flow.
+pub fn Passage.level_at(self, gauge: Size) -> Int { @existing + @flows[gauge] }
 
 // What's left of a release at a gauge.
 pub spec fn left_at(river: River, release: Flow, gauge: Int) -> Flow {
@@ -35,8 +39,8 @@ pub spec fn left_at(river: River, release: Flow, gauge: Int) -> Flow {
 }
 
 // What a release puts in the wetland.
-pub spec fn yield_of(river: River, release: Flow) -> Flow {
-  river.delivered(left_at(river, release, river.stretches.size))
+pub spec fn yield_of(river: River, existing: Flow, release: Flow) -> Flow {
+  river.inlet.delivered(existing, left_at(river, release, river.stretches.size))
 }
 
 // A smaller release is still no larger at any gauge, by induction down the river.
@@ -47,25 +51,26 @@ pub proof fn less_stays_less(river: River, low: Flow, high: Flow, gauge: Int) {
   if gauge > 0 { less_stays_less(river, low, high, gauge - 1) }
 }
 
-pub spec fn is_passage_of(river: River, release: Flow, passage: Passage) -> Bool {
-  passage.flows.size == river.stretches.size + 1
+pub spec fn is_passage_of(river: River, existing: Flow, release: Flow, passage: Passage) -> Bool {
+  passage.existing == existing
+    and passage.flows.size == river.stretches.size + 1
     and passage.ledger.released == release
     and passage.ledger.lost == release - left_at(river, release, river.stretches.size)
-    and passage.ledger.wetland == yield_of(river, release)
+    and passage.ledger.wetland == yield_of(river, existing, release)
     and every gauge, flow in passage.flows { flow == left_at(river, release, gauge) }
 }
 
-pub fn follow(river: River, release: Flow) -> Passage {
+pub fn follow(river: River, existing: Flow, release: Flow) -> Passage {
   spec inlet = river.stretches.size
-  claim result.flows.size == inlet + 1
+  claim result.existing == existing and result.flows.size == inlet + 1
   claim every gauge in 0..=inlet { result.flows[gauge] == left_at(river, release, gauge) }
   claim result.ledger.released == release and is_balanced(result.ledger)
   claim result.ledger.lost == release - result.flows[inlet]
-  claim result.ledger.wetland == yield_of(river, release)
+  claim result.ledger.wetland == yield_of(river, existing, release)
 
   // The pulse only ever shrinks, and nothing enters the wetland unless it tops the threshold.
   claim every gauge in 0..inlet { result.flows[gauge + 1] <= result.flows[gauge] }
-  claim result.ledger.wetland == 0 or river.existing + result.flows[inlet] > river.inlet.threshold
+  claim result.ledger.wetland == 0 or existing + result.flows[inlet] > river.inlet.threshold
 
   var flows: List<Flow> = [release], flow = release, lost = 0
   for stretch in river.stretches {
@@ -75,6 +80,7 @@ pub fn follow(river: River, release: Flow) -> Passage {
     flows.push(flow)
   }
 
-  wetland = river.delivered(flow)
-  Passage { flows, ledger: Ledger { released: release, lost, wetland, downstream: flow - wetland } }
+  wetland = river.inlet.delivered(existing, flow)
+  ledger = Ledger { released: release, lost, wetland, downstream: flow - wetland }
+  Passage { existing, flows, ledger }
 }

@@ -21,7 +21,7 @@ pub type Plan {
 }
   // The days are those of this schedule on this river, and the total is theirs.
   claim @days.size == @schedule.size
-  claim every at, day in @days { is_passage_of(@river, @schedule[at], day) }
+  claim every at, day in @days { is_passage_of(@river, @river.existing, @schedule[at], day) }
   claim @total.released == @schedule.sum(release => Int(release))
   claim @total.lost == @days.sum(day => day.ledger.lost)
   claim @total.wetland == @days.sum(day => day.ledger.wetland)
@@ -31,7 +31,7 @@ pub type Plan {
   claim every day in @days { day.flows.size == @river.stretches.size + 1 }
   claim every day in @days {
     day.ledger.wetland == 0
-      or @river.existing + day.flows[@river.stretches.size] > @river.inlet.threshold
+      or day.existing + day.flows[@river.stretches.size] > @river.inlet.threshold
   }
   // The wetland is never credited with more than its share of the released water that reaches it.
   claim every day in @days {
@@ -42,26 +42,27 @@ pub type Plan {
   claim (@verdict == :over_limit) == not all_fit(@river, @schedule)
 
 // A stretch carries the most at its top, before it has lost anything.
-pub spec fn fits(river: River, release: Flow) -> Bool {
+pub spec fn fits(river: River, existing: Flow, release: Flow) -> Bool {
   every at in 0..river.stretches.size {
-    river.existing + left_at(river, release, at) <= river.stretches[at].limit
+    existing + left_at(river, release, at) <= river.stretches[at].limit
   }
 }
 
 pub spec fn all_fit(river: River, schedule: [Flow]) -> Bool {
-  every release in schedule { fits(river, release) }
+  every release in schedule { fits(river, river.existing, release) }
 }
 
 pub fn Plan.new(river: River, need: Need, schedule: Schedule) -> Plan {
   claim result.river == river and result.need == need and result.schedule == schedule
-  claim every at, release in schedule { result.days[at] == follow(river, release) }
-  claim result.total.wetland == schedule.sum(release => Int(yield_of(river, release)))
+  claim every at, release in schedule { result.days[at] == follow(river, river.existing, release) }
+  claim result.total.wetland
+    == schedule.sum(release => Int(yield_of(river, river.existing, release)))
 
   var days = List<Passage>(), total = Ledger { released: 0 }, is_over_limit = false
   for at, release in schedule {
     invariant is_over_limit == not all_fit(river, schedule[..at])
 
-    day = follow(river, release)
+    day = follow(river, river.existing, release)
     if overflows(river, day) { is_over_limit = true }
     total = total.plus(day.ledger)
     days.push(day)
@@ -73,7 +74,7 @@ pub fn Plan.new(river: River, need: Need, schedule: Schedule) -> Plan {
 
 pub fn overflows(river: River, day: Passage) -> Bool {
   for at, stretch in river.stretches {
-    if river.existing + day.flows[at] > stretch.limit { return true }
+    if day.level_at(at) > stretch.limit { return true }
   }
 
   false

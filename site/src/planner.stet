@@ -14,8 +14,8 @@ pub spec fn part_on(day: Int, volume: Int, days: Days) -> Int {
 
 // The release puts exactly `part` in the wetland, and any smaller one falls short.
 pub spec fn is_least_for(river: River, release: Flow, part: Int) -> Bool {
-  yield_of(river, release) == part and every less: Flow {
-    if less < release { yield_of(river, less) < part }
+  yield_of(river, river.existing, release) == part and every less: Flow {
+    if less < release { yield_of(river, river.existing, less) < part }
   }
 }
 
@@ -49,15 +49,18 @@ pub fn even_plan(river: River, need: Need, days: Days) -> Plan? {
   claim if result is some(plan) { plan.total.wetland == need and plan.schedule.size == days }
   claim if result is some(plan) { plan.river == river and plan.need == need }
   claim if result is some(plan) { is_even(plan) }
-  claim (result is none) == every release: Flow { yield_of(river, release) < need.ceil_div(days) }
+  claim (result is none) == every release: Flow {
+    yield_of(river, river.existing, release) < need.ceil_div(days)
+  }
 
   parts = spread(need, days)
   var schedule = List<Flow>()
   for day, part in parts {
-    invariant schedule.sum(release => Int(yield_of(river, release))) == parts[..day].sum()
+    invariant schedule.sum(release => Int(yield_of(river, river.existing, release)))
+      == parts[..day].sum()
     invariant every at, release in schedule { is_least_for(river, release, parts[at]) }
 
-    schedule.push(if part == 0 { 0 } else { try release_for(river, part) })
+    schedule.push(if part == 0 { 0 } else { try release_for(river, river.existing, part) })
   }
 
   Plan(river, need, schedule)

@@ -30,8 +30,8 @@ pub data Inlet { threshold: Flow, share: Percent }
 
 pub type Stretches = List<Stretch> where 1 <= it.size <= max_stretches
 
-// `existing` is the steady flow with no release. It's the same all the way down, since it's
-// measured after its own losses.
+// `existing` is the flow with no release, on any date that has no forecast. It's the same all the
+// way down, since it's measured after its own losses.
 pub data River { existing: Flow, stretches: Stretches, inlet: Inlet }
 
 // An edit finds its stretch by the id, so no two may share one.
@@ -68,26 +68,26 @@ pub fn Inlet.intake(self, flow: Int) -> Int {
 
 // Returns how much of the released water that reaches the inlet in a day enters the wetland. A
 // release gets no credit for what the existing flow would have put there anyway.
-pub fn River.delivered(self, arriving: Flow) -> Flow {
+pub fn Inlet.delivered(self, existing: Flow, arriving: Flow) -> Flow {
   claim result <= arriving
-  claim result * 1000 <= arriving * @inlet.share.units
-  claim if @existing + arriving <= @inlet.threshold { result == 0 }
-  claim if @existing <= @inlet.threshold { result == @inlet.intake(@existing + arriving) }
+  claim result * 1000 <= arriving * @share.units
+  claim if existing + arriving <= @threshold { result == 0 }
+  claim if existing <= @threshold { result == @intake(existing + arriving) }
 
   // Once the river is over the inlet, a release is credited with its own share, rounded down.
-  claim if @existing >= @inlet.threshold { arriving * @inlet.share.units < (result + 1) * 1000 }
+  claim if existing >= @threshold { arriving * @share.units < (result + 1) * 1000 }
 
   // The existing flow's share rounds down too, so together they may leave 1 ML uncounted.
-  claim 0 <= @inlet.intake(@existing + arriving) - @inlet.intake(@existing) - result <= 1
+  claim 0 <= @intake(existing + arriving) - @intake(existing) - result <= 1
 
-  max(arriving - @lift(), 0) * @inlet.share.units / whole
+  max(arriving - @lift(existing), 0) * @share.units / whole
 }
 
 // Returns what the wetland takes in a day with no release at all.
 pub fn River.natural_intake(self) -> Int { @inlet.intake(@existing) }
 
 // Returns how far the river has to rise before it reaches the inlet.
-pub fn River.lift(self) -> Flow { max(@inlet.threshold - @existing, 0) }
+pub fn Inlet.lift(self, existing: Flow) -> Flow { max(@threshold - existing, 0) }
 
 // Returns how many days water takes to get through the first `count` stretches.
 pub fn River.days_through(self, count: Size) -> Int {

@@ -15,23 +15,24 @@ test "the inlet takes its share of only what's above the threshold" {
 }
 
 test "a release has to lift the river to the inlet first" {
-  expect creek().lift() == 300
-  expect creek().delivered(300) == 0
-  expect creek().delivered(680) == 190
+  inlet = creek().inlet
+  expect inlet.lift(200) == 300
+  expect inlet.delivered(200, 300) == 0
+  expect inlet.delivered(200, 680) == 190
 }
 
 test "a release gets no credit for a river that's already over the inlet" {
   high = River { ..creek(), existing: 700 }
-  expect high.lift() == 0 and high.natural_intake() == 100
-  expect high.delivered(0) == 0
-  expect high.delivered(60) == 30
+  expect high.inlet.lift(700) == 0 and high.natural_intake() == 100
+  expect high.inlet.delivered(700, 0) == 0
+  expect high.inlet.delivered(700, 60) == 30
 }
 
 test "a release doesn't complete a megaliter that the existing flow began" {
   // By itself this river would put in 100.5 ML, which rounds down.
   high = River { ..creek(), existing: 701 }
   expect high.natural_intake() == 100
-  expect [0, 1, 2, 3].map(arriving => high.delivered(arriving)) == [0, 0, 1, 1]
+  expect [0, 1, 2, 3].map(arriving => high.inlet.delivered(701, arriving)) == [0, 0, 1, 1]
 }
 
 test "delays add up along the river" {

@@ -24,6 +24,7 @@ table Heading | label: Str {
   arrives     | "Arrives"
   at_inlet    | "River at inlet"
   note        | "Note"
+  existing    | "Existing flow (ML/day)"
 }
 
 // This is the field whose text stopped the last press of Download CSV.
@@ -120,5 +121,6 @@ view Cell(row: Row, field: Str) {
     :arrives => "{words.date(row.arrives)}"
     :at_inlet => "{row.at_inlet.with_commas()}"
     :note => if not row.note.is_empty() { <span class="badge danger">{row.note}</span> }
+    :existing => "{row.existing.with_commas()}"
   }
 }

@@ -6,7 +6,7 @@ import ./steps {
 with test_tabs
 
 fn cells(tab: BrowserTab, day: Int) -> List<Text> {
-  var texts: List<Text> = tab.texts(css(".schedule tbody td"))[(day - 1) * 9..day * 9]
+  var texts: List<Text> = tab.texts(css(".schedule tbody td"))[(day - 1) * 10..day * 10]
   texts[2] = tab.value("Release on day {day}")
   texts
 }
@@ -15,10 +15,11 @@ test "each row balances, and arrives after the river's delay" {
   tab = open_page()
   tab.click("7 days: 31,296 ML")
   expect tab.count(css(".schedule tbody tr")) == 7
+  expect tab.texts(css(".schedule th")).last() == "Existing flow (ML/day)"
   expect cells(tab, 1)
-    == ["1", "Fri 1 Mar", "4473", "1,700", "429", "2,344", "Mon 11 Mar", "3,573", ""]
+    == ["1", "Fri 1 Mar", "4473", "1,700", "429", "2,344", "Mon 11 Mar", "3,573", "", "800"]
   expect cells(tab, 7)
-    == ["7", "Thu 7 Mar", "4468", "1,698", "428", "2,342", "Sun 17 Mar", "3,570", ""]
+    == ["7", "Thu 7 Mar", "4468", "1,698", "428", "2,342", "Sun 17 Mar", "3,570", "", "800"]
 }
 
 test "only a workable schedule can be downloaded" {
@@ -28,7 +29,7 @@ test "only a workable schedule can be downloaded" {
   lines = file.text().replace(`"`, "").lines().map(line => Text(line))
   expect file.name == "release-2030-03-01.csv" and lines.size == 6
   expect lines[0].starts_with("Day,Leaves the dam,Release on top of existing flow (ML),Lost (ML),")
-  expect lines[5] == "5,2030-03-05,5090,1890,600,2600,2030-03-15,4000,"
+  expect lines[5] == "5,2030-03-05,5090,1890,600,2600,2030-03-15,4000,,800"
   tab.click("Shorter")
   expect tab.is_disabled("Download CSV") and cells(tab, 1)[8] == "Over a limit"
 }
@@ -42,15 +43,15 @@ test "the file has every day of an uneven schedule, in order, across a leap day"
   }
 
   expect download_lines(tab) == [
-    "Day,Leaves the dam,Release on top of existing flow (ML),Lost (ML),Into the wetland (ML),Downstream (ML),Reaches the inlet,River at the inlet (ML/day),Note",
-    "1,2032-02-26,5200,1924,630,2646,2032-03-07,4076,",
-    "2,2032-02-27,2040,948,0,1092,2032-03-08,1892,Too low",
-    "3,2032-02-28,0,0,0,0,2032-03-09,800,Too low",
-    "4,2032-02-29,5090,1890,600,2600,2032-03-10,4000,",
-    "5,2032-03-01,4800,1801,519,2480,2032-03-11,3799,",
-    "6,2032-03-02,5220,1930,636,2654,2032-03-12,4090,",
-    "7,2032-03-03,4473,1700,429,2344,2032-03-13,3573,",
-    "8,2032-03-04,5100,1893,602,2605,2032-03-14,4007,",
+    "Day,Leaves the dam,Release on top of existing flow (ML),Lost (ML),Into the wetland (ML),Downstream (ML),Reaches the inlet,River at the inlet (ML/day),Note,Existing flow (ML/day)",
+    "1,2032-02-26,5200,1924,630,2646,2032-03-07,4076,,800",
+    "2,2032-02-27,2040,948,0,1092,2032-03-08,1892,Too low,800",
+    "3,2032-02-28,0,0,0,0,2032-03-09,800,Too low,800",
+    "4,2032-02-29,5090,1890,600,2600,2032-03-10,4000,,800",
+    "5,2032-03-01,4800,1801,519,2480,2032-03-11,3799,,800",
+    "6,2032-03-02,5220,1930,636,2654,2032-03-12,4090,,800",
+    "7,2032-03-03,4473,1700,429,2344,2032-03-13,3573,,800",
+    "8,2032-03-04,5100,1893,602,2605,2032-03-14,4007,,800",
   ]
   expect tab.downloads().map(file => file.name) == ["release-2032-02-26.csv"]
 }
@@ -62,18 +63,18 @@ test "the file has all 180 days, though the table shows only a page of them" {
   enter(tab, "Volume needed", "114400")
   lines = download_lines(tab)
   expect lines.size == 181 and tab.count(css(".schedule tbody tr")) < 180
-  expect lines[1] == "1,2030-10-22,5220,1930,636,2654,2030-11-01,4090,"
-  expect lines[100] == "100,2031-01-29,5220,1930,636,2654,2031-02-08,4090,"
-  expect lines[101] == "101,2031-01-30,5218,1930,635,2653,2031-02-09,4088,"
-  expect lines[180] == "180,2031-04-19,5218,1930,635,2653,2031-04-29,4088,"
+  expect lines[1] == "1,2030-10-22,5220,1930,636,2654,2030-11-01,4090,,800"
+  expect lines[100] == "100,2031-01-29,5220,1930,636,2654,2031-02-08,4090,,800"
+  expect lines[101] == "101,2031-01-30,5218,1930,635,2653,2031-02-09,4088,,800"
+  expect lines[180] == "180,2031-04-19,5218,1930,635,2653,2031-04-29,4088,,800"
 }
 
 test "a second file follows the changes made since the first" {
   tab = open_page()
-  expect download_lines(tab)[1] == "1,2030-03-01,5090,1890,600,2600,2030-03-11,4000,"
+  expect download_lines(tab)[1] == "1,2030-03-01,5090,1890,600,2600,2030-03-11,4000,,800"
   enter(tab, "Delay in Red Gum Flats", "5")
   tab.type("Release on day 1", "5100")
-  expect download_lines(tab)[1] == "1,2030-02-27,5100,1893,602,2605,2030-03-11,4007,"
+  expect download_lines(tab)[1] == "1,2030-02-27,5100,1893,602,2605,2030-03-11,4007,,800"
 }
 
 test "a release that's too high stops the download, even while it's still being typed" {
@@ -87,7 +88,7 @@ test "a day that's typed too low puts nothing in the wetland" {
   tab = open_page()
   enter(tab, "Release on day 2", "2040")
   expect cells(tab, 2)
-    == ["2", "Sat 2 Mar", "2040", "948", "0", "1,092", "Tue 12 Mar", "1,892", "Too low"]
+    == ["2", "Sat 2 Mar", "2040", "948", "0", "1,092", "Tue 12 Mar", "1,892", "Too low", "800"]
   expect tab.texts(css(".answer .badge")) == ["Not workable", "Your own schedule"]
   expect tab.texts(css(".problem")) == ["The wetland gets 2,400 ML, which is 600 ML short."]
   tab.click("Add a day")
@@ -182,7 +183,7 @@ test "the table gives the same verdict and reasons as the answer does" {
   expect tab.is_disabled("Download CSV") == (badge != "Workable")
 }
 
-fn notes(tab: BrowserTab) -> List<Text> { tab.texts(css(".schedule tbody td:last-child")) }
+fn notes(tab: BrowserTab) -> List<Text> { tab.texts(css(".schedule tbody td:nth-last-child(2)")) }
 
 // Says whether the answer warns of a late start, and whether the table's panel does.
 fn late_warnings(tab: BrowserTab) -> List<Bool> {

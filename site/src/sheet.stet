@@ -20,6 +20,7 @@ pub data Row {
   arrives: Date,
   at_inlet: Int,
   note: Text,
+  existing: Flow,
 }
 
 pub Row is fields.Fields
@@ -34,6 +35,7 @@ Row is csv.Csv {
   arrives as "Reaches the inlet"
   at_inlet as "River at the inlet (ML/day)"
   note as "Note"
+  existing as "Existing flow (ML/day)"
 }
 
 // Row `at` has that day's release, what becomes of it, and the dates on which it leaves and
@@ -43,10 +45,11 @@ pub spec fn is_row_of(scenario: Scenario, plan: Plan, at: Int, row: Row) -> Bool
   arriving = left_at(river, row.release, river.stretches.size)
   row.day == at + 1
     and plan.schedule.get(at) == row.release
+    and row.existing == river.existing
     and row.lost == row.release - arriving
-    and row.wetland == yield_of(river, row.release)
+    and row.wetland == yield_of(river, row.existing, row.release)
     and row.release == row.lost + row.wetland + row.downstream
-    and row.at_inlet == river.existing + arriving
+    and row.at_inlet == row.existing + arriving
     and if scenario.river == river {
       time.epoch_day(row.arrives) == time.epoch_day(scenario.first_inflow) + at
         and time.epoch_day(row.arrives) == time.epoch_day(row.leaves) + river.travel_days()
@@ -55,7 +58,7 @@ pub spec fn is_row_of(scenario: Scenario, plan: Plan, at: Int, row: Row) -> Bool
 
 // A row has the most serious note that's true of it, and otherwise none.
 pub spec fn is_noted(river: River, today: Date, row: Row) -> Bool {
-  if not fits(river, row.release) { return row.note == "Over a limit" }
+  if not fits(river, row.existing, row.release) { return row.note == "Over a limit" }
   if row.release > 0 and row.leaves < today { return row.note == "Date has passed" }
   row.note == (if row.at_inlet <= river.inlet.threshold { "Too low" } else { "" })
 }
@@ -65,7 +68,7 @@ pub proof fn file_is_safe_to_follow(scenario: Scenario, plan: Plan, today: Date)
   require csv_for(scenario, plan, today) is not none
 
   spec rows = rows_for(scenario, plan, today)
-  claim every row in rows { fits(plan.river, row.release) }
+  claim every row in rows { fits(plan.river, row.existing, row.release) }
   claim rows.sum(row => row.wetland) >= plan.need
 }
 
@@ -103,7 +106,7 @@ fn row_for(scenario: Scenario, plan: Plan, today: Date, at: Size) -> Row {
 
   river = plan.river
   day = plan.days[at]
-  at_inlet = river.existing + day.flows[river.stretches.size]
+  at_inlet = day.level_at(river.stretches.size)
   leaves = scenario.date_of(at)
   release = plan.schedule[at]
   is_past = release > 0 and leaves < today
@@ -117,6 +120,7 @@ fn row_for(scenario: Scenario, plan: Plan, today: Date, at: Size) -> Row {
     arrives: scenario.date_of(at + river.travel_days()),
     at_inlet,
     note: note_for(overflows(river, day), is_past, at_inlet > river.inlet.threshold),
+    existing: day.existing,
   }
 }
 

@@ -45,14 +45,15 @@ test "doing what a file says fills the wetland on its dates, and floods nothing"
   opened = day_number(rows[0][1])
   var filled = 0
   for at, row in rows {
-    [day, leaves, release, lost, wetland, downstream, arrives, at_inlet, note] =
-      row else panic("a row has nine cells")
+    [day, leaves, release, lost, wetland, downstream, arrives, at_inlet, note, existing] =
+      row else panic("a row has ten cells")
     expect number(day) == at + 1 and day_number(leaves) == opened + at
     expect number(release) == number(lost) + number(wetland) + number(downstream)
     evening = evenings[day_number(arrives) - opened]
     filled += number(wetland)
     expect evening.filled == filled and evening.gauges.last() == number(at_inlet)
-    expect number(at_inlet) == river.existing + number(release) - number(lost)
+    expect number(existing) == river.existing
+    expect number(at_inlet) == number(existing) + number(release) - number(lost)
     expect (note == "Date has passed")
       == (number(release) > 0 and day_number(leaves) < today.day_number())
   }

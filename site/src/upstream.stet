@@ -1,20 +1,20 @@
 // Works backward from what the wetland needs in a day to what the dam has to release. Each step
 // returns the least flow that's enough, or none if no flow up to `max_flow` is.
 import ./passage { left_at, yield_of }
-import ./river { Flow, Need, River, Stretch, whole }
+import ./river { Flow, Inlet, Need, River, Stretch, whole }
 
 spec fn is_at_least(flow: Flow, least: Need?) -> Bool { least is some(floor) and flow >= floor }
 
-fn arrival_for(river: River, wanted: Need) -> Need? {
+fn arrival_for(inlet: Inlet, existing: Flow, wanted: Need) -> Need? {
   claim every flow: Flow {
-    (river.delivered(flow) >= wanted) == is_at_least(flow, result)
+    (inlet.delivered(existing, flow) >= wanted) == is_at_least(flow, result)
   }
 
-  claim if result is some(flow) { river.delivered(flow) == wanted }
+  claim if result is some(flow) { inlet.delivered(existing, flow) == wanted }
 
-  share = river.inlet.share.units
+  share = inlet.share.units
   if share == 0 { return none }
-  Need.of(river.lift() + (wanted * whole).ceil_div(share))
+  Need.of(inlet.lift(existing) + (wanted * whole).ceil_div(share))
 }
 
 fn inflow_for(stretch: Stretch, wanted: Need) -> Need? {
@@ -29,23 +29,24 @@ fn inflow_for(stretch: Stretch, wanted: Need) -> Need? {
   Need.of(stretch.seepage + (wanted * whole).ceil_div(kept))
 }
 
-pub fn release_for(river: River, wanted: Need) -> Need? {
+pub fn release_for(river: River, existing: Flow, wanted: Need) -> Need? {
   // The answer delivers exactly what's wanted, and any smaller release falls short.
-  claim if result is some(release) { yield_of(river, release) == wanted }
+  claim if result is some(release) { yield_of(river, existing, release) == wanted }
   claim every release: Flow {
-    (yield_of(river, release) >= wanted) == is_at_least(release, result)
+    (yield_of(river, existing, release) >= wanted) == is_at_least(release, result)
   }
 
-  var needed = arrival_for(river, wanted)
+  var needed = arrival_for(river.inlet, existing, wanted)
   for at, stretch in reverse river.stretches {
     // `needed` is the least that has to reach the gauge, and is exactly enough.
     invariant every release: Flow {
-      (yield_of(river, release) >= wanted) == is_at_least(left_at(river, release, at), needed)
+      (yield_of(river, existing, release) >= wanted)
+        == is_at_least(left_at(river, release, at), needed)
     }
 
     invariant every release: Flow {
       if needed is some(outflow) and left_at(river, release, at) == outflow {
-        yield_of(river, release) == wanted
+        yield_of(river, existing, release) == wanted
       }
     }
 

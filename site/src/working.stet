@@ -44,7 +44,7 @@ pub view Working(plan: Plan) {
 
 view AtInlet(plan: Plan) {
   live water = plan.peak_day().ledger
-  live lift = min(plan.river.lift(), @water.downstream)
+  live lift = min(plan.river.inlet.lift(plan.peak_day().existing), @water.downstream)
 
   <Figure place="At the inlet" flow={@water.wetland + @water.downstream}>
     "+{@lift.with_commas()} to lift the river, +{(@water.downstream - @lift).with_commas()} that the inlet doesn't take"
