@@ -1,5 +1,6 @@
 // The planner only tries even schedules, and not every length. This proves that it never leaves a
 // wetland dry when some other schedule would have worked.
+import ./outlook { no_forecast }
 import ./passage { left_at, less_stays_less, yield_of }
 import ./plan { Days, Plan, Schedule, fits }
 import ./planner { best_of, even_plan, options_for, part_on }
@@ -8,11 +9,12 @@ import ./scenario { Choice, chosen_plan }
 
 // The page says "No schedule of up to 180 days fits this river" when there's no best option.
 pub proof fn recommends_one_if_any_works(river: River, need: Need, schedule: Schedule) {
-  require Plan(river, need, schedule).verdict == :workable
+  require Plan(river, no_forecast, need, schedule).verdict == :workable
 
-  spec options = options_for(river, need)
+  spec options = options_for(river, no_forecast, need)
   claim best_of(options) is not none
-  claim chosen_plan(river, need, :least_water, options) is some(plan) and plan.verdict == :workable
+  claim chosen_plan(river, no_forecast, need, :least_water, options) is some(plan)
+    and plan.verdict == :workable
 
   // A length above the need isn't tried, but `need` days of 1 ML ask no more of the river.
   days = min(schedule.size, need)
@@ -27,8 +29,9 @@ pub proof fn shows_one_if_any_delivers(
   schedule: Schedule,
   choice: Choice,
 ) {
-  require Plan(river, need, schedule).total.wetland >= need
-  claim chosen_plan(river, need, choice, options_for(river, need)) is not none
+  require Plan(river, no_forecast, need, schedule).total.wetland >= need
+  claim chosen_plan(river, no_forecast, need, choice, options_for(river, no_forecast, need))
+    is not none
 
   days = min(schedule.size, need)
   high = busy_day(river, schedule, need.ceil_div(days))
@@ -36,8 +39,9 @@ pub proof fn shows_one_if_any_delivers(
 }
 
 pub proof fn even_works_if_any_does(river: River, need: Need, schedule: Schedule) {
-  require Plan(river, need, schedule).verdict == :workable
-  claim even_plan(river, need, schedule.size) is some(plan) and plan.verdict == :workable
+  require Plan(river, no_forecast, need, schedule).verdict == :workable
+  claim even_plan(river, no_forecast, need, schedule.size) is some(plan)
+    and plan.verdict == :workable
 
   // Some day delivers at least the average, and no day of the even schedule releases more.
   high = busy_day(river, schedule, need.ceil_div(schedule.size))
@@ -46,16 +50,19 @@ pub proof fn even_works_if_any_does(river: River, need: Need, schedule: Schedule
 
 // This covers the lengths that aren't tried too.
 pub proof fn no_even_one_uses_less(river: River, need: Need, days: Days, other: Plan) {
-  require even_plan(river, need, days) == other and other.verdict == :workable
-  claim chosen_plan(river, need, :least_water, options_for(river, need)) is some(plan)
+  require even_plan(river, no_forecast, need, days) == other and other.verdict == :workable
+  claim chosen_plan(river, no_forecast, need, :least_water, options_for(river, no_forecast, need))
+      is some(plan)
     and plan.total.released <= other.total.released
 
   if days > need { extra_days_are_idle(river, need, days, other) }
 }
 
 proof fn extra_days_are_idle(river: River, need: Need, days: Days, long: Plan) {
-  require days > need and even_plan(river, need, days) == long and long.verdict == :workable
-  claim even_plan(river, need, need) is some(plan)
+  require days > need
+    and even_plan(river, no_forecast, need, days) == long
+    and long.verdict == :workable
+  claim even_plan(river, no_forecast, need, need) is some(plan)
     and plan.verdict == :workable
     and plan.total.released == long.total.released
 
@@ -65,7 +72,7 @@ proof fn extra_days_are_idle(river: River, need: Need, days: Days, long: Plan) {
 
   prove every day in 0..need { part_on(day, need, need) == 1 }
 
-  if even_plan(river, need, need) is some(plan) {
+  if even_plan(river, no_forecast, need, need) is some(plan) {
     prove every day in 0..need { plan.schedule[day] == long.schedule[day] }
     prove yield_of(river, river.existing, 0) == 0
 
@@ -79,7 +86,7 @@ proof fn extra_days_are_idle(river: River, need: Need, days: Days, long: Plan) {
 proof fn even_works(river: River, need: Need, days: Days, high: Flow) {
   require yield_of(river, river.existing, high) >= need.ceil_div(days)
     and fits(river, river.existing, high)
-  claim even_plan(river, need, days) is some(plan) and plan.verdict == :workable
+  claim even_plan(river, no_forecast, need, days) is some(plan) and plan.verdict == :workable
 
   even_stays_under(river, need, days, high)
   prove every low: Flow {
@@ -91,7 +98,7 @@ proof fn even_works(river: River, need: Need, days: Days, high: Flow) {
 
 proof fn even_stays_under(river: River, need: Need, days: Days, high: Flow) {
   require yield_of(river, river.existing, high) >= need.ceil_div(days)
-  claim even_plan(river, need, days) is some(plan)
+  claim even_plan(river, no_forecast, need, days) is some(plan)
     and every release in plan.schedule { release <= high }
 
   prove every day in 0..days { part_on(day, need, days) <= need.ceil_div(days) }

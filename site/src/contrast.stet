@@ -1,4 +1,5 @@
 // Sets the best release against two gentle ones, to show where the difference comes from.
+import ./outlook { Outlook }
 import ./passage { yield_of }
 import ./plan { Days, Plan, max_days }
 import ./planner { even_plan, spread }
@@ -10,10 +11,16 @@ pub data Contrast { brisk: Plan, gentle: Plan, thinned: Plan }
 
 // The gentle releases have the chosen length if that's longer than the best, and otherwise three
 // times the best.
-pub fn contrast_for(river: River, need: Need, best: Days, chosen: Days) -> Contrast? {
+pub fn contrast_for(
+  river: River,
+  outlook: Outlook,
+  need: Need,
+  best: Days,
+  chosen: Days,
+) -> Contrast? {
   claim if result is some(compared) {
-    compared.brisk == even_plan(river, need, best)
-      and compared.gentle == even_plan(river, need, compared.gentle.schedule.size)
+    compared.brisk == even_plan(river, outlook, need, best)
+      and compared.gentle == even_plan(river, outlook, need, compared.gentle.schedule.size)
       and compared.gentle.schedule.size > best
   }
 
@@ -21,21 +28,22 @@ pub fn contrast_for(river: River, need: Need, best: Days, chosen: Days) -> Contr
     compared.thinned.total.released == compared.brisk.total.released
       and compared.thinned.schedule.size == compared.gentle.schedule.size
       and compared.thinned.river == river
+      and compared.thinned.outlook == outlook
       and compared.thinned.need == need
   }
 
   // There's a comparison whenever a longer release is possible.
-  claim if best < min(need, max_days) and even_plan(river, need, best) is not none {
+  claim if best < min(need, max_days) and even_plan(river, outlook, need, best) is not none {
     result is not none
   }
 
   days = if chosen > best { chosen } else { min(min(3 * best, max_days), need) }
   if days <= best { return none }
-  brisk = try even_plan(river, need, best)
-  gentle = try even_plan(river, need, days)
+  brisk = try even_plan(river, outlook, need, best)
+  gentle = try even_plan(river, outlook, need, days)
   var schedule = List<Flow>()
   for part in spread(brisk.total.released, days) { schedule.push(part) }
-  Contrast { brisk, gentle, thinned: Plan(river, need, schedule) }
+  Contrast { brisk, gentle, thinned: Plan(river, outlook, need, schedule) }
 }
 
 // Returns the largest daily release that puts nothing in the wetland.

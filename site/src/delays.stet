@@ -1,19 +1,21 @@
 // Proves that the figures for each date follow from the schedule and the travel delays, and that
 // the river's rules hold date by date, as they do for each day's release.
 import ./plan { Plan }
-import ./timeline { filled_by, flow_at, last_day }
+import ./timeline { existing_at, filled_by, flow_at, last_day, passing }
 
 // The dam lets out the schedule from day 0, and nothing before or after it.
 pub proof fn dam_follows_schedule(plan: Plan, day: i32) {
-  claim flow_at(plan, 0, day) == plan.river.existing + (plan.schedule.get(day) else 0)
+  claim flow_at(plan, 0, day) == existing_at(plan, 0, day) + (plan.schedule.get(day) else 0)
 }
 
-// What enters a stretch on one day leaves it after that stretch's delay, less its losses.
+// What enters a stretch on one day leaves it after that stretch's delay, less its losses. The flow
+// that it rides on goes with it.
 pub proof fn stretch_delays_its_water(plan: Plan, at: Size, day: i32) {
   require at < plan.river.stretches.size
 
   spec stretch = plan.river.stretches[at]
-  spec existing = plan.river.existing
+  spec existing = existing_at(plan, at, day)
+  claim existing_at(plan, at + 1, Int(day) + stretch.delay) == existing
   claim flow_at(plan, at + 1, Int(day) + stretch.delay) - existing
     == stretch.outflow(flow_at(plan, at, day) - existing)
 }
@@ -23,8 +25,9 @@ pub proof fn stretch_delays_its_water(plan: Plan, at: Size, day: i32) {
 pub proof fn wetland_gains_from_that_days_flow(plan: Plan, day: i32) {
   spec inlet = plan.river.inlet
   spec flow = flow_at(plan, plan.river.stretches.size, day)
-  spec taken = inlet.intake(flow) - inlet.intake(plan.river.existing)
-  spec rounding = if plan.river.existing > inlet.threshold { 1 } else { 0 }
+  spec existing = existing_at(plan, plan.river.stretches.size, day)
+  spec taken = inlet.intake(flow) - inlet.intake(existing)
+  spec rounding = if existing > inlet.threshold { 1 } else { 0 }
   claim if filled_by(plan, day) returns today and filled_by(plan, Int(day) - 1) returns yesterday {
     taken - rounding <= today - yesterday <= taken
       and (flow > inlet.threshold or today == yesterday)
@@ -43,14 +46,20 @@ pub proof fn release_ends_on_last_day(plan: Plan, gauge: Size, day: i32) {
 
   spec inlet = plan.river.stretches.size
   claim flow_at(plan, inlet, last_day(plan))
-    == plan.river.existing + plan.days[plan.days.size - 1].flows[inlet]
-  claim if day > last_day(plan) { flow_at(plan, gauge, day) == plan.river.existing }
+    == existing_at(plan, inlet, last_day(plan)) + plan.days[plan.days.size - 1].flows[inlet]
+  claim if day > last_day(plan) { flow_at(plan, gauge, day) == existing_at(plan, gauge, day) }
 }
 
-// A workable schedule floods neither end of any stretch, on any day.
+// A workable schedule floods neither end of any stretch, on any day. Only a forecast can have the
+// river do so by itself, and then only before or after the schedule's days.
 pub proof fn workable_never_floods(plan: Plan, at: Size, day: i32) {
   require at < plan.river.stretches.size and plan.verdict == :workable
 
   spec limit = plan.river.stretches[at].limit
-  claim flow_at(plan, at, day) <= limit and flow_at(plan, at + 1, day) <= limit
+  claim flow_at(plan, at, day) <= limit or is_unscheduled(plan, at, day)
+  claim flow_at(plan, at + 1, day) <= limit or is_unscheduled(plan, at + 1, day)
+}
+
+spec fn is_unscheduled(plan: Plan, gauge: Size, day: i32) -> Bool {
+  plan.outlook.has_forecast() and passing(plan, gauge, day) is none
 }

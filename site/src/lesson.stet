@@ -7,9 +7,9 @@ import ./state
 import ./words { ml }
 
 pub view Lesson(plan: Plan) {
-  live toll = daily_toll(plan.river, plan.peak_day().existing)
+  live toll = daily_toll(plan.river, plan.largest_day().existing)
   live compared = if state.best is some(best) {
-    contrast_for(plan.river, plan.need, best.days, plan.schedule.size)
+    contrast_for(plan.river, plan.outlook, plan.need, best.days, plan.schedule.size)
   } else {
     none
   }

@@ -1,8 +1,7 @@
 // A daily release schedule, run down the river and judged. The page shows no schedule that hasn't
 // been through here, whether it was worked out or typed in.
-import ./passage {
-  Ledger, Passage, follow, is_balanced, is_passage_of, left_at, less_stays_less, yield_of,
-}
+import ./outlook { Outlook }
+import ./passage { Ledger, Passage, follow, is_balanced, is_passage_of, left_at, yield_of }
 import ./river { Flow, Need, River }
 
 pub const max_days = 180
@@ -13,15 +12,18 @@ pub type Verdict = workable | over_limit | short
 
 pub type Plan {
   pub readonly river: River,
+  pub readonly outlook: Outlook,
   pub readonly need: Need,
   pub readonly schedule: Schedule,
   pub readonly days: List<Passage>,
   pub readonly total: Ledger,
   pub readonly verdict: Verdict,
 }
-  // The days are those of this schedule on this river, and the total is theirs.
+  // The days are those of this schedule on the flows that it rides, and the total is theirs.
   claim @days.size == @schedule.size
-  claim every at, day in @days { is_passage_of(@river, @river.existing, @schedule[at], day) }
+  claim every at, day in @days {
+    is_passage_of(@river, @outlook.flow_on(@river, at), @schedule[at], day)
+  }
   claim @total.released == @schedule.sum(release => Int(release))
   claim @total.lost == @days.sum(day => day.ledger.lost)
   claim @total.wetland == @days.sum(day => day.ledger.wetland)
@@ -38,8 +40,9 @@ pub type Plan {
     day.ledger.wetland * 1000 <= (day.ledger.released - day.ledger.lost) * @river.inlet.share.units
   }
   // A schedule is workable just when it breaks no limit, and the wetland gets what it needs.
-  claim (@verdict == :workable) == (all_fit(@river, @schedule) and @total.wetland >= @need)
-  claim (@verdict == :over_limit) == not all_fit(@river, @schedule)
+  claim (@verdict == :workable)
+    == (all_fit(@river, @outlook, @schedule) and @total.wetland >= @need)
+  claim (@verdict == :over_limit) == not all_fit(@river, @outlook, @schedule)
 
 // A stretch carries the most at its top, before it has lost anything.
 pub spec fn fits(river: River, existing: Flow, release: Flow) -> Bool {
@@ -48,28 +51,27 @@ pub spec fn fits(river: River, existing: Flow, release: Flow) -> Bool {
   }
 }
 
-pub spec fn all_fit(river: River, schedule: [Flow]) -> Bool {
-  every release in schedule { fits(river, river.existing, release) }
+// Every day is held to the limits, even one that releases nothing.
+pub spec fn all_fit(river: River, outlook: Outlook, schedule: [Flow]) -> Bool {
+  every day, release in schedule { fits(river, outlook.flow_on(river, day), release) }
 }
 
-pub fn Plan.new(river: River, need: Need, schedule: Schedule) -> Plan {
-  claim result.river == river and result.need == need and result.schedule == schedule
-  claim every at, release in schedule { result.days[at] == follow(river, river.existing, release) }
-  claim result.total.wetland
-    == schedule.sum(release => Int(yield_of(river, river.existing, release)))
+pub fn Plan.new(river: River, outlook: Outlook, need: Need, schedule: Schedule) -> Plan {
+  claim result.river == river and result.outlook == outlook
+  claim result.need == need and result.schedule == schedule
 
   var days = List<Passage>(), total = Ledger { released: 0 }, is_over_limit = false
   for at, release in schedule {
-    invariant is_over_limit == not all_fit(river, schedule[..at])
+    invariant is_over_limit == not all_fit(river, outlook, schedule[..at])
 
-    day = follow(river, river.existing, release)
+    day = follow(river, outlook.flow_on(river, at), release)
     if overflows(river, day) { is_over_limit = true }
     total = total.plus(day.ledger)
     days.push(day)
   }
 
   verdict = judge(is_over_limit, total.wetland >= need)
-  Plan { river, need, schedule, days, total, verdict }
+  Plan { river, outlook, need, schedule, days, total, verdict }
 }
 
 pub fn overflows(river: River, day: Passage) -> Bool {
@@ -86,37 +88,35 @@ table judge(is_over_limit: Bool, is_enough: Bool) -> Verdict {
   false | true  => :workable
 }
 
-// Returns the highest flow at a gauge, counting the existing flow.
+// Returns the highest flow at a gauge on any of the schedule's days, counting the existing flow.
+// That needn't be on the day of the largest release.
 pub fn Plan.peak_at(self, gauge: Size) -> Int {
   require gauge <= @river.stretches.size
-  claim every day in @days { @river.existing + day.flows[gauge] <= result }
-  claim any day in @days { @river.existing + day.flows[gauge] == result }
+  claim every day in @days { day.existing + day.flows[gauge] <= result }
+  claim any day in @days { day.existing + day.flows[gauge] == result }
 
-  @river.existing + @peak_day().flows[gauge]
+  peak = @days.max_by(day => day.level_at(gauge)) else panic("a schedule has at least one day")
+  peak.level_at(gauge)
 }
 
-// Returns the day with the largest release, which is the largest at every gauge.
-pub fn Plan.peak_day(self) -> Passage {
-  claim @days.has(result)
-  claim every day in @days {
-    every gauge in 0..=@river.stretches.size { day.flows[gauge] <= result.flows[gauge] }
-  }
+// Returns the position of the first day with the largest release.
+pub fn Plan.largest_at(self) -> Size {
+  claim result < @schedule.size
+  claim every release in @schedule { release <= @schedule[result] }
+  claim every at in 0..result { @schedule[at] < @schedule[result] }
 
-  peak = @days.max_by(day => day.ledger.released) else panic("a schedule has at least one day")
-  prove every day in @days {
-    every gauge in 0..=@river.stretches.size { day.flows[gauge] <= peak.flows[gauge] }
-  } by {
-    less_stays_less(@river, day.flows[0], peak.flows[0], gauge)
-  }
-
-  peak
+  largest = @schedule.max()
+  @schedule.find_where(release => release == largest) else panic("a schedule has at least one day")
 }
+
+pub fn Plan.largest_day(self) -> Passage { @days[@largest_at()] }
 
 // Says whether any day takes a stretch over its limit. The red marks and the sentences go by this.
 pub fn Plan.breaks_limit(self, stretch: Size) -> Bool {
   require stretch < @river.stretches.size
-  claim result == any release in @schedule {
-    @river.existing + left_at(@river, release, stretch) > @river.stretches[stretch].limit
+  claim result == any day, release in @schedule {
+    @outlook.flow_on(@river, day) + left_at(@river, release, stretch)
+      > @river.stretches[stretch].limit
   }
 
   @peak_at(stretch) > @river.stretches[stretch].limit

@@ -1,4 +1,5 @@
 // Works out an even schedule for each length of release, and picks the one that uses least water.
+import ./outlook { Outlook }
 import ./passage { Ledger, yield_of }
 import ./plan { Days, Plan, Verdict, max_days }
 import ./river { Flow, Need, River }
@@ -13,16 +14,17 @@ pub spec fn part_on(day: Int, volume: Int, days: Days) -> Int {
 }
 
 // The release puts exactly `part` in the wetland, and any smaller one falls short.
-pub spec fn is_least_for(river: River, release: Flow, part: Int) -> Bool {
-  yield_of(river, river.existing, release) == part and every less: Flow {
-    if less < release { yield_of(river, river.existing, less) < part }
+pub spec fn is_least_for(river: River, existing: Flow, release: Flow, part: Int) -> Bool {
+  yield_of(river, existing, release) == part and every less: Flow {
+    if less < release { yield_of(river, existing, less) < part }
   }
 }
 
 // Each day delivers its part of the need, by the least release that can.
 pub spec fn is_even(plan: Plan) -> Bool {
   every day, release in plan.schedule {
-    is_least_for(plan.river, release, part_on(day, plan.need, plan.schedule.size))
+    existing = plan.outlook.flow_on(plan.river, day)
+    is_least_for(plan.river, existing, release, part_on(day, plan.need, plan.schedule.size))
   }
 }
 
@@ -45,37 +47,38 @@ pub fn spread(volume: Size, days: Days) -> List<Size> {
 
 // Returns the schedule that gives the wetland an equal part of its need on each day, or none if no
 // release could get that much into it.
-pub fn even_plan(river: River, need: Need, days: Days) -> Plan? {
+pub fn even_plan(river: River, outlook: Outlook, need: Need, days: Days) -> Plan? {
   claim if result is some(plan) { plan.total.wetland == need and plan.schedule.size == days }
-  claim if result is some(plan) { plan.river == river and plan.need == need }
+  claim if result is some(plan) {
+    plan.river == river and plan.outlook == outlook and plan.need == need
+  }
+
   claim if result is some(plan) { is_even(plan) }
-  claim (result is none) == every release: Flow {
-    yield_of(river, river.existing, release) < need.ceil_div(days)
+  claim (result is none) == any day in 0..days {
+    every release: Flow {
+      yield_of(river, outlook.flow_on(river, day), release) < part_on(day, need, days)
+    }
   }
 
-  parts = spread(need, days)
   var schedule = List<Flow>()
-  for day, part in parts {
-    invariant schedule.sum(release => Int(yield_of(river, river.existing, release)))
-      == parts[..day].sum()
-    invariant every at, release in schedule { is_least_for(river, release, parts[at]) }
-
-    schedule.push(if part == 0 { 0 } else { try release_for(river, river.existing, part) })
+  for day, part in spread(need, days) {
+    existing = outlook.flow_on(river, day)
+    schedule.push(if part == 0 { 0 } else { try release_for(river, existing, part) })
   }
 
-  Plan(river, need, schedule)
+  Plan(river, outlook, need, schedule)
 }
 
 // Lists the options from shortest to longest. None has a day on which the wetland gets nothing.
-pub fn options_for(river: River, need: Need) -> List<Option> {
+pub fn options_for(river: River, outlook: Outlook, need: Need) -> List<Option> {
   claim every option in result {
-    even_plan(river, need, option.days) is some(plan)
+    even_plan(river, outlook, need, option.days) is some(plan)
       and option.total == plan.total
       and option.verdict == plan.verdict
   }
 
   claim every days in 1..=min(need, max_days) {
-    even_plan(river, need, days) is none or any option in result { option.days == days }
+    even_plan(river, outlook, need, days) is none or any option in result { option.days == days }
   }
 
   claim every option in result { option.days <= need }
@@ -83,7 +86,7 @@ pub fn options_for(river: River, need: Need) -> List<Option> {
 
   var options = List<Option>()
   for days in 1..=min(need, max_days) {
-    plan = even_plan(river, need, days) else continue
+    plan = even_plan(river, outlook, need, days) else continue
     options.push(Option { days, total: plan.total, verdict: plan.verdict })
   }
 

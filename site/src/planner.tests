@@ -1,13 +1,14 @@
+import ./outlook { no_forecast }
 import ./river { Inlet, Stretch, Tenths }
 import ./samples { creek }
 
 test "the odd megaliters go to the first days" {
-  expect even_plan(creek(), 380, 2)?.schedule == [1100, 1100]
-  expect even_plan(creek(), 568, 3)?.schedule == [1100, 1098, 1098]
+  expect even_plan(creek(), no_forecast, 380, 2)?.schedule == [1100, 1100]
+  expect even_plan(creek(), no_forecast, 568, 3)?.schedule == [1100, 1098, 1098]
 }
 
 test "a shorter release uses less water, until the channel can't carry it" {
-  options = options_for(creek(), 380)
+  options = options_for(creek(), no_forecast, 380)
   expect options.size == 180
   expect options[..4].map(option => option.total.released) == [1628, 2200, 2775, 3348]
   expect options[..3].map(option => option.verdict) == [:over_limit, :workable, :workable]
@@ -17,18 +18,18 @@ test "a shorter release uses less water, until the channel can't carry it" {
 test "the shortest release wins a tie" {
   var river = River { ..creek(), existing: 500 }
   for edit stretch in river.stretches { (stretch.seepage, stretch.loss) = (0, 0) }
-  expect best_of(options_for(river, 900))?.days == 3
+  expect best_of(options_for(river, no_forecast, 900))?.days == 3
 }
 
 test "nothing is offered if the channel can't hold enough to reach the inlet" {
   var river = creek()
   river.stretches[1].limit = 600
-  expect best_of(options_for(river, 380)) is none
+  expect best_of(options_for(river, no_forecast, 380)) is none
 }
 
 test "a tiny need isn't spread over more days than it has megaliters" {
-  expect options_for(creek(), 3).map(option => option.days) == [1, 2, 3]
-  expect even_plan(creek(), 1, 3)?.schedule == [576, 0, 0]
+  expect options_for(creek(), no_forecast, 3).map(option => option.days) == [1, 2, 3]
+  expect even_plan(creek(), no_forecast, 1, 3)?.schedule == [576, 0, 0]
 }
 
 type Small = Int where 0 <= it <= 60
@@ -80,5 +81,5 @@ test "the planner agrees with trying every release forward" (
   wanted = need + 1
   totals =
     List.filled_by(wanted, at => model_total(river, wanted, at + 1)).filter_map(total => total)
-  expect best_of(options_for(river, wanted))?.total.released == totals.min()
+  expect best_of(options_for(river, no_forecast, wanted))?.total.released == totals.min()
 }

@@ -1,6 +1,8 @@
 // Everything that the manager enters, and the plan that it leads to.
 import json { Json }
 import time { Date }
+import ./forecast { Forecast }
+import ./outlook { Outlook }
 import ./plan { Days, Plan, Schedule }
 import ./planner { Option, best_of, even_plan, is_even, options_for }
 import ./river { Need, River, has_distinct_ids }
@@ -16,6 +18,7 @@ pub data Scenario {
   need: Need,
   first_inflow: FillDate,
   choice: Choice = :least_water,
+  forecast: Forecast? = none,
 }
 
 pub Scenario is Json
@@ -36,11 +39,20 @@ pub fn read_save(text: Str) -> Scenario? {
 }
 
 // If nothing is workable, this returns the gentlest schedule, which shows what's in the way.
-pub fn chosen_plan(river: River, need: Need, choice: Choice, options: [Option]) -> Plan? {
-  claim if result is some(plan) { plan.river == river and plan.need == need }
+pub fn chosen_plan(
+  river: River,
+  outlook: Outlook,
+  need: Need,
+  choice: Choice,
+  options: [Option],
+) -> Plan? {
+  claim if result is some(plan) {
+    plan.river == river and plan.outlook == outlook and plan.need == need
+  }
+
   claim if choice is :by_hand(schedule) { result is some(plan) and plan.schedule == schedule }
   claim if choice == :least_water
-      and options == options_for(river, need)
+      and options == options_for(river, outlook, need)
       and best_of(options) is some(best) {
     result is some(plan) and plan.verdict == :workable and plan.total == best.total
   }
@@ -52,23 +64,26 @@ pub fn chosen_plan(river: River, need: Need, choice: Choice, options: [Option]) 
 
   // A chosen length is kept, even if it breaks a limit. It gives way to the least water only if
   // some day would deliver nothing, or no release could deliver a day's part.
-  claim if choice is :lasting(days) and options == options_for(river, need) {
-    if days <= need and even_plan(river, need, days) is some(even) {
+  claim if choice is :lasting(days) and options == options_for(river, outlook, need) {
+    if days <= need and even_plan(river, outlook, need, days) is some(even) {
       result == even
     } else if best_of(options) is some(best) {
-      result == even_plan(river, need, best.days)
+      result == even_plan(river, outlook, need, best.days)
     }
   }
 
   match choice {
-    :by_hand(schedule) => Plan(river, need, schedule)
-    :lasting(days) if options.any(option => option.days == days) => even_plan(river, need, days)
+    :by_hand(schedule) => Plan(river, outlook, need, schedule)
+    :lasting(days) if options.any(option => option.days == days) =>
+      even_plan(river, outlook, need, days)
     else => {
       option = best_of(options) else try options.last()
-      even_plan(river, need, option.days)
+      even_plan(river, outlook, need, option.days)
     }
   }
 }
+
+pub fn Scenario.outlook(self) -> Outlook { Outlook.of(@forecast, @first_inflow) }
 
 // Days count from 0, which is the first day of the release.
 pub fn Scenario.date_of(self, day: Int) -> Date {

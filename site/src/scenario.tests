@@ -1,8 +1,9 @@
+import ./outlook { no_forecast }
 import ./river { Stretch }
 import ./samples { creek }
 
 fn schedule_for(river: River, choice: Choice) -> Schedule? {
-  chosen_plan(river, 3, choice, options_for(river, 3))?.schedule
+  chosen_plan(river, no_forecast, 3, choice, options_for(river, no_forecast, 3))?.schedule
 }
 
 test "each choice leads to its own schedule" {

@@ -7,7 +7,7 @@ import ./plan { Plan, fits, overflows }
 import ./river { Flow, River }
 import ./scenario { Scenario }
 import ./spans { key_days }
-import ./timeline { flow_at }
+import ./timeline { existing_at, flow_at }
 
 // `day` counts from 1.
 pub data Row {
@@ -45,7 +45,7 @@ pub spec fn is_row_of(scenario: Scenario, plan: Plan, at: Int, row: Row) -> Bool
   arriving = left_at(river, row.release, river.stretches.size)
   row.day == at + 1
     and plan.schedule.get(at) == row.release
-    and row.existing == river.existing
+    and row.existing == plan.outlook.flow_on(river, at)
     and row.lost == row.release - arriving
     and row.wetland == yield_of(river, row.existing, row.release)
     and row.release == row.lost + row.wetland + row.downstream
@@ -85,7 +85,7 @@ pub fn is_late(scenario: Scenario, plan: Plan, today: Date) -> Bool {
   spec rows = rows_for(scenario, plan, today)
   prove 0 <= opens < plan.schedule.size and plan.schedule[opens] > 0
   prove every at in 0..opens {
-    flow_at(plan, 0, at) == plan.river.existing + plan.schedule[at]
+    flow_at(plan, 0, at) == existing_at(plan, 0, at) + plan.schedule[at]
   }
 
   prove every at, row in rows { row.leaves == scenario.date_of(at) }

@@ -1,3 +1,4 @@
+import ./outlook { no_forecast }
 import ./planner { even_plan }
 import ./samples { creek }
 import ./slow_river { Sketch, Small, Smalls, flooded, run_river, schedule_of }
@@ -27,9 +28,10 @@ test "doing what a file says fills the wetland on its dates, and floods nothing"
 ) {
   river = sketch.river()
   plan = if is_by_hand {
-    Plan(river, need + 1, schedule_of(sizes))
+    Plan(river, sketch.outlook(), need + 1, schedule_of(sizes))
   } else {
-    even_plan(river, need + 1, sizes.size) else panic("a sketch's inlet can be reached")
+    even_plan(river, sketch.outlook(), need + 1, sizes.size)
+      else panic("a sketch's inlet can be reached")
   }
 
   // Today is anything from a week before the dam's first day to well after its last.
@@ -39,7 +41,7 @@ test "doing what a file says fills the wetland on its dates, and floods nothing"
   _ = rows.remove(0)
   expect rows.size == sizes.size
 
-  evenings = run_river(river, rows.map(row => number(row[2])))
+  evenings = run_river(river, sketch.outlook(), rows.map(row => number(row[2])))
   expect not flooded(river, evenings).has(true)
   expect rows[0][6] == "2032-02-27"
   opened = day_number(rows[0][1])
@@ -52,7 +54,6 @@ test "doing what a file says fills the wetland on its dates, and floods nothing"
     evening = evenings[day_number(arrives) - opened]
     filled += number(wetland)
     expect evening.filled == filled and evening.gauges.last() == number(at_inlet)
-    expect number(existing) == river.existing
     expect number(at_inlet) == number(existing) + number(release) - number(lost)
     expect (note == "Date has passed")
       == (number(release) > 0 and day_number(leaves) < today.day_number())
@@ -64,13 +65,13 @@ test "doing what a file says fills the wetland on its dates, and floods nothing"
 
 // The creek is exactly at its threshold with a release of 574 ML, and at a limit with 1,101.
 test "a row's note changes just past the threshold, and just past a limit" {
-  plan = Plan(creek(), 1, [574, 575, 1101, 1102])
+  plan = Plan(creek(), no_forecast, 1, [574, 575, 1101, 1102])
   expect rows_for(scenario_for(plan), plan, long_before).map(row => (row.at_inlet, row.note))
     == [(500, "Too low"), (501, ""), (880, ""), (880, "Over a limit")]
 }
 
 test "there's no file for a schedule that falls short, or for one that's over a limit" {
-  for plan in [Plan(creek(), 191, [1100]), Plan(creek(), 190, [1102])] {
+  for plan in [Plan(creek(), no_forecast, 191, [1100]), Plan(creek(), no_forecast, 190, [1102])] {
     expect csv_for(scenario_for(plan), plan, long_before) is none
   }
 }

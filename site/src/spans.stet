@@ -1,7 +1,7 @@
 // The days on which a plan's water starts and stops. These don't follow from a schedule's length,
 // since a day may release nothing, or too little to reach the inlet or get over it.
 import ./plan { Plan }
-import ./timeline { flow_at, passing }
+import ./timeline { existing_at, flow_at, passing }
 
 // Both days are included, and count as the timeline's do.
 pub data Span { first: Int, last: Int }
@@ -11,7 +11,7 @@ spec fn covers(span: Span?, day: Int) -> Bool {
 }
 
 spec fn is_raised(plan: Plan, gauge: Size, day: Int) -> Bool {
-  flow_at(plan, gauge, day) > plan.river.existing
+  flow_at(plan, gauge, day) > existing_at(plan, gauge, day)
 }
 
 spec fn is_gaining(plan: Plan, day: Int) -> Bool {

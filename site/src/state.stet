@@ -34,16 +34,18 @@ pub live can_redo = @history.can_redo()
 
 pub live scenario = @saved.value
 pub live river = @scenario.river
+pub live outlook = @scenario.outlook()
 pub live need = @scenario.need
 pub live choice = @scenario.choice
-pub live options = options_for(@river, @need)
+pub live options = options_for(@river, @outlook, @need)
 pub live best = best_of(@options)
-pub live plan = chosen_plan(@river, @need, @choice, @options)
+pub live plan = chosen_plan(@river, @outlook, @need, @choice, @options)
 
 // "Same water, spread thin" is kept as a schedule by hand too, but nobody typed it.
 live has_typed_schedule = @choice is :by_hand(schedule)
   and not (@best is some(best)
-    and contrast_for(@river, @need, best.days, schedule.size)?.thinned.schedule == schedule)
+    and contrast_for(@river, @outlook, @need, best.days, schedule.size)?.thinned.schedule
+      == schedule)
 
 // The page may be left open overnight, and still has to warn of a start that has passed.
 task follow_the_date {
@@ -92,7 +94,13 @@ pub fn change_stretch(id: Int, make_change: pure fn(edit Stretch)) {
 // Changes the chosen schedule, which then stays as it is when the river changes.
 pub fn change_schedule(make_change: pure fn(edit List<Flow>)) {
   change(it => {
-    chosen = chosen_plan(it.river, it.need, it.choice, options_for(it.river, it.need)) else return
+    chosen = chosen_plan(
+      it.river,
+      it.outlook(),
+      it.need,
+      it.choice,
+      options_for(it.river, it.outlook(), it.need),
+    ) else return
     var releases: List<Flow> = chosen.schedule
     make_change(edit releases)
     it.choice = :by_hand(Schedule.of(releases) else return)

@@ -1,7 +1,7 @@
 // Where a plan's water is on each day. Days count from 0, which is the first day of the release.
 import ./passage { Passage }
 import ./plan { Plan }
-import ./river { max_flow }
+import ./river { Flow, max_flow }
 
 // Returns the day on which the last of the release passes the inlet.
 pub fn last_day(plan: Plan) -> Int { plan.river.travel_days() + plan.days.size - 1 }
@@ -11,9 +11,14 @@ pub fn passing(plan: Plan, gauge: Size, day: Int) -> read Passage? {
   plan.days.get(day - plan.river.days_through(gauge))
 }
 
+// Returns what a gauge would carry on `day` with no release.
+pub fn existing_at(plan: Plan, gauge: Size, day: Int) -> Flow {
+  plan.outlook.flow_on(plan.river, day - plan.river.days_through(gauge))
+}
+
 // Returns the whole flow at a gauge, counting the existing flow.
 pub fn flow_at(plan: Plan, gauge: Size, day: Int) -> Int {
-  plan.river.existing + (passing(plan, gauge, day)?.flows[gauge] else 0)
+  existing_at(plan, gauge, day) + (passing(plan, gauge, day)?.flows[gauge] else 0)
 }
 
 // Returns how much of the release is in the wetland at the end of `day`.

@@ -1,7 +1,8 @@
+import ./outlook { no_forecast }
 import ./samples { creek }
 import ./slow_river { Sketch, Smalls, flooded, run_river, schedule_of }
 
-fn uneven() -> Plan { Plan(creek(), 380, [1100, 500, 1098]) }
+fn uneven() -> Plan { Plan(creek(), no_forecast, 380, [1100, 500, 1098]) }
 
 test "the pulse passes each gauge later and lower" {
   flows = List.filled_by(3, gauge => List.filled_by(7, day => flow_at(uneven(), gauge, day)))
@@ -39,8 +40,8 @@ test "every day's figures agree with a river that's run a day at a time" (
   sizes: Smalls,
 ) {
   river = sketch.river()
-  plan = Plan(river, 50, schedule_of(sizes))
-  evenings = run_river(river, schedule_of(sizes).map(release => Int(release)))
+  plan = Plan(river, sketch.outlook(), 50, schedule_of(sizes))
+  evenings = run_river(river, sketch.outlook(), schedule_of(sizes).map(release => Int(release)))
   expect last_day(plan) == evenings.size - 1
   for day, evening in evenings {
     expect List.filled_by(evening.gauges.size, gauge => flow_at(plan, gauge, day)) == evening.gauges
@@ -63,7 +64,7 @@ test "on any river the pool only grows, and only while the pulse is drawn over t
   sizes: Smalls,
 ) {
   river = sketch.river()
-  plan = Plan(river, 5000, schedule_of(sizes))
+  plan = Plan(river, no_forecast, 5000, schedule_of(sizes))
   for quarter in (river.travel_days() - 2) * 4..=(last_day(plan) + 2) * 4 {
     moment = F64(quarter) / 4.0
     level = F64(river.existing) + pulse_in(plan, river.stretches.size - 1, 1.0, moment)

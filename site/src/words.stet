@@ -25,7 +25,7 @@ pub fn stretch_name(river: River, at: Size) -> Text {
 
 // Describes a schedule, as in "1,098 to 1,100 ML/day for 3 days".
 pub fn schedule(plan: Plan) -> Text {
-  high = plan.peak_day().ledger.released
+  high = plan.largest_day().ledger.released
   low = plan.schedule.min() else panic("a schedule has at least one day")
   from = if low == high { "" } else { "{low.with_commas()} to " }
   "{from}{ml_a_day(high)} for {days(plan.schedule.size)}"

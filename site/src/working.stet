@@ -8,7 +8,7 @@ import ./words { ml_a_day }
 pub view Working(plan: Plan) {
   live river = plan.river
   live inlet = @river.stretches.size
-  live peak = plan.peak_day()
+  live peak = plan.largest_day()
   live inflows = plan.days.map(day => day.ledger.wetland)
 
   <section class="panel">
@@ -43,8 +43,8 @@ pub view Working(plan: Plan) {
 }
 
 view AtInlet(plan: Plan) {
-  live water = plan.peak_day().ledger
-  live lift = min(plan.river.inlet.lift(plan.peak_day().existing), @water.downstream)
+  live water = plan.largest_day().ledger
+  live lift = min(plan.river.inlet.lift(plan.largest_day().existing), @water.downstream)
 
   <Figure place="At the inlet" flow={@water.wetland + @water.downstream}>
     "+{@lift.with_commas()} to lift the river, +{(@water.downstream - @lift).with_commas()} that the inlet doesn't take"
@@ -54,7 +54,7 @@ view AtInlet(plan: Plan) {
 view AboveStretch(plan: Plan, at: Size) {
   stretch = plan.river.stretches[at]
   name = words.stretch_name(plan.river, at)
-  peak = plan.peak_day()
+  peak = plan.largest_day()
   room = stretch.limit - plan.peak_at(at)
 
   <Figure
@@ -81,7 +81,7 @@ view Figure(place: Str, flow: Int, children: view()) {
 // Every pulse is drawn on the same days and to the same scale.
 view Pulse(plan: Plan, gauge: Size, flows: List<Int>, span: Span?) {
   start = plan.river.days_through(gauge)
-  top = max(plan.peak_day().ledger.released, 1)
+  top = max(plan.largest_day().ledger.released, 1)
 
   <svg
     class="plot"
