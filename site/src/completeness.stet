@@ -1,8 +1,8 @@
 // The planner only tries even schedules, and not every length. This proves that it never leaves a
 // wetland dry when some other schedule would have worked.
 import ./outlook { no_forecast }
-import ./passage { left_at, less_stays_less, yield_of }
-import ./plan { Days, Plan, Schedule, fits }
+import ./passage { fits, left_at, less_stays_less, yield_of }
+import ./plan { Days, Plan, Schedule }
 import ./planner { best_of, even_plan, options_for, part_on }
 import ./river { Flow, Need, River }
 import ./scenario { Choice, chosen_plan }

@@ -43,6 +43,13 @@ pub spec fn yield_of(river: River, existing: Flow, release: Flow) -> Flow {
   river.inlet.delivered(existing, left_at(river, release, river.stretches.size))
 }
 
+// A stretch carries the most at its top, before it has lost anything.
+pub spec fn fits(river: River, existing: Flow, release: Flow) -> Bool {
+  every at in 0..river.stretches.size {
+    existing + left_at(river, release, at) <= river.stretches[at].limit
+  }
+}
+
 // A smaller release is still no larger at any gauge, by induction down the river.
 pub proof fn less_stays_less(river: River, low: Flow, high: Flow, gauge: Int) {
   require low <= high and 0 <= gauge <= river.stretches.size

@@ -1,7 +1,7 @@
 // A daily release schedule, run down the river and judged. The page shows no schedule that hasn't
 // been through here, whether it was worked out or typed in.
 import ./outlook { Outlook }
-import ./passage { Ledger, Passage, follow, is_balanced, is_passage_of, left_at, yield_of }
+import ./passage { Ledger, Passage, fits, follow, is_balanced, is_passage_of, left_at, yield_of }
 import ./river { Flow, Need, River }
 
 pub const max_days = 180
@@ -43,13 +43,6 @@ pub type Plan {
   claim (@verdict == :workable)
     == (all_fit(@river, @outlook, @schedule) and @total.wetland >= @need)
   claim (@verdict == :over_limit) == not all_fit(@river, @outlook, @schedule)
-
-// A stretch carries the most at its top, before it has lost anything.
-pub spec fn fits(river: River, existing: Flow, release: Flow) -> Bool {
-  every at in 0..river.stretches.size {
-    existing + left_at(river, release, at) <= river.stretches[at].limit
-  }
-}
 
 // Every day is held to the limits, even one that releases nothing.
 pub spec fn all_fit(river: River, outlook: Outlook, schedule: [Flow]) -> Bool {

@@ -1,9 +1,10 @@
 // Works out an even schedule for each length of release, and picks the one that uses least water.
 import ./outlook { Outlook }
-import ./passage { Ledger, yield_of }
-import ./plan { Days, Plan, Verdict, max_days }
-import ./river { Flow, Need, River }
-import ./upstream { release_for }
+import ./passage { Ledger, fits, follow, yield_of }
+import ./plan { Days, Plan, Schedule, Verdict, max_days }
+import ./river { Flow, Need, River, max_flow }
+import ./sharing { is_shared, share, total }
+import ./upstream { largest_release, release_for }
 
 // How the even schedule of one length turns out.
 pub data Option { key days: Days, total: Ledger, verdict: Verdict }
@@ -22,9 +23,11 @@ pub spec fn is_least_for(river: River, existing: Flow, release: Flow, part: Int)
 
 // Each day delivers its part of the need, by the least release that can.
 pub spec fn is_even(plan: Plan) -> Bool {
-  every day, release in plan.schedule {
-    existing = plan.outlook.flow_on(plan.river, day)
-    is_least_for(plan.river, existing, release, part_on(day, plan.need, plan.schedule.size))
+  capacity = Capacity.of(plan.river, plan.outlook)
+  most = if plan.verdict == :workable { capacity.rooms } else { capacity.reaches }
+  parts = plan.days.map(day => Flow(day.ledger.wetland))
+  is_shared(plan.need, most[..parts.size], parts) and every at, day in plan.days {
+    is_least_for(plan.river, day.existing, plan.schedule[at], parts[at])
   }
 }
 
@@ -45,8 +48,51 @@ pub fn spread(volume: Size, days: Days) -> List<Size> {
   parts
 }
 
-// Returns the schedule that gives the wetland an equal part of its need on each day, or none if no
-// release could get that much into it.
+// `rooms` has the most that each day can put in the wetland within the limits. It stops at a day
+// whose flow breaks one by itself. `reaches` has the most that any release could put in.
+pub data Capacity { rooms: List<Flow>, reaches: List<Flow> }
+
+pub fn Capacity.of(river: River, outlook: Outlook) -> Capacity {
+  var rooms = List<Flow>(), reaches = List<Flow>()
+  for day in 0..max_days {
+    existing = outlook.flow_on(river, day)
+    reaches.push(follow(river, existing, max_flow).ledger.wetland)
+    if rooms.size == day and largest_release(river, existing) is some(largest) {
+      rooms.push(follow(river, existing, largest).ledger.wetland)
+    }
+  }
+
+  Capacity { rooms, reaches }
+}
+
+// Says whether any schedule of this length is workable.
+pub fn Capacity.has_room(self, need: Need, days: Days) -> Bool {
+  days <= @rooms.size and total(@rooms[..days]) >= need
+}
+
+// Where the limits can't be kept they're left out, which makes the parts simply equal.
+fn Capacity.parts(self, need: Need, days: Days) -> List<Flow>? {
+  if @has_room(need, days) { return share(need, @rooms[..days]) }
+  if total(@reaches[..days]) < need { return none }
+  share(need, @reaches[..days])
+}
+
+fn least_for(river: River, existing: Flow, part: Flow) -> Flow {
+  if part == 0 { return 0 }
+  release_for(river, existing, part) else panic("a part is within its day's reach")
+}
+
+fn schedule_for(river: River, outlook: Outlook, parts: [Flow]) -> Schedule {
+  var schedule = List<Flow>()
+  for day, part in parts {
+    schedule.push(least_for(river, outlook.flow_on(river, day), part))
+  }
+
+  schedule
+}
+
+// Returns the schedule that gives the wetland as equal a part of its need on each day as the limits
+// allow, or none if no releases could get that much into it.
 pub fn even_plan(river: River, outlook: Outlook, need: Need, days: Days) -> Plan? {
   claim if result is some(plan) { plan.total.wetland == need and plan.schedule.size == days }
   claim if result is some(plan) {
@@ -54,22 +100,13 @@ pub fn even_plan(river: River, outlook: Outlook, need: Need, days: Days) -> Plan
   }
 
   claim if result is some(plan) { is_even(plan) }
-  claim (result is none) == any day in 0..days {
-    every release: Flow {
-      yield_of(river, outlook.flow_on(river, day), release) < part_on(day, need, days)
-    }
-  }
 
-  var schedule = List<Flow>()
-  for day, part in spread(need, days) {
-    existing = outlook.flow_on(river, day)
-    schedule.push(if part == 0 { 0 } else { try release_for(river, existing, part) })
-  }
-
-  Plan(river, outlook, need, schedule)
+  parts = try Capacity.of(river, outlook).parts(need, days)
+  Plan(river, outlook, need, schedule_for(river, outlook, parts))
 }
 
-// Lists the options from shortest to longest. None has a day on which the wetland gets nothing.
+// Lists the options from shortest to longest. One with more days than the need has megaliters is
+// left out, unless days with no room make its last one count.
 pub fn options_for(river: River, outlook: Outlook, need: Need) -> List<Option> {
   claim every option in result {
     even_plan(river, outlook, need, option.days) is some(plan)
@@ -77,16 +114,14 @@ pub fn options_for(river: River, outlook: Outlook, need: Need) -> List<Option> {
       and option.verdict == plan.verdict
   }
 
-  claim every days in 1..=min(need, max_days) {
-    even_plan(river, outlook, need, days) is none or any option in result { option.days == days }
-  }
-
-  claim every option in result { option.days <= need }
   claim every at in 1..result.size { result[at - 1].days < result[at].days }
 
+  capacity = Capacity.of(river, outlook)
   var options = List<Option>()
-  for days in 1..=min(need, max_days) {
-    plan = even_plan(river, outlook, need, days) else continue
+  for days in 1..=max_days {
+    parts = capacity.parts(need, days) else continue
+    if days > need and parts[days - 1] == 0 { continue }
+    plan = Plan(river, outlook, need, schedule_for(river, outlook, parts))
     options.push(Option { days, total: plan.total, verdict: plan.verdict })
   }
 

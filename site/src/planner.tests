@@ -1,6 +1,7 @@
 import ./outlook { no_forecast }
 import ./river { Inlet, Stretch, Tenths }
 import ./samples { creek }
+import ./slow_river { Sketch }
 
 test "the odd megaliters go to the first days" {
   expect even_plan(creek(), no_forecast, 380, 2)?.schedule == [1100, 1100]
@@ -30,6 +31,33 @@ test "nothing is offered if the channel can't hold enough to reach the inlet" {
 test "a tiny need isn't spread over more days than it has megaliters" {
   expect options_for(creek(), no_forecast, 3).map(option => option.days) == [1, 2, 3]
   expect even_plan(creek(), no_forecast, 1, 3)?.schedule == [576, 0, 0]
+}
+
+// At 1,000 ML/day the creek has room for 20 ML more in the wetland, and at 1,100 for none.
+test "a day takes the most that it can, and the others share the remainder" {
+  plan = even_plan(creek(), Outlook { first: 1, flows: [1000, 1100] }, 399, 4)
+  expect plan?.days.map(day => day.ledger.wetland) == [190, 20, 0, 189]
+  expect plan?.schedule == [1100, 212, 0, 1098] and plan?.verdict == :workable
+}
+
+test "the parts are simply equal if no schedule of that length is workable" {
+  (flow, need) = each((1000, 401), (1101, 5))
+  plan = even_plan(creek(), Outlook { first: 1, flows: [flow] }, need, 3)
+  expect plan?.days.map(day => day.ledger.wetland) == spread(need, 3).map(part => Int(part))
+  expect plan?.verdict == :over_limit
+}
+
+test "a tiny need waits for a day with room, however many days that takes" {
+  options = options_for(creek(), Outlook { first: 0, flows: [1100, 1100, 1100] }, 1)
+  expect options.map(option => (Int(option.days), option.verdict))
+    == [(1, :over_limit), (4, :workable)]
+}
+
+test "there's a schedule to show even if only some days are within any release's reach" {
+  var river = creek()
+  river.inlet.threshold = 900_000
+  options = options_for(river, Outlook { first: 2, flows: [900_000] }, 1)
+  expect options.map(option => (Int(option.days), option.verdict)) == [(3, :over_limit)]
 }
 
 type Small = Int where 0 <= it <= 60
@@ -82,4 +110,56 @@ test "the planner agrees with trying every release forward" (
   totals =
     List.filled_by(wanted, at => model_total(river, wanted, at + 1)).filter_map(total => total)
   expect best_of(options_for(river, no_forecast, wanted))?.total.released == totals.min()
+}
+
+// Lists the least release for 0 ML, 1 ML and so on, as far as the limits allow on this flow.
+fn model_prices(river: River, existing: Flow) -> List<Int> {
+  var prices = List<Int>(), release = 0
+  while model_inflow(River { ..river, existing }, release) is some(inflow) {
+    if inflow == prices.size { prices.push(release) }
+    release += 1
+  }
+
+  prices
+}
+
+// Deals the need out a megaliter at a time, round the days that still have room.
+fn model_schedule(prices: [List<Int>], need: Int) -> List<Int>? {
+  if prices.any(day => day.is_empty()) or prices.sum(day => day.size - 1) < need { return none }
+  var parts = List.filled(prices.size, 0), day = 0
+  while parts.sum() < need {
+    if parts[day] + 1 < prices[day].size { parts[day] += 1 }
+    day = (day + 1) % prices.size
+  }
+
+  List.filled_by(parts.size, at => prices[at][parts[at]])
+}
+
+test "on any forecast, the planner agrees with dealing out one megaliter at a time" (
+  sketch: Sketch,
+  need: Small,
+) {
+  (river, outlook, wanted) = (sketch.river(), sketch.outlook(), need + 1)
+  usual = model_prices(river, river.existing)
+  var prices = List.filled(max_days, usual)
+  for at, flow in outlook.flows {
+    if outlook.first + at >= 0 { prices[outlook.first + at] = model_prices(river, flow) }
+  }
+
+  // After the forecast, every day is the same, and no more than `wanted` of them can take a part.
+  var totals = List<(Int, Int)>()
+  for days in 1..=wanted + 26 {
+    plan = even_plan(river, outlook, wanted, days) else panic("a sketch's inlet can be reached")
+    if model_schedule(prices[..days], wanted) is some(schedule) {
+      expect plan.verdict == :workable and plan.schedule.map(release => Int(release)) == schedule
+      totals.push((schedule.sum(), days))
+    } else {
+      expect plan.verdict == :over_limit
+      expect plan.days.map(day => day.ledger.wetland)
+        == List.filled_by(days, day => (wanted + days - 1 - day) / days)
+    }
+  }
+
+  best = best_of(options_for(river, outlook, wanted))
+  expect best.map(option => (option.total.released, Int(option.days))) == totals.min()
 }

@@ -2,8 +2,8 @@
 import csv
 import fields
 import time { Date }
-import ./passage { left_at, yield_of }
-import ./plan { Plan, fits, overflows }
+import ./passage { fits, left_at, yield_of }
+import ./plan { Plan, overflows }
 import ./river { Flow, River }
 import ./scenario { Scenario }
 import ./spans { key_days }

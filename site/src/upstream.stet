@@ -1,7 +1,7 @@
 // Works backward from what the wetland needs in a day to what the dam has to release. Each step
 // returns the least flow that's enough, or none if no flow up to `max_flow` is.
-import ./passage { left_at, yield_of }
-import ./river { Flow, Inlet, Need, River, Stretch, whole }
+import ./passage { fits, left_at, yield_of }
+import ./river { Flow, Inlet, Need, River, Stretch, max_flow, whole }
 
 spec fn is_at_least(flow: Flow, least: Need?) -> Bool { least is some(floor) and flow >= floor }
 
@@ -54,4 +54,20 @@ pub fn release_for(river: River, existing: Flow, wanted: Need) -> Need? {
   }
 
   needed
+}
+
+// Works up from the limits in the same way. It returns none if the existing flow breaks one alone.
+pub fn largest_release(river: River, existing: Flow) -> Flow? {
+  claim every release: Flow {
+    fits(river, existing, release) == (result is some(largest) and release <= largest)
+  }
+
+  var most: Flow = max_flow
+  for stretch in reverse river.stretches {
+    headroom = try Flow.of(stretch.limit - existing)
+    too_much = if most < max_flow { inflow_for(stretch, most + 1) } else { none }
+    most = if too_much is some(inflow) { min(inflow - 1, headroom) } else { headroom }
+  }
+
+  most
 }

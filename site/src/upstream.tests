@@ -28,3 +28,12 @@ test "huge losses give no answer, and don't overflow" {
   sieve = Stretch { ..creek().stretches[0], loss: 99.9 }
   expect release_for(River { ..creek(), stretches: List.filled(12, sieve) }, 200, 1000) is none
 }
+
+test "the largest release is worked out back from every limit" {
+  expect largest_release(creek(), 200) == 1101
+  expect largest_release(creek(), 500) == 767
+
+  // The upper stretch soaks all of this up, so none reaches the lower one, which is full.
+  expect largest_release(creek(), 1100) == 101
+  expect largest_release(creek(), 1101) is none
+}
