@@ -2,6 +2,7 @@ import widgets/dialog
 import widgets/tooltips
 import ./answer { Answer, Balance, HighRiver, Unreachable }
 import ./entry
+import ./forecast_box { ForecastBox }
 import ./inputs { RiverFields, WetlandFields }
 import ./lesson { Lesson }
 import ./player { Player }
@@ -39,6 +40,7 @@ view Page() {
     <div class="entries">
       <WetlandFields/>
       <RiverFields/>
+      <ForecastBox/>
       <StretchList/>
     </div>
     if state.plan is some(plan) {

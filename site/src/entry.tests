@@ -1,5 +1,5 @@
 import test_tabs { BrowserTab, css, open_blank_tab }
-import ./steps { download_column, enter, open_page }
+import ./steps { download_column, enter, forecast_box, open_page }
 
 with test_tabs
 
@@ -120,6 +120,22 @@ test "however Download CSV is pressed, a valid entry that's still being typed is
   if is_correction and press == :click_alone { return expect_no_file(tab, "Release on day 2") }
   expect not tab.downloads().is_empty()
   for file in tab.downloads() { expect file.text().contains(",5100,1893,602,2605,") }
+}
+
+test "however Download CSV is pressed, a forecast that's still in its box is used or refused" {
+  set_time_limit(120s)
+  press = Press.all[each(0..Press.all.size)]
+  tab = open_with_touch()
+  enter(tab, "Start filling on", "2030-03-11")
+  if each(false, true) { tab.resize(390, 800) }
+  tab.type(forecast_box, "2030-03-11, 1400 ML")
+  press_download(tab, press)
+  expect tab.downloads().is_empty() and tab.has_text(css("#no-file"), "Line 1 needs a flow")
+
+  tab.type(forecast_box, "2030-03-11, 1400")
+  press_download(tab, press)
+  expect not tab.downloads().is_empty()
+  for file in tab.downloads() { expect file.text().contains(",4223,1623,600,2000,") }
 }
 
 test "a field that was left, and so put back, doesn't stop a later press" {

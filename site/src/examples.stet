@@ -21,7 +21,7 @@ pub fn Example.scenario(self, first_inflow: FillDate) -> Scenario {
 }
 
 pub fn is_example(scenario: Scenario) -> Bool {
-  Example.all.any(example => {
+  scenario.forecast is none and Example.all.any(example => {
     example.need == scenario.need
       and example.scenario(scenario.first_inflow).river == scenario.river
   })

@@ -43,6 +43,19 @@ test "a real save is read" {
   }
 }
 
+test "a saved forecast is read, unless it runs past 2199" {
+  start = Scenario {
+    river: creek(),
+    need: 380,
+    first_inflow: Date { year: 2030, month: 3, day: 11 },
+  }
+
+  text = json.encode(start).replace(`,"forecast":null`, "").strip_suffix("}") else ""
+  saved = text + `,"forecast":{"first":"2199-12-30","flows":[800,900]}}`
+  expect read_save(saved)?.forecast?.flows == [800, 900]
+  expect read_save(saved.replace("12-30", "12-31")) is none
+}
+
 test "whatever can be entered is read back from its save" (scenario: Scenario) {
   expect json.try_decode<Scenario>(json.encode(scenario)) == scenario
 }

@@ -4,6 +4,7 @@ import icons { Icon }
 import extra/data_table
 import ./answer { LateStart, VerdictBadge }
 import ./entry
+import ./forecast_box { box_label }
 import ./plan { Plan, max_days }
 import ./river { Flow }
 import ./sheet { Row, csv_for, rows_for }
@@ -70,6 +71,7 @@ pub view ScheduleTable(plan: Plan) {
     if @stopped_by is some(field) {
       <p id="no-file" class="alert danger" role="alert">
         "No file was made, because what you entered for “{field}” wasn't valid."
+        if field == box_label and state.refused is some(refused) { " {words.bad_line(refused.line)}" }
       </p>
     }
     <LateStart plan={plan}/>

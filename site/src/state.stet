@@ -6,6 +6,7 @@ import extra/undo
 import widgets/dialog
 import ./contrast { contrast_for }
 import ./examples { Example, is_example }
+import ./forecast { BadLine, read_forecast }
 import ./plan { Schedule }
 import ./planner { best_of, options_for }
 import ./river { Flow, Stretch }
@@ -21,6 +22,11 @@ fn read_date() -> Date {
 var opened_on = read_date()
 pub var today = read_date()
 var history = undo.History<Scenario>.new(max_steps: 200)
+
+pub data Refused { text: Text, line: BadLine }
+
+// This is what the forecast's box was left with, if that wasn't valid. It isn't saved.
+pub var refused: Refused? = none
 
 live starter = Example.swamp.scenario(@opened_on.plus_days(days_of_notice) else @opened_on)
 
@@ -82,6 +88,17 @@ pub fn go_forward() {
 fn return_to(step: Scenario) {
   shown = copy @scenario
   @saved.change(it => if it == shown { it = copy step })
+  if step.forecast != shown.forecast and @scenario == step { @refused = none }
+}
+
+pub fn enter_forecast(text: Str) {
+  forecast = read_forecast(text) catch line {
+    @refused = Refused { text, line }
+    return
+  }
+
+  @refused = none
+  change(it => it.forecast = copy forecast)
 }
 
 pub fn change_stretch(id: Int, make_change: pure fn(edit Stretch)) {
@@ -119,8 +136,9 @@ pub action open(example: Example) {
   skip if running
 
   @saved.read_again()
-  has_entries = @has_typed_schedule or not is_example(@scenario)
+  has_entries = @has_typed_schedule or @refused is not none or not is_example(@scenario)
   if has_entries and not await may_replace("your entries with this example") { return }
+  @refused = none
   change(it => it = example.scenario(it.first_inflow))
 }
 

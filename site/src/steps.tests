@@ -14,8 +14,8 @@ pub fn enter(tab: BrowserTab, field: Str, text: Str) {
 }
 
 // Types a schedule over the one that's shown, which mustn't be longer.
-pub fn enter_schedule(tab: BrowserTab, releases: [Int]) {
-  for at, release in releases {
+pub fn enter_schedule(tab: BrowserTab, typed: [Int]) {
+  for at, release in typed {
     field = "Release on day {at + 1}"
     if not tab.is_visible(field) { tab.click("Add a day") }
     enter(tab, field, "{release}")
@@ -23,10 +23,10 @@ pub fn enter_schedule(tab: BrowserTab, releases: [Int]) {
 }
 
 // Opens the page on a schedule that was typed in earlier, which is quicker than typing a long one.
-pub fn open_with_schedule(releases: [Int]) -> BrowserTab {
+pub fn open_with_schedule(typed: [Int]) -> BrowserTab {
   tab = open_page()
   text = tab.stored(:local, "scenario") else panic("the date was saved")
-  choice = `{"by_hand":[` + releases.map(release => "{release}").join(",") + "]}"
+  choice = `{"by_hand":[` + typed.map(release => "{release}").join(",") + "]}"
   tab.store(:local, "scenario", text.replace(`"least_water"`, choice))
   tab
 }
@@ -53,4 +53,34 @@ pub fn open_to_fill_in(days: Int) -> BrowserTab {
   start = Date { year: 2027, month: 3, day: 1 }.plus_days(days) else panic("that's near today")
   enter(tab, "Start filling on", "{start}")
   tab
+}
+
+pub const forecast_box = "Forecast at the inlet"
+pub const march_11 = Date { year: 2030, month: 3, day: 11 }
+pub const spring_rise: List<Int> = [800, 800, 900, 1400, 2100, 2400, 2300, 2000, 1600, 1200]
+
+// Writes a forecast as a spreadsheet would copy it.
+pub fn lines_from(first: Date, flows: [Int]) -> Text {
+  List.filled_by(flows.size, at => "{first.plus_days(at) else first}\t{flows[at]}").join("\n")
+}
+
+// Puts text in the forecast's box, and leaves it.
+pub fn paste_text(tab: BrowserTab, text: Str) {
+  tab.type(forecast_box, text)
+  tab.focus("Existing flow")
+}
+
+pub fn paste(tab: BrowserTab, flows: [Int]) { paste_text(tab, lines_from(march_11, flows)) }
+
+pub fn open_with_forecast(flows: [Int]) -> BrowserTab {
+  tab = open_page()
+  paste(tab, flows)
+  tab
+}
+
+// Returns the releases on the table's first page.
+pub fn releases(tab: BrowserTab) -> List<Int> {
+  List.filled_by(tab.count(css(".schedule tbody tr")), at => {
+    tab.value("Release on day {at + 1}").to_int() else panic("a release is a number")
+  })
 }

@@ -1,6 +1,7 @@
 // How the page words its figures.
 import time { Date }
 import zone
+import ./forecast { BadLine }
 import ./plan { Plan, marks_agree_with_verdict }
 import ./river { Percent, River }
 
@@ -17,6 +18,8 @@ pub fn percent(part: Percent) -> Text {
 pub fn date(day: Date) -> Text { zone.format("%a %-d %b", day.start_of_day()) }
 
 pub fn date_with_year(day: Date) -> Text { "{date(day)} {day.year}" }
+
+pub fn bad_line(line: BadLine) -> Text { "Line {line.number} {line.fault.reason}." }
 
 pub fn stretch_name(river: River, at: Size) -> Text {
   name = river.stretches[at].name.trim()
