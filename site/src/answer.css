@@ -20,6 +20,12 @@ h2 { font-size: clamp(1.4rem, 2.4vw, 2rem); line-height: 1.15 }
 
 .balance div.lost::before { content: "=" }
 
+.own-inflow { display: flex; flex-wrap: wrap; gap: 0 0.6rem; justify-content: center; align-items: baseline; margin: 0 }
+.own-inflow { padding: 0.5rem 1rem; border-radius: 10px; background: var(--paper) }
+.own-inflow dt { color: var(--muted-foreground); font-weight: 400 }
+.own-inflow dd { margin: 0 }
+.own-inflow .volume { font: 600 1.35rem var(--font-heading); font-variant-numeric: lining-nums }
+
 /* The buttons share a line with the badges, and stay put as the answer changes. */
 @media (min-width: 78rem) {
   .heading > :global(*) { grid-area: 1 / 1 }

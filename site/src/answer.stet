@@ -4,7 +4,7 @@ import ./lengths { LengthButtons }
 import ./passage { Ledger }
 import ./plan { Plan, max_days }
 import ./sheet { is_late }
-import ./spans { key_days }
+import ./spans { key_days, own_span }
 import ./state
 import ./words { ml }
 
@@ -48,9 +48,14 @@ view Workable(plan: Plan) {
   <h2>"Release {words.schedule(plan)}"</h2>
   <p class="dates">
     "Open the dam on " <DateOf day={@days.opens}/>
-    ", on top of the existing {words.ml_a_day(plan.river.existing)}. The water reaches the inlet on "
+    if plan.outlook.has_forecast() {
+      ", on top of each day's existing flow"
+    } else {
+      ", on top of the existing {words.ml_a_day(plan.river.existing)}"
+    }
+    ". The water reaches the inlet on "
     <DateOf day={@days.arrives}/>
-    ", and the wetland has {ml(plan.total.wetland)} by the end of "
+    ", and the wetland has {ml(plan.supplied())} by the end of "
     <DateOf day={@days.fills}/> "."
   </p>
 }
@@ -59,9 +64,14 @@ view DateOf(day: Int) {
   <strong>{words.date_with_year(state.scenario.date_of(day))}</strong>
 }
 
+// With a forecast, another start may do better.
+fn from_this_start() -> Str {
+  if state.outlook.has_forecast() { " from this start" } else { "" }
+}
+
 view Unworkable(plan: Plan) {
   if state.best is none and state.choice is not :by_hand(_) {
-    <h2>"No schedule of up to {max_days} days fits this river"</h2>
+    <h2>"No schedule of up to {max_days} days fits this river{from_this_start()}"</h2>
     <p>"This is what would happen at {words.schedule(plan)}."</p>
   } else {
     <h2>"{words.schedule(plan)} won't work"</h2>
@@ -80,7 +90,12 @@ pub view LateStart(plan: Plan) {
 pub view HighRiver() {
   live natural = state.river.natural_intake()
 
-  if @natural > 0 {
+  if @natural > 0 and state.outlook.has_forecast() {
+    <p class="alert">
+      "Outside the forecast's dates, the existing flow is already over the inlet, and would supply "
+      "{words.ml_a_day(@natural)} by itself. On those dates this page counts only released water, which comes on top of that."
+    </p>
+  } else if @natural > 0 {
     <p class="alert">
       "The river is already over the inlet, and would supply {ml(state.need)} by itself in "
       "{words.days(state.need.ceil_div(@natural))}. This page counts only released water, which comes on top of that."
@@ -88,10 +103,31 @@ pub view HighRiver() {
   }
 }
 
-pub view Unreachable() {
+// This stands in for the answer when there's no schedule to show.
+pub view NoPlan() {
+  if state.outlook.meets_on(state.river.inlet, state.need) is some(day) {
+    <Unneeded day={day + state.river.travel_days()}/>
+  } else {
+    <Unreachable/>
+  }
+}
+
+view Unneeded(day: Int) {
+  <div class="answer" role="status">
+    <h2>"No release is needed"</h2>
+    <p class="dates">
+      "The river itself supplies the {ml(state.need)} by the end of " <DateOf day={day}/> "."
+    </p>
+    if state.choice is :by_hand(_) {
+      <p class="muted">"Your own schedule is kept, in case one is needed later."</p>
+    }
+  </div>
+}
+
+view Unreachable() {
   <div class="answer" role="status">
     <p><VerdictBadge is_workable={false}/></p>
-    <h2>"No release can fill this wetland"</h2>
+    <h2>"No release can fill this wetland{from_this_start()}"</h2>
     <p class="problem danger">{words.why_unreachable(state.river)}</p>
   </div>
 }
@@ -104,5 +140,21 @@ pub view Balance(total: Ledger) {
     <div class="downstream">
       <dt class="key">"Passes downstream"</dt><dd>{ml(total.downstream)}</dd>
     </div>
+  </dl>
+}
+
+// This water was never released, so it's no part of the balance.
+pub view OwnInflow() {
+  <dl class="own-inflow">
+    <dt>"From the river itself"</dt>
+    <dd class="volume">{ml(state.outlook.own_inflow(state.river.inlet))}</dd>
+    <dd>
+      if own_span(state.river, state.outlook) is some(span) {
+        if span.first == span.last { "on " } else { "from " <DateOf day={span.first}/> " to " }
+        <DateOf day={span.last}/>
+      } else {
+        "on the forecast's dates"
+      }
+    </dd>
   </dl>
 }

@@ -1,6 +1,9 @@
 import test_tabs { css, open_tab, wait }
 import time { Date }
-import ./steps { enter, enter_schedule, headline, open_page }
+import ./steps {
+  download_column, enter, enter_schedule, headline, open_page, open_with_forecast, paste, releases,
+  short_flood,
+}
 
 with test_tabs
 
@@ -167,4 +170,75 @@ test "it isn't too late if the days that have passed release nothing" {
   expect tab.count(css(".alert")) == 2
   enter(tab, "Release on day 1", "0")
   expect tab.is_enabled("Download CSV") and tab.count(css(".alert")) == 0
+}
+
+test "the river's own inflow counts toward the need, and releases share the rest" {
+  tab = open_with_forecast(short_flood)
+  expect tab.texts(css(".own-inflow > *"))
+    == ["From the river itself", "1,240 ML", "from Tue 12 Mar 2030 to Thu 14 Mar 2030"]
+  expect releases(tab) == [3236, 2513, 677, 2513]
+  expect download_column(tab, 4) == ["567", "567", "59", "567"]
+  expect tab.texts(css(".peak-label"))[2] == "5,000" and download_column(tab, 9)[2] == "4600"
+  expect tab.texts(css(".balance dd")) == ["8,939 ML", "4,037 ML", "1,760 ML", "3,142 ML"]
+  expect tab.texts(css(".dates")) == [
+    "Open the dam on Fri 1 Mar 2030, on top of each day's existing flow. The water reaches the inlet on Mon 11 Mar 2030, and the wetland has 3,000 ML by the end of Thu 14 Mar 2030.",
+  ]
+  expect tab.is_visible("The water it takes to deliver the remaining 1,760 ML")
+  tab.click("Longer")
+  expect download_column(tab, 4) == ["426", "425", "59", "425", "425"]
+}
+
+test "the river's own inflow counts whatever the start, and so does it in a shortfall" {
+  (start, last) = each(("2029-12-01", "Thu 14 Mar 2030"), ("2031-01-01", "Fri 3 Jan 2031"))
+  tab = open_with_forecast(short_flood)
+  enter(tab, "Start filling on", start)
+  expect download_column(tab, 4) == ["587", "587", "586"]
+  expect tab.has_text(css(".dates"), "has 3,000 ML by the end of {last}.")
+  expect tab.texts(css(".own-inflow strong")) == ["Tue 12 Mar 2030", "Thu 14 Mar 2030"]
+  tab.click("Drop the last day")
+  expect tab.texts(css(".problem")) == ["The wetland gets 2,414 ML, which is 586 ML short."]
+}
+
+test "no release is needed if the river itself meets the need, even to the megaliter" {
+  tab = open_with_forecast(short_flood)
+  for (need, date) in [("1,040", "Wed 13 Mar 2030"), ("1,240", "Thu 14 Mar 2030")] {
+    enter(tab, "Volume needed", need)
+    expect headline(tab) == "No release is needed"
+    expect tab.texts(css(".dates"))
+      == ["The river itself supplies the {need} ML by the end of {date}."]
+    expect tab.texts(css(".own-inflow .volume")) == ["1,240 ML"]
+    expect tab.count(css(".schedule, .balance")) == 0 and not tab.is_visible("Download CSV")
+  }
+
+  enter(tab, "Volume needed", "1,241")
+  expect headline(tab) == "Release 1,191 ML/day for 1 day" and tab.is_enabled("Download CSV")
+  expect tab.has_text(css(".dates"), "has 1,241 ML by the end of Thu 14 Mar 2030.")
+}
+
+test "a typed schedule is kept while no release is needed" {
+  tab = open_page()
+  enter(tab, "Release on day 2", "5100")
+  paste(tab, [5000, 5000, 5000])
+  expect headline(tab) == "No release is needed"
+  tab.reload()
+  paste(tab, [])
+  expect releases(tab) == [5090, 5100, 5090, 5090, 5090]
+}
+
+test "a day at the limit releases nothing, and one over it leaves no schedule from that start" {
+  tab = open_with_forecast([800, 5000, 800])
+  expect tab.texts(css(".own-inflow dd")) == ["1,000 ML", "on Tue 12 Mar 2030"]
+  expect releases(tab) == [4729, 0, 4729, 4729, 4729] and tab.is_enabled("Download CSV")
+  paste(tab, [800, 5001, 800])
+  expect headline(tab) == "No schedule of up to 180 days fits this river from this start"
+  expect tab.is_disabled("Download CSV")
+}
+
+test "an existing flow that's over the inlet counts on no date outside the forecast" {
+  tab = open_with_forecast([800])
+  enter(tab, "Existing flow", "3000")
+  expect tab.texts(css(".own-inflow dd")) == ["0 ML", "on the forecast's dates"]
+  expect tab.texts(css(".balance .wetland dd")) == ["3,000 ML"]
+  expect tab.has_text(css(".alert"), "Outside the forecast's dates")
+  expect tab.has_text(css(".alert"), "would supply 200 ML/day by itself.")
 }

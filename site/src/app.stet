@@ -1,6 +1,6 @@
 import widgets/dialog
 import widgets/tooltips
-import ./answer { Answer, Balance, HighRiver, Unreachable }
+import ./answer { Answer, Balance, HighRiver, NoPlan, OwnInflow }
 import ./entry
 import ./forecast_box { ForecastBox }
 import ./inputs { RiverFields, WetlandFields }
@@ -30,12 +30,13 @@ view Page() {
           "Your saved entries couldn't be read, so this is an example river, and not yours."
         </p>
       }
-      if state.plan is some(plan) { <Answer plan={plan}/> } else { <Unreachable/> }
+      if state.plan is some(plan) { <Answer plan={plan}/> } else { <NoPlan/> }
       <HighRiver/>
       if state.plan is some(plan) {
         <Player plan={plan}/>
         <Balance total={plan.total}/>
       }
+      if state.outlook.has_forecast() { <OwnInflow/> }
     </section>
     <div class="entries">
       <WetlandFields/>

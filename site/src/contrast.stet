@@ -14,13 +14,13 @@ pub data Contrast { brisk: Plan, gentle: Plan, thinned: Plan }
 pub fn contrast_for(
   river: River,
   outlook: Outlook,
-  need: Need,
+  rest: Need,
   best: Days,
   chosen: Days,
 ) -> Contrast? {
   claim if result is some(compared) {
-    compared.brisk == even_plan(river, outlook, need, best)
-      and compared.gentle == even_plan(river, outlook, need, compared.gentle.schedule.size)
+    compared.brisk == even_plan(river, outlook, rest, best)
+      and compared.gentle == even_plan(river, outlook, rest, compared.gentle.schedule.size)
       and compared.gentle.schedule.size > best
   }
 
@@ -29,21 +29,21 @@ pub fn contrast_for(
       and compared.thinned.schedule.size == compared.gentle.schedule.size
       and compared.thinned.river == river
       and compared.thinned.outlook == outlook
-      and compared.thinned.need == need
+      and compared.thinned.rest == rest
   }
 
   // There's a comparison whenever a longer release is possible.
-  claim if best < min(need, max_days) and even_plan(river, outlook, need, best) is not none {
+  claim if best < min(rest, max_days) and even_plan(river, outlook, rest, best) is not none {
     result is not none
   }
 
-  days = if chosen > best { chosen } else { min(min(3 * best, max_days), need) }
+  days = if chosen > best { chosen } else { min(min(3 * best, max_days), rest) }
   if days <= best { return none }
-  brisk = try even_plan(river, outlook, need, best)
-  gentle = try even_plan(river, outlook, need, days)
+  brisk = try even_plan(river, outlook, rest, best)
+  gentle = try even_plan(river, outlook, rest, days)
   var schedule = List<Flow>()
   for part in spread(brisk.total.released, days) { schedule.push(part) }
-  Contrast { brisk, gentle, thinned: Plan(river, outlook, need, schedule) }
+  Contrast { brisk, gentle, thinned: Plan(river, outlook, rest, schedule) }
 }
 
 // Returns the largest daily release that puts nothing in the wetland.

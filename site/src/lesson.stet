@@ -9,7 +9,7 @@ import ./words { ml }
 pub view Lesson(plan: Plan) {
   live toll = daily_toll(plan.river, plan.largest_day().existing)
   live compared = if state.best is some(best) {
-    contrast_for(plan.river, plan.outlook, plan.need, best.days, plan.schedule.size)
+    contrast_for(plan.river, plan.outlook, plan.rest, best.days, plan.schedule.size)
   } else {
     none
   }
@@ -25,7 +25,11 @@ pub view Lesson(plan: Plan) {
       }
     </p>
     if @compared is some(compared) { <Comparison compared={compared}/> }
-    <h3>"The water it takes to deliver {ml(plan.need)}"</h3>
+    <h3>
+      "The water it takes to deliver "
+      if plan.rest < plan.need() { "the remaining " }
+      {ml(plan.rest)}
+    </h3>
     <LengthChart plan={plan}/>
   </section>
 }

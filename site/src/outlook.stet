@@ -2,7 +2,7 @@
 // reaches the inlet on the start's date.
 import time { Date }
 import ./forecast { Forecast }
-import ./river { Flow, River }
+import ./river { Flow, Inlet, Need, River }
 
 // `flows` has the forecast's flows, from day `first` on.
 pub data Outlook { first: i32, flows: List<Flow> }
@@ -26,4 +26,32 @@ pub fn Outlook.has_forecast(self) -> Bool { not @flows.is_empty() }
 // in every stretch.
 pub fn Outlook.flow_on(self, river: River, day: Int) -> Flow {
   @flows.get(day - @first) else river.existing
+}
+
+// Returns what the inlet takes by itself on all of the forecast's dates.
+pub fn Outlook.own_inflow(self, inlet: Inlet) -> Int {
+  claim result >= 0
+
+  @flows.sum(flow => inlet.intake(flow))
+}
+
+// Returns how much of that has entered by the end of a day.
+pub fn Outlook.own_inflow_by(self, inlet: Inlet, day: Int) -> Int {
+  @flows[..(day + 1 - @first).clamp(0, @flows.size)].sum(flow => inlet.intake(flow))
+}
+
+// Returns the first day by whose end the river itself has met the need, if it ever does.
+pub fn Outlook.meets_on(self, inlet: Inlet, need: Need) -> Int? {
+  claim (result is none) == (@own_inflow(inlet) < need)
+  claim if result is some(day) {
+    @own_inflow_by(inlet, day - 1) < need <= @own_inflow_by(inlet, day)
+  }
+
+  var entered = 0
+  for at, flow in @flows {
+    entered += inlet.intake(flow)
+    if entered >= need { return @first + at }
+  }
+
+  none
 }

@@ -10,10 +10,11 @@ pub type Days = Int where 1 <= it <= max_days
 pub type Schedule = List<Flow> where 1 <= it.size <= max_days
 pub type Verdict = workable | over_limit | short
 
+// `rest` is the part of the wetland's need that the river itself leaves for releases to supply.
 pub type Plan {
   pub readonly river: River,
   pub readonly outlook: Outlook,
-  pub readonly need: Need,
+  pub readonly rest: Need,
   pub readonly schedule: Schedule,
   pub readonly days: List<Passage>,
   pub readonly total: Ledger,
@@ -41,7 +42,7 @@ pub type Plan {
   }
   // A schedule is workable just when it breaks no limit, and the wetland gets what it needs.
   claim (@verdict == :workable)
-    == (all_fit(@river, @outlook, @schedule) and @total.wetland >= @need)
+    == (all_fit(@river, @outlook, @schedule) and @total.wetland >= @rest)
   claim (@verdict == :over_limit) == not all_fit(@river, @outlook, @schedule)
 
 // Every day is held to the limits, even one that releases nothing.
@@ -49,9 +50,9 @@ pub spec fn all_fit(river: River, outlook: Outlook, schedule: [Flow]) -> Bool {
   every day, release in schedule { fits(river, outlook.flow_on(river, day), release) }
 }
 
-pub fn Plan.new(river: River, outlook: Outlook, need: Need, schedule: Schedule) -> Plan {
+pub fn Plan.new(river: River, outlook: Outlook, rest: Need, schedule: Schedule) -> Plan {
   claim result.river == river and result.outlook == outlook
-  claim result.need == need and result.schedule == schedule
+  claim result.rest == rest and result.schedule == schedule
 
   var days = List<Passage>(), total = Ledger { released: 0 }, is_over_limit = false
   for at, release in schedule {
@@ -63,8 +64,8 @@ pub fn Plan.new(river: River, outlook: Outlook, need: Need, schedule: Schedule) 
     days.push(day)
   }
 
-  verdict = judge(is_over_limit, total.wetland >= need)
-  Plan { river, outlook, need, schedule, days, total, verdict }
+  verdict = judge(is_over_limit, total.wetland >= rest)
+  Plan { river, outlook, rest, schedule, days, total, verdict }
 }
 
 pub fn overflows(river: River, day: Passage) -> Bool {
@@ -80,6 +81,12 @@ table judge(is_over_limit: Bool, is_enough: Bool) -> Verdict {
   false | false => :short
   false | true  => :workable
 }
+
+// Returns what the wetland gets in all, from the releases and from the river itself.
+pub fn Plan.supplied(self) -> Int { @total.wetland + @outlook.own_inflow(@river.inlet) }
+
+// Returns the wetland's whole need.
+pub fn Plan.need(self) -> Int { @rest + @outlook.own_inflow(@river.inlet) }
 
 // Returns the highest flow at a gauge on any of the schedule's days, counting the existing flow.
 // That needn't be on the day of the largest release.

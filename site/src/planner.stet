@@ -1,4 +1,5 @@
 // Works out an even schedule for each length of release, and picks the one that uses least water.
+// `rest` is always the part of the need that's left for releases to supply.
 import ./outlook { Outlook }
 import ./passage { Ledger, fits, follow, yield_of }
 import ./plan { Days, Plan, Schedule, Verdict, max_days }
@@ -21,12 +22,12 @@ pub spec fn is_least_for(river: River, existing: Flow, release: Flow, part: Int)
   }
 }
 
-// Each day delivers its part of the need, by the least release that can.
+// Each day delivers its part of the rest, by the least release that can.
 pub spec fn is_even(plan: Plan) -> Bool {
   capacity = Capacity.of(plan.river, plan.outlook)
   most = if plan.verdict == :workable { capacity.rooms } else { capacity.reaches }
   parts = plan.days.map(day => Flow(day.ledger.wetland))
-  is_shared(plan.need, most[..parts.size], parts) and every at, day in plan.days {
+  is_shared(plan.rest, most[..parts.size], parts) and every at, day in plan.days {
     is_least_for(plan.river, day.existing, plan.schedule[at], parts[at])
   }
 }
@@ -66,15 +67,15 @@ pub fn Capacity.of(river: River, outlook: Outlook) -> Capacity {
 }
 
 // Says whether any schedule of this length is workable.
-pub fn Capacity.has_room(self, need: Need, days: Days) -> Bool {
-  days <= @rooms.size and total(@rooms[..days]) >= need
+pub fn Capacity.has_room(self, rest: Need, days: Days) -> Bool {
+  days <= @rooms.size and total(@rooms[..days]) >= rest
 }
 
 // Where the limits can't be kept they're left out, which makes the parts simply equal.
-fn Capacity.parts(self, need: Need, days: Days) -> List<Flow>? {
-  if @has_room(need, days) { return share(need, @rooms[..days]) }
-  if total(@reaches[..days]) < need { return none }
-  share(need, @reaches[..days])
+fn Capacity.parts(self, rest: Need, days: Days) -> List<Flow>? {
+  if @has_room(rest, days) { return share(rest, @rooms[..days]) }
+  if total(@reaches[..days]) < rest { return none }
+  share(rest, @reaches[..days])
 }
 
 fn least_for(river: River, existing: Flow, part: Flow) -> Flow {
@@ -91,25 +92,25 @@ fn schedule_for(river: River, outlook: Outlook, parts: [Flow]) -> Schedule {
   schedule
 }
 
-// Returns the schedule that gives the wetland as equal a part of its need on each day as the limits
+// Returns the schedule that gives the wetland as equal a part of the rest on each day as the limits
 // allow, or none if no releases could get that much into it.
-pub fn even_plan(river: River, outlook: Outlook, need: Need, days: Days) -> Plan? {
-  claim if result is some(plan) { plan.total.wetland == need and plan.schedule.size == days }
+pub fn even_plan(river: River, outlook: Outlook, rest: Need, days: Days) -> Plan? {
+  claim if result is some(plan) { plan.total.wetland == rest and plan.schedule.size == days }
   claim if result is some(plan) {
-    plan.river == river and plan.outlook == outlook and plan.need == need
+    plan.river == river and plan.outlook == outlook and plan.rest == rest
   }
 
   claim if result is some(plan) { is_even(plan) }
 
-  parts = try Capacity.of(river, outlook).parts(need, days)
-  Plan(river, outlook, need, schedule_for(river, outlook, parts))
+  parts = try Capacity.of(river, outlook).parts(rest, days)
+  Plan(river, outlook, rest, schedule_for(river, outlook, parts))
 }
 
-// Lists the options from shortest to longest. One with more days than the need has megaliters is
+// Lists the options from shortest to longest. One with more days than the rest has megaliters is
 // left out, unless days with no room make its last one count.
-pub fn options_for(river: River, outlook: Outlook, need: Need) -> List<Option> {
+pub fn options_for(river: River, outlook: Outlook, rest: Need) -> List<Option> {
   claim every option in result {
-    even_plan(river, outlook, need, option.days) is some(plan)
+    even_plan(river, outlook, rest, option.days) is some(plan)
       and option.total == plan.total
       and option.verdict == plan.verdict
   }
@@ -119,9 +120,9 @@ pub fn options_for(river: River, outlook: Outlook, need: Need) -> List<Option> {
   capacity = Capacity.of(river, outlook)
   var options = List<Option>()
   for days in 1..=max_days {
-    parts = capacity.parts(need, days) else continue
-    if days > need and parts[days - 1] == 0 { continue }
-    plan = Plan(river, outlook, need, schedule_for(river, outlook, parts))
+    parts = capacity.parts(rest, days) else continue
+    if days > rest and parts[days - 1] == 0 { continue }
+    plan = Plan(river, outlook, rest, schedule_for(river, outlook, parts))
     options.push(Option { days, total: plan.total, verdict: plan.verdict })
   }
 

@@ -42,48 +42,62 @@ pub fn read_save(text: Str) -> Scenario? {
 pub fn chosen_plan(
   river: River,
   outlook: Outlook,
-  need: Need,
+  rest: Need,
   choice: Choice,
   options: [Option],
 ) -> Plan? {
   claim if result is some(plan) {
-    plan.river == river and plan.outlook == outlook and plan.need == need
+    plan.river == river and plan.outlook == outlook and plan.rest == rest
   }
 
   claim if choice is :by_hand(schedule) { result is some(plan) and plan.schedule == schedule }
   claim if choice == :least_water
-      and options == options_for(river, outlook, need)
+      and options == options_for(river, outlook, rest)
       and best_of(options) is some(best) {
     result is some(plan) and plan.verdict == :workable and plan.total == best.total
   }
 
-  // Whatever isn't typed in is even, and delivers exactly the need.
+  // Whatever isn't typed in is even, and delivers exactly the rest.
   claim if choice is not :by_hand(_) and result is some(plan) {
-    is_even(plan) and plan.total.wetland == need
+    is_even(plan) and plan.total.wetland == rest
   }
 
   // A chosen length is kept, even if it breaks a limit. It gives way to the least water only if
   // some day would deliver nothing, or no release could deliver a day's part.
-  claim if choice is :lasting(days) and options == options_for(river, outlook, need) {
-    if days <= need and even_plan(river, outlook, need, days) is some(even) {
+  claim if choice is :lasting(days) and options == options_for(river, outlook, rest) {
+    if days <= rest and even_plan(river, outlook, rest, days) is some(even) {
       result == even
     } else if best_of(options) is some(best) {
-      result == even_plan(river, outlook, need, best.days)
+      result == even_plan(river, outlook, rest, best.days)
     }
   }
 
   match choice {
-    :by_hand(schedule) => Plan(river, outlook, need, schedule)
+    :by_hand(schedule) => Plan(river, outlook, rest, schedule)
     :lasting(days) if options.any(option => option.days == days) =>
-      even_plan(river, outlook, need, days)
+      even_plan(river, outlook, rest, days)
     else => {
       option = best_of(options) else try options.last()
-      even_plan(river, outlook, need, option.days)
+      even_plan(river, outlook, rest, option.days)
     }
   }
 }
 
 pub fn Scenario.outlook(self) -> Outlook { Outlook.of(@forecast, @first_inflow) }
+
+// Returns what's left for releases to supply, or none if the river itself meets the need.
+pub fn Scenario.rest(self) -> Need? {
+  Need.of(@need - @outlook().own_inflow(@river.inlet))
+}
+
+pub fn Scenario.options(self) -> List<Option> {
+  options_for(@river, @outlook(), @rest() else return [])
+}
+
+// The options are passed in, since they're slow to work out and outlast a change of choice.
+pub fn Scenario.plan(self, options: [Option]) -> Plan? {
+  chosen_plan(@river, @outlook(), try @rest(), @choice, options)
+}
 
 // Days count from 0, which is the first day of the release.
 pub fn Scenario.date_of(self, day: Int) -> Date {

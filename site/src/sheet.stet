@@ -69,7 +69,7 @@ pub proof fn file_is_safe_to_follow(scenario: Scenario, plan: Plan, today: Date)
 
   spec rows = rows_for(scenario, plan, today)
   claim every row in rows { fits(plan.river, row.existing, row.release) }
-  claim rows.sum(row => row.wetland) >= plan.need
+  claim rows.sum(row => row.wetland) >= plan.rest
 }
 
 // Says whether a workable schedule gets the warning of a late start.

@@ -8,7 +8,7 @@ const long_before = Date { year: 2030, month: 1, day: 1 }
 fn scenario_for(plan: Plan) -> Scenario {
   Scenario {
     river: plan.river,
-    need: plan.need,
+    need: plan.need(),
     first_inflow: Date { year: 2032, month: 2, day: 27 },
   }
 }

@@ -1,6 +1,8 @@
 // The days on which a plan's water starts and stops. These don't follow from a schedule's length,
 // since a day may release nothing, or too little to reach the inlet or get over it.
+import ./outlook { Outlook }
 import ./plan { Plan }
+import ./river { River }
 import ./timeline { existing_at, flow_at, passing }
 
 // Both days are included, and count as the timeline's do.
@@ -16,6 +18,11 @@ spec fn is_raised(plan: Plan, gauge: Size, day: Int) -> Bool {
 
 spec fn is_gaining(plan: Plan, day: Int) -> Bool {
   passing(plan, plan.river.stretches.size, day) is some(passage) and passage.ledger.wetland > 0
+}
+
+spec fn is_giving(river: River, outlook: Outlook, day: Int) -> Bool {
+  outlook.flows.get(day - river.travel_days() - outlook.first) is some(flow)
+    and river.inlet.intake(flow) > 0
 }
 
 // Returns the first and last days on which the release raises the river at a gauge.
@@ -43,6 +50,19 @@ pub fn filling_span(plan: Plan) -> Span? {
   span_of(plan.days.map(day => day.ledger.wetland), plan.river.travel_days())
 }
 
+// Returns the first and last days on which the inlet takes any of the forecast's flow by itself.
+pub fn own_span(river: River, outlook: Outlook) -> Span? {
+  claim every day: i32 {
+    if is_giving(river, outlook, day) { covers(result, day) }
+  }
+
+  claim if result is some(span) {
+    is_giving(river, outlook, span.first) and is_giving(river, outlook, span.last)
+  }
+
+  span_of(outlook.flows.map(flow => river.inlet.intake(flow)), river.travel_days() + outlook.first)
+}
+
 fn span_of(flows: [Int], delay: Int) -> Span? {
   first = try flows.find_where(flow => flow > 0)
   last = try flows.find_last_where(flow => flow > 0)
@@ -51,17 +71,20 @@ fn span_of(flows: [Int], delay: Int) -> Span? {
 
 pub data KeyDays { opens: Int, arrives: Int, fills: Int }
 
-// Returns when the dam opens, when its water reaches the inlet, and when the wetland has it all.
+// Returns when the dam opens, when its water reaches the inlet, and when the last water enters the
+// wetland, from the release or from the river itself.
 pub fn key_days(plan: Plan) -> KeyDays {
   require plan.verdict == :workable
   claim pulse_span(plan, 0)?.first == result.opens
   claim pulse_span(plan, plan.river.stretches.size)?.first == result.arrives
-  claim filling_span(plan)?.last == result.fills
+  claim filling_span(plan) is some(filling)
+    and result.fills == max(filling.last, own_span(plan.river, plan.outlook)?.last else filling.last)
 
   (some(at_dam), some(at_inlet), some(filling)) = (
     pulse_span(plan, 0),
     pulse_span(plan, plan.river.stretches.size),
     filling_span(plan),
   ) else panic("a workable plan delivers some water")
-  KeyDays { opens: at_dam.first, arrives: at_inlet.first, fills: filling.last }
+  fills = max(filling.last, own_span(plan.river, plan.outlook)?.last else filling.last)
+  KeyDays { opens: at_dam.first, arrives: at_inlet.first, fills }
 }

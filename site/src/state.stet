@@ -8,9 +8,9 @@ import ./contrast { contrast_for }
 import ./examples { Example, is_example }
 import ./forecast { BadLine, read_forecast }
 import ./plan { Schedule }
-import ./planner { best_of, options_for }
+import ./planner { Option, best_of, options_for }
 import ./river { Flow, Stretch }
-import ./scenario { Choice, Scenario, chosen_plan, read_save }
+import ./scenario { Choice, Scenario, read_save }
 
 // This leaves time for the water in every example to arrive.
 const days_of_notice = 42
@@ -43,14 +43,15 @@ pub live river = @scenario.river
 pub live outlook = @scenario.outlook()
 pub live need = @scenario.need
 pub live choice = @scenario.choice
-pub live options = options_for(@river, @outlook, @need)
+pub live rest = @scenario.rest()
+pub live options: List<Option> = if @rest is some(rest) { options_for(@river, @outlook, rest) } else { [] }
 pub live best = best_of(@options)
-pub live plan = chosen_plan(@river, @outlook, @need, @choice, @options)
+pub live plan = @scenario.plan(@options)
 
 // "Same water, spread thin" is kept as a schedule by hand too, but nobody typed it.
 live has_typed_schedule = @choice is :by_hand(schedule)
-  and not (@best is some(best)
-    and contrast_for(@river, @outlook, @need, best.days, schedule.size)?.thinned.schedule
+  and not (@rest is some(rest) and @best is some(best)
+    and contrast_for(@river, @outlook, rest, best.days, schedule.size)?.thinned.schedule
       == schedule)
 
 // The page may be left open overnight, and still has to warn of a start that has passed.
@@ -111,13 +112,7 @@ pub fn change_stretch(id: Int, make_change: pure fn(edit Stretch)) {
 // Changes the chosen schedule, which then stays as it is when the river changes.
 pub fn change_schedule(make_change: pure fn(edit List<Flow>)) {
   change(it => {
-    chosen = chosen_plan(
-      it.river,
-      it.outlook(),
-      it.need,
-      it.choice,
-      options_for(it.river, it.outlook(), it.need),
-    ) else return
+    chosen = it.plan(it.options()) else return
     var releases: List<Flow> = chosen.schedule
     make_change(edit releases)
     it.choice = :by_hand(Schedule.of(releases) else return)

@@ -58,6 +58,7 @@ pub fn open_to_fill_in(days: Int) -> BrowserTab {
 pub const forecast_box = "Forecast at the inlet"
 pub const march_11 = Date { year: 2030, month: 3, day: 11 }
 pub const spring_rise: List<Int> = [800, 800, 900, 1400, 2100, 2400, 2300, 2000, 1600, 1200]
+pub const short_flood: List<Int> = [2000, 3000, 4600, 3000, 2000]
 
 // Writes a forecast as a spreadsheet would copy it.
 pub fn lines_from(first: Date, flows: [Int]) -> Text {

@@ -60,7 +60,7 @@ pub fn fullness(plan: Plan, moment: F64) -> F64 {
 
   // The pool mustn't be seen to grow while the river is drawn below the inlet.
   shown = if is_filling(plan, moment) { filled } else { F64(filled_by(plan, day)) }
-  min(shown / F64(plan.need), 1.0)
+  min(shown / F64(plan.need()), 1.0)
 }
 
 // Says whether water is running into the wetland, from the release or from the existing flow.

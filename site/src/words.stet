@@ -39,7 +39,7 @@ pub fn problems(plan: Plan) -> List<Text> {
   claim result.is_empty() == (plan.verdict == :workable)
   claim result.size
     == range_list(0, plan.river.stretches.size).count(at => plan.breaks_limit(at))
-      + (if plan.total.wetland < plan.need { 1 } else { 0 })
+      + (if plan.total.wetland < plan.rest { 1 } else { 0 })
 
   proof marks_agree_with_verdict(plan)
   var found = List<Text>()
@@ -53,9 +53,9 @@ pub fn problems(plan: Plan) -> List<Text> {
     found.push("{name} would carry {ml_a_day(peak)}, and its limit is {ml_a_day(stretch.limit)}.")
   }
 
-  got = plan.total.wetland
-  if got < plan.need {
-    found.push("The wetland gets {ml(got)}, which is {ml(plan.need - got)} short.")
+  got = plan.supplied()
+  if got < plan.need() {
+    found.push("The wetland gets {ml(got)}, which is {ml(plan.need() - got)} short.")
   }
 
   found
