@@ -94,4 +94,7 @@ h2 { font-size: 1.35rem }
 @media (max-width: 62rem) {
   .page { grid-template: "masthead" "overview" "entries" "details" / minmax(0, 1fr); padding: 1rem 0.75rem 2rem }
   .panel { padding: 1rem }
+
+  /* The answer changes height as a field is left, which mustn't move the button that's pressed. */
+  .overview { overflow-anchor: none }
 }

@@ -1,4 +1,5 @@
 // The box that a forecast is pasted into. It takes effect when it's left.
+import icons { Icon }
 import ./forecast { write_forecast }
 import ./state
 import ./words
@@ -6,8 +7,16 @@ import ./words
 pub const box_label = "Forecast at the inlet"
 
 pub view ForecastBox() {
+  // A press of the button leaves the box, so it mustn't be disabled for want of what's still there.
+  var is_typing = false
+
   <section class="forecast-box" aria-label="The forecast">
-    <label>
+    <h2>"The forecast"</h2>
+    <small id="forecast-help" class="muted">
+      "Paste up to 90 days, one to a line: a date, a tab or a comma, and the flow in ML/day with no release. Leave it empty for no forecast."
+    </small>
+    // If the box had these handlers itself, each would set its text back to its value.
+    <label on.input={@is_typing = true} on.focusout={@is_typing = false}>
       {box_label}
       <textarea
         aria-label={box_label}
@@ -19,6 +28,10 @@ pub view ForecastBox() {
         on.change={state.enter_forecast(value)}
       ></textarea>
     </label>
+    <button disabled={not (state.can_find_start or @is_typing)} on.click={state.find_best_start()}>
+      <Icon name={icons.calendar_search}/>"Find the best start"
+    </button>
+    // These come after the button, or they'd move it in the middle of a press.
     if state.refused is some(refused) {
       <p class="bad-line danger" role="alert">
         "{words.bad_line(refused.line)} "
@@ -29,8 +42,10 @@ pub view ForecastBox() {
         }
       </p>
     }
-    <small id="forecast-help" class="muted">
-      "Paste up to 90 days, one to a line: a date, a tab or a comma, and the flow in ML/day with no release. Leave it empty for no forecast."
-    </small>
+    if state.has_no_start {
+      <p class="no-start danger" role="alert">
+        "No start is workable, so nothing was changed. Your own start and each forecast date were tried, except any whose first day would leave before today."
+      </p>
+    }
   </section>
 }

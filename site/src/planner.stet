@@ -141,3 +141,18 @@ pub fn best_of(options: [Option]) -> Option? {
 
   options.filter(option => option.verdict == :workable).min_by(option => option.total.released)
 }
+
+// Returns the best option's release and length. It runs no plans, and so is quick enough to try
+// for every start.
+pub fn least_release(river: River, outlook: Outlook, rest: Need) -> (Int, Int)? {
+  capacity = Capacity.of(river, outlook)
+  var least: (Int, Int)? = none
+  for days in 1..=max_days {
+    if not capacity.has_room(rest, days) { continue }
+    released = total(schedule_for(river, outlook, share(rest, capacity.rooms[..days])))
+    if least is some(found) and found.0 <= released { continue }
+    least = (released, days)
+  }
+
+  least
+}

@@ -86,9 +86,7 @@ pub fn chosen_plan(
 pub fn Scenario.outlook(self) -> Outlook { Outlook.of(@forecast, @first_inflow) }
 
 // Returns what's left for releases to supply, or none if the river itself meets the need.
-pub fn Scenario.rest(self) -> Need? {
-  Need.of(@need - @outlook().own_inflow(@river.inlet))
-}
+pub fn Scenario.rest(self) -> Need? { Need.of(@need - @outlook().own_inflow(@river.inlet)) }
 
 pub fn Scenario.options(self) -> List<Option> {
   options_for(@river, @outlook(), @rest() else return [])

@@ -71,7 +71,9 @@ pub view ScheduleTable(plan: Plan) {
     if @stopped_by is some(field) {
       <p id="no-file" class="alert danger" role="alert">
         "No file was made, because what you entered for “{field}” wasn't valid."
-        if field == box_label and state.refused is some(refused) { " {words.bad_line(refused.line)}" }
+        if field == box_label and state.refused is some(refused) {
+          " {words.bad_line(refused.line)}"
+        }
       </p>
     }
     <LateStart plan={plan}/>

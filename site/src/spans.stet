@@ -78,7 +78,8 @@ pub fn key_days(plan: Plan) -> KeyDays {
   claim pulse_span(plan, 0)?.first == result.opens
   claim pulse_span(plan, plan.river.stretches.size)?.first == result.arrives
   claim filling_span(plan) is some(filling)
-    and result.fills == max(filling.last, own_span(plan.river, plan.outlook)?.last else filling.last)
+    and result.fills
+      == max(filling.last, own_span(plan.river, plan.outlook)?.last else filling.last)
 
   (some(at_dam), some(at_inlet), some(filling)) = (
     pulse_span(plan, 0),

@@ -4,13 +4,14 @@ import storage
 import time { Date }
 import extra/undo
 import widgets/dialog
+import ./best_start { best_start }
 import ./contrast { contrast_for }
 import ./examples { Example, is_example }
 import ./forecast { BadLine, read_forecast }
 import ./plan { Schedule }
 import ./planner { Option, best_of, options_for }
 import ./river { Flow, Stretch }
-import ./scenario { Choice, Scenario, read_save }
+import ./scenario { Choice, FillDate, Scenario, read_save }
 
 // This leaves time for the water in every example to arrive.
 const days_of_notice = 42
@@ -44,13 +45,26 @@ pub live outlook = @scenario.outlook()
 pub live need = @scenario.need
 pub live choice = @scenario.choice
 pub live rest = @scenario.rest()
-pub live options: List<Option> = if @rest is some(rest) { options_for(@river, @outlook, rest) } else { [] }
+
+pub live options: List<Option> = if @rest is some(rest) {
+  options_for(@river, @outlook, rest)
+} else {
+  []
+}
+
 pub live best = best_of(@options)
 pub live plan = @scenario.plan(@options)
 
+pub live can_find_start = @outlook.has_forecast() and @rest is not none
+
+// This is the scenario for which the last search found nothing.
+var searched_in_vain: Scenario? = none
+pub live has_no_start = @searched_in_vain == @scenario
+
 // "Same water, spread thin" is kept as a schedule by hand too, but nobody typed it.
 live has_typed_schedule = @choice is :by_hand(schedule)
-  and not (@rest is some(rest) and @best is some(best)
+  and not (@rest is some(rest)
+    and @best is some(best)
     and contrast_for(@river, @outlook, rest, best.days, schedule.size)?.thinned.schedule
       == schedule)
 
@@ -125,6 +139,30 @@ pub fn choose(choice: Choice) -> Bool {
   if @has_typed_schedule and not await may_replace("your own schedule") { return false }
   change(it => it.choice = copy choice)
   true
+}
+
+pub action find_best_start() {
+  skip if running
+
+  var start = look_for_start() else return
+  if @has_typed_schedule {
+    if not await may_replace("your own schedule") { return }
+
+    // The date or the save may have changed during the question.
+    start = look_for_start() else return
+  }
+
+  searched = copy @scenario
+  change(it => if it == searched { (it.first_inflow, it.choice) = (start, :least_water) })
+}
+
+fn look_for_start() -> FillDate? {
+  @saved.read_again()
+  update_today()
+  if not @can_find_start { return none }
+  start = best_start(@scenario, @today)
+  if start is none { @searched_in_vain = @scenario }
+  start
 }
 
 pub action open(example: Example) {
