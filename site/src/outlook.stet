@@ -28,7 +28,12 @@ pub fn Outlook.flow_on(self, river: River, day: Int) -> Flow {
   @flows.get(day - @first) else river.existing
 }
 
-// Returns what the inlet takes by itself on all of the forecast's dates.
+// Returns what the inlet takes by itself on a day. That counts only on the forecast's dates.
+pub fn Outlook.own_inflow_on(self, inlet: Inlet, day: Int) -> Int {
+  inlet.intake(@flows.get(day - @first) else return 0)
+}
+
+// Returns what it takes on all of the forecast's dates.
 pub fn Outlook.own_inflow(self, inlet: Inlet) -> Int {
   claim result >= 0
 

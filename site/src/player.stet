@@ -2,12 +2,12 @@
 import icons { Icon }
 import ./plan { Plan }
 import ./scene { Scene }
-import ./spans { pulse_span }
+import ./spans { final_day, pulse_span }
 import ./state
 import ./timeline
 import ./words { ml, ml_a_day }
 
-// The timeline starts the day before the release, and ends the day after it has passed.
+// The timeline starts the day before the release, and ends the day after the last water has come.
 const first_day = -1
 const slowest_days_a_second = 2.0
 const longest_seconds = 12.0
@@ -17,10 +17,17 @@ pub view Player(plan: Plan) {
   var moved_to: F64? = none
   var is_playing = false
 
-  live end = timeline.last_day(plan) + 1
+  live end = final_day(plan) + 1
   live arrival = pulse_span(plan, plan.river.stretches.size)?.first else plan.river.travel_days()
   live moment = min(@moved_to else F64(@arrival), F64(@end))
   live day = @moment.round().to_int_clamped(first_day, @end)
+
+  // The river's own water may come long after the release, which mustn't be hurried for that.
+  live passed = F64(timeline.last_day(plan) + 1)
+  live days_a_second = max(
+    slowest_days_a_second,
+    (if @moment < @passed { @passed } else { F64(@end) }) / longest_seconds,
+  )
 
   fn toggle() {
     is_at_rest = @moved_to is none or @moment >= F64(@end)
@@ -41,8 +48,7 @@ pub view Player(plan: Plan) {
       now = await Window.next_frame()
       seconds = min(now - last_frame, 100.0) / 1000.0
       last_frame = now
-      @moved_to =
-        min(@moment + seconds * max(slowest_days_a_second, F64(@end) / longest_seconds), F64(@end))
+      @moved_to = min(@moment + seconds * @days_a_second, F64(@end))
     }
 
     @is_playing = false
@@ -83,6 +89,11 @@ view Readout(plan: Plan, day: Int) {
       <dt>"River at the inlet"</dt>
       <dd>{ml_a_day(timeline.flow_at(plan, plan.river.stretches.size, day))}</dd>
     </div>
-    <div><dt>"Delivered so far"</dt><dd>{ml(timeline.filled_by(plan, day))}</dd></div>
+    <div>
+      <dt>
+        if plan.outlook.has_forecast() { "In the wetland" } else { "Delivered so far" }
+      </dt>
+      <dd>{ml(timeline.held_by(plan, day))}</dd>
+    </div>
   </dl>
 }

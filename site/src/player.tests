@@ -1,5 +1,5 @@
 import test_tabs { BrowserTab, css, wait }
-import ./steps { enter, open_page }
+import ./steps { enter, open_page, open_with_forecast, short_flood }
 
 with test_tabs
 
@@ -46,4 +46,30 @@ test "the day stays in range when the plan gets shorter" {
   tab.type("Day shown", "15")
   enter(tab, "Volume needed", "100")
   expect readout(tab) == ["Tue 12 Mar", "800 ML/day", "800 ML/day", "100 ML"]
+}
+
+test "the readouts follow the dated flows, and the pool holds both kinds of water" {
+  tab = open_with_forecast(short_flood)
+  for (day, shown, pool) in [
+    ("2", ["Sun 3 Mar", "5,277 ML/day", "800 ML/day", "0 ML"], "0.000"),
+    ("4", ["Tue 5 Mar", "2,000 ML/day", "800 ML/day", "0 ML"], "0.000"),
+    ("11", ["Tue 12 Mar", "800 ML/day", "4,418 ML/day", "1,334 ML"], "0.667"),
+    ("12", ["Wed 13 Mar", "800 ML/day", "4,748 ML/day", "2,233 ML"], "0.863"),
+    ("14", ["Fri 15 Mar", "800 ML/day", "2,000 ML/day", "3,000 ML"], "1.000"),
+  ] {
+    tab.type("Day shown", day)
+    expect readout(tab) == shown.map(text => Text(text))
+    expect tab.attribute(css(".pool"), "transform") == "scale({pool})"
+  }
+}
+
+test "playing goes on until the river's own water has come, and doesn't hurry the release" {
+  tab = open_with_forecast(short_flood)
+  enter(tab, "Start filling on", "2029-03-11")
+  tab.set_frame_rate(10)
+  tab.click("Play the release")
+  wait(2s)
+  expect tab.value("Day shown") == "3"
+  wait(20s)
+  expect readout(tab) == ["Fri 15 Mar", "800 ML/day", "2,000 ML/day", "3,000 ML"]
 }

@@ -1,6 +1,7 @@
 // Lays the river out as if seen from the side, with the dam on the left. Height stands for flow.
 import ./plan { Plan }
-import ./timeline { eased, mix, pulse_in }
+import ./spans { final_day }
+import ./timeline { eased, existing_in, mix, pulse_in }
 
 pub const width = 1000.0
 pub const dam_x = 90.0
@@ -13,7 +14,7 @@ const channel_height = 220.0
 pub data Scale { top: Int, stretches: Size }
 
 pub fn Scale.of(plan: Plan) -> Scale {
-  needed = max(max(plan.peak_at(0), plan.river.inlet.threshold), 1)
+  needed = max(max(plan.peak_at(0), highest_existing(plan)), max(plan.river.inlet.threshold, 1))
   highest_limit = plan.river.stretches.map(stretch => stretch.limit).max() else 0
 
   // A limit that's far above the water is cut off, or it would flatten the pulse.
@@ -21,6 +22,17 @@ pub fn Scale.of(plan: Plan) -> Scale {
     top: min(max(highest_limit, needed * 5 / 4), needed * 4),
     stretches: plan.river.stretches.size,
   }
+}
+
+// The picture also shows the water that's ahead of the release, and behind it.
+fn highest_existing(plan: Plan) -> Int {
+  (first, last) = (-1 - plan.river.travel_days(), final_day(plan) + 1)
+  var highest: Int = plan.river.existing
+  for at, flow in plan.outlook.flows {
+    if first <= plan.outlook.first + at <= last { highest = max(highest, flow) }
+  }
+
+  highest
 }
 
 pub fn Scale.x(self, gauge: Int) -> F64 { mix(dam_x, inlet_x, F64(gauge) / F64(@stretches)) }
@@ -31,23 +43,52 @@ fn Scale.height(self, flow: F64) -> F64 { flow / F64(@top) * channel_height }
 
 fn point(x: F64, y: F64) -> Text { "{x.to_fixed(1)},{y.to_fixed(1)}" }
 
-// Returns the outline of the released water, which rides on the existing flow.
-pub fn pulse_outline(plan: Plan, scale: Scale, moment: F64) -> Text {
-  base = scale.y(plan.river.existing)
-  var points: List<Text> = [point(dam_x, base)]
+// Traces a flow from the dam to the edge of the picture. `beyond` is what's left past the inlet.
+fn surface(plan: Plan, scale: Scale, beyond: F64, flow_in: fn(Size, F64) -> F64) -> List<Text> {
+  var points = List<Text>()
   for at, stretch in plan.river.stretches {
     steps = max(stretch.delay * 6, 36)
     for step in 0..=steps {
       part = F64(step) / F64(steps)
-      height = scale.height(pulse_in(plan, at, part, moment))
-      points.push(point(mix(scale.x(at), scale.x(at + 1), part), base - height))
+      y = bed_y - scale.height(flow_in(at, part))
+      points.push(point(mix(scale.x(at), scale.x(at + 1), part), y))
     }
   }
 
-  passing = eased(plan, moment - F64(plan.river.travel_days()), day => F64(day.ledger.downstream))
-  for x in [inlet_x + inlet_width, width] { points.push(point(x, base - scale.height(passing))) }
-  points.push(point(width, base))
-  points.join(" ")
+  for x in [inlet_x + inlet_width, width] { points.push(point(x, bed_y - scale.height(beyond))) }
+  points
+}
+
+// Returns what's left of a day's existing flow once it has passed the inlet.
+fn existing_beyond(plan: Plan, day: Int) -> Int {
+  plan.outlook.flow_on(plan.river, day) - plan.outlook.own_inflow_on(plan.river.inlet, day)
+}
+
+fn existing_surface(plan: Plan, scale: Scale, moment: F64) -> List<Text> {
+  if not plan.outlook.has_forecast() {
+    return [dam_x, width].map(x => point(x, scale.y(plan.river.existing)))
+  }
+
+  beyond = eased(moment - F64(plan.river.travel_days()), day => F64(existing_beyond(plan, day)))
+  surface(plan, scale, beyond, (at, part) => existing_in(plan, at, part, moment))
+}
+
+pub fn existing_outline(plan: Plan, scale: Scale, moment: F64) -> Text {
+  "{point(dam_x, bed_y)} {existing_surface(plan, scale, moment).join(" ")} {point(width, bed_y)}"
+}
+
+// Returns the outline of the released water, which rides on the existing flow.
+pub fn pulse_outline(plan: Plan, scale: Scale, moment: F64) -> Text {
+  beyond = eased(moment - F64(plan.river.travel_days()), day => {
+    F64(existing_beyond(plan, day) + (plan.days.get(day)?.ledger.downstream else 0))
+  })
+
+  top = surface(plan, scale, beyond, (at, part) => {
+    existing_in(plan, at, part, moment) + pulse_in(plan, at, part, moment)
+  })
+
+  base = existing_surface(plan, scale, moment)
+  "{base[0]} {top.join(" ")} {base[1..].reversed().join(" ")}"
 }
 
 // Returns a line through the highest flow at each gauge.

@@ -11,7 +11,6 @@ const wetland_y = 118.0
 // `moment` is a day of the plan, and may be between two.
 pub view Scene(plan: Plan, moment: F64) {
   live scale = Scale.of(plan)
-  live existing_y = @scale.y(plan.river.existing)
 
   <figure>
     <svg
@@ -28,20 +27,15 @@ pub view Scene(plan: Plan, moment: F64) {
         is_flowing={timeline.is_filling(plan, moment)}
         moment={moment}
       />
-      <rect
-        class="flow-existing"
-        x={dam_x}
-        y={@existing_y}
-        width={width}
-        height={bed_y - @existing_y}
-      />
+      <polygon class="flow-existing" points={profile.existing_outline(plan, @scale, moment)}/>
       <polygon class="pulse" points={profile.pulse_outline(plan, @scale, moment)}/>
       <Dam/>
       <Levels plan={plan} scale={@scale}/>
     </svg>
     <Places plan={plan}/>
     <figcaption>
-      "Height is the river's whole flow, in ML/day. The bank is its limit, and the dots are its peaks."
+      "Height is the river's whole flow, in ML/day. The bank is its limit, and the dots are its peaks"
+      if plan.outlook.has_forecast() { " during the release." } else { "." }
     </figcaption>
   </figure>
 }

@@ -56,11 +56,11 @@ pub fn schedule_of(sizes: Smalls) -> Schedule {
 }
 
 // `gauges` has the whole flow at each gauge, and `is_scheduled` says whether that's one of the
-// schedule's days. `filled` is the released water in the wetland.
-pub data Evening { gauges: List<Int>, is_scheduled: List<Bool>, filled: Int }
+// schedule's days. `filled` is the released water in the wetland, and `own` is the river's.
+pub data Evening { gauges: List<Int>, is_scheduled: List<Bool>, filled: Int, own: Int }
 
 // A day's water. It has no release if it isn't one of the schedule's days.
-data Parcel { existing: Int, release: Int? }
+data Parcel { day: Int, existing: Int, release: Int? }
 
 fn parcel_for(river: River, outlook: Outlook, releases: [Int], day: Int) -> Parcel {
   var existing: Int = river.existing
@@ -68,7 +68,7 @@ fn parcel_for(river: River, outlook: Outlook, releases: [Int], day: Int) -> Parc
     if outlook.first + at == day { existing = flow }
   }
 
-  Parcel { existing, release: releases.get(day) }
+  Parcel { day, existing, release: releases.get(day) }
 }
 
 // Runs from the first day's release until the last day's has passed the inlet.
@@ -105,10 +105,20 @@ pub fn run_river(river: River, outlook: Outlook, releases: [Int]) -> List<Evenin
       gauges: parcels.map(parcel => parcel.existing + (parcel.release else 0)),
       is_scheduled: parcels.map(parcel => parcel.release is not none),
       filled,
+      own: own_by(river.inlet, outlook, water.day),
     })
   }
 
   evenings
+}
+
+fn own_by(inlet: Inlet, outlook: Outlook, day: Int) -> Int {
+  var own = 0
+  for at, flow in outlook.flows {
+    if outlook.first + at <= day { own += taken(inlet, 0, flow) }
+  }
+
+  own
 }
 
 fn after_losses(stretch: Stretch, flow: Int) -> Int {

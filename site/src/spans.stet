@@ -3,7 +3,7 @@
 import ./outlook { Outlook }
 import ./plan { Plan }
 import ./river { River }
-import ./timeline { existing_at, flow_at, passing }
+import ./timeline { existing_at, flow_at, last_day, passing }
 
 // Both days are included, and count as the timeline's do.
 pub data Span { first: Int, last: Int }
@@ -21,8 +21,7 @@ spec fn is_gaining(plan: Plan, day: Int) -> Bool {
 }
 
 spec fn is_giving(river: River, outlook: Outlook, day: Int) -> Bool {
-  outlook.flows.get(day - river.travel_days() - outlook.first) is some(flow)
-    and river.inlet.intake(flow) > 0
+  outlook.own_inflow_on(river.inlet, day - river.travel_days()) > 0
 }
 
 // Returns the first and last days on which the release raises the river at a gauge.
@@ -61,6 +60,11 @@ pub fn own_span(river: River, outlook: Outlook) -> Span? {
   }
 
   span_of(outlook.flows.map(flow => river.inlet.intake(flow)), river.travel_days() + outlook.first)
+}
+
+// Returns the day by which the release has passed, and the river itself has given all that it will.
+pub fn final_day(plan: Plan) -> Int {
+  max(last_day(plan), own_span(plan.river, plan.outlook)?.last else last_day(plan))
 }
 
 fn span_of(flows: [Int], delay: Int) -> Span? {

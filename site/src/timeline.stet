@@ -31,6 +31,12 @@ pub fn filled_by(plan: Plan, day: Int) -> Int {
   plan.days[..arrived].sum(passage => passage.ledger.wetland)
 }
 
+// Returns all that's in the wetland at the end of `day`, from the release and the river itself.
+pub fn held_by(plan: Plan, day: Int) -> Int {
+  filled_by(plan, day)
+    + plan.outlook.own_inflow_by(plan.river.inlet, day - plan.river.travel_days())
+}
+
 pub fn mix(from: F64, to: F64, part: F64) -> F64 { from + (to - from) * part }
 
 fn day_before(moment: F64) -> Int {
@@ -39,32 +45,43 @@ fn day_before(moment: F64) -> Int {
 
 // Measures the water that left the dam at `moment`, for a drawing that moves. It's exact on a whole
 // day, and eases from one day to the next in between.
-pub fn eased(plan: Plan, moment: F64, measure: fn(Passage) -> F64) -> F64 {
+pub fn eased(moment: F64, measure: fn(Int) -> F64) -> F64 {
   day = day_before(moment)
-  before = if plan.days.get(day) is some(passage) { measure(passage) } else { 0.0 }
-  after = if plan.days.get(day + 1) is some(passage) { measure(passage) } else { 0.0 }
   part = moment - F64(day)
-  mix(before, after, part * part * (3.0 - 2.0 * part))
+  mix(measure(day), measure(day + 1), part * part * (3.0 - 2.0 * part))
 }
 
-// Returns the released flow at a point that's `part` of the way down a stretch.
+// Returns how long water takes to reach a point that's `part` of the way down a stretch.
+fn lag_to(plan: Plan, stretch: Size, part: F64) -> F64 {
+  F64(plan.river.days_through(stretch)) + part * F64(plan.river.stretches[stretch].delay)
+}
+
+// Returns the released flow at such a point.
 pub fn pulse_in(plan: Plan, stretch: Size, part: F64, moment: F64) -> F64 {
-  lag = F64(plan.river.days_through(stretch)) + part * F64(plan.river.stretches[stretch].delay)
-  eased(plan, moment - lag, day => mix(F64(day.flows[stretch]), F64(day.flows[stretch + 1]), part))
+  eased(moment - lag_to(plan, stretch, part), day => {
+    passage = plan.days.get(day) else return 0.0
+    mix(F64(passage.flows[stretch]), F64(passage.flows[stretch + 1]), part)
+  })
+}
+
+// Returns the flow that the pulse rides on there.
+pub fn existing_in(plan: Plan, stretch: Size, part: F64, moment: F64) -> F64 {
+  eased(moment - lag_to(plan, stretch, part), day => F64(plan.outlook.flow_on(plan.river, day)))
 }
 
 // Returns the part of its need that the wetland holds, from 0 to 1.
 pub fn fullness(plan: Plan, moment: F64) -> F64 {
   day = day_before(moment)
-  filled = mix(F64(filled_by(plan, day)), F64(filled_by(plan, day + 1)), moment - F64(day))
+  filled = mix(F64(held_by(plan, day)), F64(held_by(plan, day + 1)), moment - F64(day))
 
   // The pool mustn't be seen to grow while the river is drawn below the inlet.
-  shown = if is_filling(plan, moment) { filled } else { F64(filled_by(plan, day)) }
+  shown = if is_filling(plan, moment) { filled } else { F64(held_by(plan, day)) }
   min(shown / F64(plan.need()), 1.0)
 }
 
 // Says whether water is running into the wetland, from the release or from the existing flow.
 pub fn is_filling(plan: Plan, moment: F64) -> Bool {
-  arriving = pulse_in(plan, plan.river.stretches.size - 1, 1.0, moment)
-  plan.river.inlet.intake(plan.river.existing + arriving.to_int_clamped(0, max_flow)) > 0
+  last = plan.river.stretches.size - 1
+  flow = existing_in(plan, last, 1.0, moment) + pulse_in(plan, last, 1.0, moment)
+  plan.river.inlet.intake(flow.to_int_clamped(0, 2 * max_flow)) > 0
 }

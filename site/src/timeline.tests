@@ -1,5 +1,6 @@
 import ./outlook { no_forecast }
 import ./samples { creek }
+import ./spans { final_day }
 import ./slow_river { Sketch, Smalls, flooded, run_river, schedule_of }
 
 fn uneven() -> Plan { Plan(creek(), no_forecast, 380, [1100, 500, 1098]) }
@@ -46,6 +47,7 @@ test "every day's figures agree with a river that's run a day at a time" (
   for day, evening in evenings {
     expect List.filled_by(evening.gauges.size, gauge => flow_at(plan, gauge, day)) == evening.gauges
     expect filled_by(plan, day) == evening.filled
+    expect held_by(plan, day) == evening.filled + evening.own
   }
 
   broken = flooded(river, evenings)
@@ -64,10 +66,11 @@ test "on any river the pool only grows, and only while the pulse is drawn over t
   sizes: Smalls,
 ) {
   river = sketch.river()
-  plan = Plan(river, no_forecast, 5000, schedule_of(sizes))
-  for quarter in (river.travel_days() - 2) * 4..=(last_day(plan) + 2) * 4 {
+  plan = Plan(river, sketch.outlook(), 5000, schedule_of(sizes))
+  for quarter in (river.travel_days() - 7) * 4..=(final_day(plan) + 2) * 4 {
     moment = F64(quarter) / 4.0
-    level = F64(river.existing) + pulse_in(plan, river.stretches.size - 1, 1.0, moment)
+    last = river.stretches.size - 1
+    level = existing_in(plan, last, 1.0, moment) + pulse_in(plan, last, 1.0, moment)
     if level <= F64(river.inlet.threshold) {
       expect fullness(plan, moment) == fullness(plan, moment - 0.25)
     } else {
@@ -75,5 +78,5 @@ test "on any river the pool only grows, and only while the pulse is drawn over t
     }
   }
 
-  expect fullness(plan, F64(last_day(plan))) == F64(plan.total.wetland) / 5000.0
+  expect fullness(plan, F64(final_day(plan))) == F64(plan.supplied()) / F64(plan.need())
 }
