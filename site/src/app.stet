@@ -3,6 +3,7 @@ import widgets/tooltips
 import ./answer { Answer, Balance, HighRiver, NoPlan, OwnInflow }
 import ./entry
 import ./forecast_box { ForecastBox }
+import ./forecast_chart { ForecastChart }
 import ./inputs { RiverFields, WetlandFields }
 import ./lesson { Lesson }
 import ./player { Player }
@@ -36,7 +37,10 @@ view Page() {
         <Player plan={plan}/>
         <Balance total={plan.total}/>
       }
-      if state.outlook.has_forecast() { <OwnInflow/> }
+      if state.outlook.has_forecast() {
+        <OwnInflow/>
+        <ForecastChart/>
+      }
     </section>
     <div class="entries">
       <WetlandFields/>

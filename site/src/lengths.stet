@@ -39,7 +39,6 @@ pub view LengthChart(plan: Plan) {
   )
   live shown: List<Option> = state.options[..@count]
   live top = @shown.map(option => option.total.released).max() else 1
-  live step = round_step(@top)
 
   <ul class="legend">
     <li class="key wetland">"Into the wetland"</li>
@@ -48,11 +47,7 @@ pub view LengthChart(plan: Plan) {
     <li class="key over">"Breaks a flow limit"</li>
   </ul>
   <div class="chart" class.dense={@count > 2 * least_columns}>
-    for line in 0..=@top / @step {
-      <div class="gridline" style.bottom="{percent_of(line * @step, @top)}%">
-        <span>{ml(line * @step)}</span>
-      </div>
-    }
+    <Gridlines top={@top}/>
     for option in @shown {
       <Column
         option={option}
@@ -63,6 +58,16 @@ pub view LengthChart(plan: Plan) {
     }
   </div>
   <p class="axis">"Length of the release, in days. Choose a column to try it."</p>
+}
+
+pub view Gridlines(top: Int) {
+  live step = round_step(top)
+
+  for line in 0..=top / @step {
+    <div class="gridline" style.bottom="{percent_of(line * @step, top)}%">
+      <span>{ml(line * @step)}</span>
+    </div>
+  }
 }
 
 view Column(option: Option, top: Int, is_chosen: Bool, is_numbered: Bool) {
@@ -90,7 +95,7 @@ view Column(option: Option, top: Int, is_chosen: Bool, is_numbered: Bool) {
   </button>
 }
 
-fn percent_of(part: Int, whole: Int) -> F64 { F64(part) * 100.0 / F64(whole) }
+pub fn percent_of(part: Int, whole: Int) -> F64 { F64(part) * 100.0 / F64(whole) }
 
 // Returns a round distance between gridlines that gives at most five of them above zero.
 fn round_step(top: Int) -> Int {

@@ -17,6 +17,8 @@ pub fn percent(part: Percent) -> Text {
 
 pub fn date(day: Date) -> Text { zone.format("%a %-d %b", day.start_of_day()) }
 
+pub fn day_and_month(day: Date) -> Text { zone.format("%-d %b", day.start_of_day()) }
+
 pub fn date_with_year(day: Date) -> Text { "{date(day)} {day.year}" }
 
 pub fn bad_line(line: BadLine) -> Text { "Line {line.number} {line.fault.reason}." }
