@@ -58,7 +58,7 @@ h2 { font-size: 1.35rem }
 
 /* A plot is drawn in its data's units, with y going up. */
 .plot { display: block; width: 100%; scale: 1 -1 }
-.plot rect { fill: var(--tone) }
+.plot rect, .plot polygon { fill: var(--tone) }
 
 .legend { display: flex; flex-wrap: wrap; gap: 0.25rem 1.25rem; margin: 0; padding: 0; list-style: none }
 .legend li { margin: 0; color: var(--muted-foreground); font-size: 0.8rem }

@@ -30,7 +30,7 @@ h2 { font-size: clamp(1.4rem, 2.4vw, 2rem); line-height: 1.15 }
 @media (min-width: 78rem) {
   .heading > :global(*) { grid-area: 1 / 1 }
   .heading > :global(.controls) { place-self: start end }
-  .answer .row { min-height: 2rem }
+  .answer .row { min-height: 2rem; margin-right: 21rem }
 }
 
 @media (max-width: 40rem) {

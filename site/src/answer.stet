@@ -35,8 +35,12 @@ view Badges(plan: Plan) {
       extra = plan.total.released - best.total.released
       if extra > 0 {
         <span class="badge warning">"{ml(extra)} more than it needs to use"</span>
-      } else {
+      } else if not plan.outlook.has_forecast() {
         <span class="badge primary">"Least water"</span>
+      } else if extra < 0 {
+        <span class="badge primary">"{ml(-extra)} less than the recommended one"</span>
+      } else {
+        <span class="badge primary">"Least water for an even schedule from this start"</span>
       }
     }
   </p>

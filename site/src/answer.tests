@@ -2,7 +2,7 @@ import test_tabs { css, open_tab, wait }
 import time { Date }
 import ./steps {
   download_column, enter, enter_schedule, headline, open_page, open_with_forecast, paste, releases,
-  short_flood,
+  short_flood, spring_rise,
 }
 
 with test_tabs
@@ -241,4 +241,14 @@ test "an existing flow that's over the inlet counts on no date outside the forec
   expect tab.texts(css(".balance .wetland dd")) == ["3,000 ML"]
   expect tab.has_text(css(".alert"), "Outside the forecast's dates")
   expect tab.has_text(css(".alert"), "would supply 200 ML/day by itself.")
+}
+
+// Waiting four days for the rise takes 16,194 ML, where the recommended schedule takes 22,560.
+test "with a forecast, the badge doesn't claim that no schedule could use less" {
+  tab = open_with_forecast(spring_rise)
+  expect tab.texts(css(".answer .badge"))
+    == ["Workable", "Least water for an even schedule from this start"]
+  enter_schedule(tab, [0, 0, 0, 0, 3211, 2776, 2920, 3354, 3933])
+  expect tab.texts(css(".answer .badge"))
+    == ["Workable", "Your own schedule", "6,366 ML less than the recommended one"]
 }

@@ -54,7 +54,13 @@ view Page() {
         <Working plan={plan}/>
         <ScheduleTable plan={plan}/>
         <small class="muted">
-          "This is a simple model for planning. The pulse is delayed and shrinks, but doesn't spread out as a real one does, and the existing flow and the losses are the same every day. The example rivers are made up."
+          "This is a simple model for planning. The pulse is delayed and shrinks, but doesn't spread out as a real one does, and "
+          if state.outlook.has_forecast() {
+            "nor does a rise, which travels with the water. The losses are the same every day."
+          } else {
+            "the existing flow and the losses are the same every day."
+          }
+          " The example rivers are made up."
         </small>
       </div>
     }

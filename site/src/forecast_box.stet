@@ -11,7 +11,7 @@ pub view ForecastBox() {
   var is_typing = false
 
   <section class="forecast-box" aria-label="The forecast">
-    <h2>"The forecast"</h2>
+    <h3>"The forecast"</h3>
     <small id="forecast-help" class="muted">
       "Paste up to 90 days, one to a line: a date, a tab or a comma, and the flow in ML/day with no release. Leave it empty for no forecast."
     </small>

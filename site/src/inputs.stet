@@ -52,7 +52,10 @@ pub view RiverFields() {
         on.change={state.change(it => it.river.existing = value)}
       />
     </Field>
-    <small class="beside">"What it carries all the way down with no release."</small>
+    <small class="beside">
+      "What it carries all the way down with no release"
+      if state.outlook.has_forecast() { ", on dates with no forecast." } else { "." }
+    </small>
   </section>
 }
 

@@ -1,5 +1,5 @@
 import test_tabs { css }
-import ./steps { enter, headline, open_page }
+import ./steps { enter, headline, open_page, open_with_forecast, paste, short_flood, spring_rise }
 
 with test_tabs
 
@@ -56,4 +56,38 @@ test "a case that replaces a typed schedule still moves the focus to the answer"
   tab.click("Try it: Long and gentle")
   tab.click("Replace")
   expect headline(tab) == "Release 3,644 ML/day for 15 days" and tab.is_focused(css("#overview"))
+}
+
+test "with a forecast, the toll is that of the first day with the largest release, and names it" {
+  tab = open_with_forecast(spring_rise)
+  enter(tab, "Start filling on", "2030-03-15")
+  expect tab.texts(css(".toll"))[0].starts_with(
+    "On day 5 (leaving Sat 9 Mar), the first with the largest release, the first 1,769 ML from the dam puts nothing"
+  )
+}
+
+test "a day with no toll, or with no way in, is worded as that day's alone" {
+  tab = open_with_forecast([2500])
+  for name in ["Granite Gorge", "Red Gum Flats", "The Narrows", "Lignum Plains"] {
+    for field in ["Seepage", "Loss"] { enter(tab, "{field} in {name}", "0") }
+  }
+
+  enter(tab, "Inlet share", "100")
+  enter(tab, "Release on day 1", "4000")
+  expect tab.has_text(css(".toll"), "largest release, even the smallest release gets into")
+
+  paste(tab, [0])
+  enter(tab, "Inlet threshold", "1000000")
+  expect tab.has_text(css(".toll"), "largest release, no release can get into the wetland.")
+}
+
+test "the cases ride on the dated flows, and one that meets a flood says so" {
+  tab = open_with_forecast(short_flood + [5001])
+  expect tab.texts(css(".case dt"))[1] == "It delivers"
+  expect tab.texts(css(".case small")).map(text => text.ends_with("which breaks a flow limit"))
+    == [false, true, true]
+  case = `[aria-label="A longer release"]`
+  expect tab.attribute(css("{case} .existing"), "points")
+    == "0,0 0,2000 1,2000 1,3000 2,3000 2,4600 3,4600 3,3000 4,3000 4,2000 5,2000 5,5001 6,5001 6,0"
+  expect tab.attribute(css("{case} .downstream[x='2']"), "y") == "4600"
 }

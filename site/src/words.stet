@@ -4,6 +4,7 @@ import zone
 import ./forecast { BadLine }
 import ./plan { Plan, marks_agree_with_verdict }
 import ./river { Percent, River }
+import ./scenario { Scenario }
 
 pub fn ml(volume: Int) -> Text { "{volume.with_commas()} ML" }
 
@@ -34,6 +35,12 @@ pub fn schedule(plan: Plan) -> Text {
   low = plan.schedule.min() else panic("a schedule has at least one day")
   from = if low == high { "" } else { "{low.with_commas()} to " }
   "{from}{ml_a_day(high)} for {days(plan.schedule.size)}"
+}
+
+// Names the first day with the largest release, as in "day 2 (leaving Sat 2 Mar)".
+pub fn largest_day(scenario: Scenario, plan: Plan) -> Text {
+  at = plan.largest_at()
+  "day {at + 1} (leaving {date(scenario.date_of(at))})"
 }
 
 // Returns a sentence for each thing that stops a plan from being workable.

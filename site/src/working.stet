@@ -14,7 +14,12 @@ pub view Working(plan: Plan) {
   <section class="panel">
     <h2>"Working upstream"</h2>
     <p class="lede">
-      "At each step toward the dam, the pulse has to be bigger and leave sooner. These figures are for its highest day, and leave out the existing flow."
+      "At each step toward the dam, the pulse has to be bigger and leave sooner. "
+      if plan.outlook.has_forecast() {
+        "These figures are for {words.largest_day(state.scenario, plan)}, the first with the largest release, and leave out its existing flow of {ml_a_day(@peak.existing)}."
+      } else {
+        "These figures are for its highest day, and leave out the existing flow."
+      }
     </p>
     <ol class="steps">
       <li class="wetland">
@@ -55,17 +60,21 @@ view AboveStretch(plan: Plan, at: Size) {
   stretch = plan.river.stretches[at]
   name = words.stretch_name(plan.river, at)
   peak = plan.largest_day()
-  room = stretch.limit - plan.peak_at(at)
+  room = stretch.limit - peak.level_at(at)
+  excess = plan.peak_at(at) - stretch.limit
 
   <Figure
     place={if at == 0 { "From the dam, into {name}" } else { "Into {name}" }}
     flow={peak.flows[at]}
   >
     "+{(peak.flows[at] - peak.flows[at + 1]).with_commas()} lost there, {words.days(stretch.delay)} sooner, "
-    if plan.breaks_limit(at) {
+    if room < 0 {
       <strong class="danger">"{(-room).with_commas()} over its limit"</strong>
     } else {
       "{room.with_commas()} under its limit"
+      if plan.breaks_limit(at) {
+        ", but " <strong class="danger">"{excess.with_commas()} over on another day"</strong>
+      }
     }
   </Figure>
 }

@@ -1,5 +1,5 @@
 import test_tabs { css }
-import ./steps { enter, enter_schedule, open_page }
+import ./steps { enter, enter_schedule, open_page, paste }
 
 with test_tabs
 
@@ -65,4 +65,21 @@ test "a wetland that stays dry has no dates for filling" {
   tab = open_page()
   tab.click("Try it: Same water, spread thin")
   expect tab.texts(css(".when"))[..2] == ["No water", "Mon 11 Mar to Mon 25 Mar"]
+}
+
+// Days 2, 4 and 5 tie for the largest release, and day 3 is the highest in The Narrows.
+test "with a forecast, the working is for the first day with the largest release, and names it" {
+  tab = open_page()
+  enter_schedule(tab, [5000, 5090, 5089, 5090, 5090])
+  paste(tab, [700, 900, 913])
+  expect tab.has_text(
+    css(".details"),
+    "for day 2 (leaving Sat 2 Mar), the first with the largest release, and leave out its existing flow of 900 ML/day.",
+  )
+  expect tab.texts(css(".figure b"))[0] == "640 ML/day"
+  expect tab.texts(css(".figure small"))[1..4] == [
+    "+1,600 to lift the river, +960 that the inlet doesn't take",
+    "+587 lost there, 3 days sooner, 1,313 under its limit",
+    "+302 lost there, 2 days sooner, 11 under its limit, but 1 over on another day",
+  ]
 }
