@@ -204,6 +204,14 @@ test "a release that began two days ago is workable, and its past days are marke
   expect notes(tab) == ["Date has passed", "Over a limit", "", "", ""]
 }
 
+test "the last column is in sight on a laptop, even beside the longest note" {
+  tab = open_to_fill_in(8)
+  tab.resize(1280, 800)
+  (last, header) =
+    (tab.bounding_box(css(".schedule th:last-child")), tab.bounding_box(css(".schedule header")))
+  expect last.x + last.width <= header.x + header.width + 1.0
+}
+
 test "neither today nor a day with no release has passed, until the page is left overnight" {
   tab = open_to_fill_in(9)
   tab.click("Add a day")
