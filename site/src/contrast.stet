@@ -2,8 +2,9 @@
 import ./outlook { Outlook }
 import ./passage { yield_of }
 import ./plan { Days, Plan, max_days }
-import ./planner { even_plan, spread }
+import ./planner { even_plan }
 import ./river { Flow, Need, River }
+import ./sharing { spread }
 import ./upstream { release_for }
 
 // `gentle` meets the same need as `brisk`, and `thinned` releases the same water.

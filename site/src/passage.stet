@@ -58,6 +58,24 @@ pub proof fn less_stays_less(river: River, low: Flow, high: Flow, gauge: Int) {
   if gauge > 0 { less_stays_less(river, low, high, gauge - 1) }
 }
 
+pub proof fn less_fits(river: River, existing: Flow, low: Flow, high: Flow) {
+  require low <= high and fits(river, existing, high)
+  claim fits(river, existing, low)
+
+  prove every gauge in 0..river.stretches.size {
+    left_at(river, low, gauge) <= left_at(river, high, gauge)
+  } by {
+    less_stays_less(river, low, high, gauge)
+  }
+}
+
+pub proof fn less_yields_less(river: River, existing: Flow, low: Flow, high: Flow) {
+  require low <= high
+  claim yield_of(river, existing, low) <= yield_of(river, existing, high)
+
+  less_stays_less(river, low, high, river.stretches.size)
+}
+
 pub spec fn is_passage_of(river: River, existing: Flow, release: Flow, passage: Passage) -> Bool {
   passage.existing == existing
     and passage.flows.size == river.stretches.size + 1

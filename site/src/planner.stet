@@ -1,19 +1,14 @@
 // Works out an even schedule for each length of release, and picks the one that uses least water.
 // `rest` is always the part of the need that's left for releases to supply.
 import ./outlook { Outlook }
-import ./passage { Ledger, fits, follow, yield_of }
+import ./passage { Ledger, fits, follow, less_fits, less_yields_less, yield_of }
 import ./plan { Days, Plan, Schedule, Verdict, max_days }
 import ./river { Flow, Need, River, max_flow }
-import ./sharing { is_shared, share, total }
+import ./sharing { is_shared, share, total, totals_follow_parts }
 import ./upstream { largest_release, release_for }
 
 // How the even schedule of one length turns out.
 pub data Option { key days: Days, total: Ledger, verdict: Verdict }
-
-// A day's part of a volume that's shared equally. Any odd megaliters go to the first days.
-pub spec fn part_on(day: Int, volume: Int, days: Days) -> Int {
-  volume / days + (if day < volume % days { 1 } else { 0 })
-}
 
 // The release puts exactly `part` in the wetland, and any smaller one falls short.
 pub spec fn is_least_for(river: River, existing: Flow, release: Flow, part: Int) -> Bool {
@@ -22,48 +17,77 @@ pub spec fn is_least_for(river: River, existing: Flow, release: Flow, part: Int)
   }
 }
 
-// Each day delivers its part of the rest, by the least release that can.
+// Some release that keeps the limits puts `room` in the wetland, and none puts in more.
+pub spec fn is_room(river: River, existing: Flow, room: Flow) -> Bool {
+  (any release: Flow {
+    fits(river, existing, release) and yield_of(river, existing, release) == room
+  })
+    and every release: Flow {
+      if fits(river, existing, release) { yield_of(river, existing, release) <= room }
+    }
+}
+
+pub spec fn inflows_of(plan: Plan) -> [Flow] { plan.days.map(day => Flow(day.ledger.wetland)) }
+
+// The days share the rest within their rooms, or within their reaches if that isn't workable. Each
+// delivers its part by the least release that can.
 pub spec fn is_even(plan: Plan) -> Bool {
   capacity = Capacity.of(plan.river, plan.outlook)
   most = if plan.verdict == :workable { capacity.rooms } else { capacity.reaches }
-  parts = plan.days.map(day => Flow(day.ledger.wetland))
-  is_shared(plan.rest, most[..parts.size], parts) and every at, day in plan.days {
-    is_least_for(plan.river, day.existing, plan.schedule[at], parts[at])
-  }
-}
-
-// Shares a volume equally among the days, and gives any odd megaliters to the first ones.
-pub fn spread(volume: Size, days: Days) -> List<Size> {
-  claim result.size == days and result.sum() == volume
-  claim every part in result { volume / days <= part <= volume.ceil_div(days) }
-  claim every day, part in result { part == part_on(day, volume, days) }
-
-  odd = volume % days
-  var parts = List<Size>()
-  for day in 0..days {
-    invariant parts.sum() == day * (volume / days) + min(day, odd)
-
-    parts.push(if day < odd { volume / days + 1 } else { volume / days })
-  }
-
-  parts
+  plan.days.size <= most.size
+    and is_shared(plan.rest, most[..plan.days.size], inflows_of(plan))
+    and every at, day in plan.days {
+      is_least_for(plan.river, day.existing, plan.schedule[at], day.ledger.wetland)
+    }
 }
 
 // `rooms` has the most that each day can put in the wetland within the limits. It stops at a day
 // whose flow breaks one by itself. `reaches` has the most that any release could put in.
 pub data Capacity { rooms: List<Flow>, reaches: List<Flow> }
+  where rooms.size <= max_days and reaches.size == max_days
 
 pub fn Capacity.of(river: River, outlook: Outlook) -> Capacity {
+  claim every day, room in result.rooms { is_room(river, outlook.flow_on(river, day), room) }
+  claim result.rooms.size == max_days or every release: Flow {
+    not fits(river, outlook.flow_on(river, result.rooms.size), release)
+  }
+
+  claim every day, reach in result.reaches {
+    reach == yield_of(river, outlook.flow_on(river, day), max_flow)
+  }
+
+  claim every day, room in result.rooms { room <= result.reaches[day] }
+
   var rooms = List<Flow>(), reaches = List<Flow>()
   for day in 0..max_days {
+    invariant rooms.size == day
+      or every release: Flow { not fits(river, outlook.flow_on(river, rooms.size), release) }
+
     existing = outlook.flow_on(river, day)
     reaches.push(follow(river, existing, max_flow).ledger.wetland)
-    if rooms.size == day and largest_release(river, existing) is some(largest) {
-      rooms.push(follow(river, existing, largest).ledger.wetland)
-    }
+    if rooms.size == day and room_on(river, existing) is some(room) { rooms.push(room) }
   }
 
   Capacity { rooms, reaches }
+}
+
+fn room_on(river: River, existing: Flow) -> Flow? {
+  claim (result is none) == every release: Flow { not fits(river, existing, release) }
+  claim if result is some(room) {
+    is_room(river, existing, room) and room <= yield_of(river, existing, max_flow)
+  }
+
+  largest = try largest_release(river, existing)
+  proof less_yields_less(river, existing, largest, max_flow)
+  prove every release: Flow {
+    if release <= largest {
+      yield_of(river, existing, release) <= yield_of(river, existing, largest)
+    }
+  } by {
+    less_yields_less(river, existing, release, largest)
+  }
+
+  follow(river, existing, largest).ledger.wetland
 }
 
 // Says whether any schedule of this length is workable.
@@ -72,18 +96,25 @@ pub fn Capacity.has_room(self, rest: Need, days: Days) -> Bool {
 }
 
 // Where the limits can't be kept they're left out, which makes the parts simply equal.
-fn Capacity.parts(self, rest: Need, days: Days) -> List<Flow>? {
+pub fn Capacity.parts(self, rest: Need, days: Days) -> List<Flow>? {
   if @has_room(rest, days) { return share(rest, @rooms[..days]) }
   if total(@reaches[..days]) < rest { return none }
   share(rest, @reaches[..days])
 }
 
 fn least_for(river: River, existing: Flow, part: Flow) -> Flow {
+  claim is_least_for(river, existing, result, part)
+
   if part == 0 { return 0 }
   release_for(river, existing, part) else panic("a part is within its day's reach")
 }
 
 fn schedule_for(river: River, outlook: Outlook, parts: [Flow]) -> Schedule {
+  claim result.size == parts.size
+  claim every day, release in result {
+    is_least_for(river, outlook.flow_on(river, day), release, parts[day])
+  }
+
   var schedule = List<Flow>()
   for day, part in parts {
     schedule.push(least_for(river, outlook.flow_on(river, day), part))
@@ -92,22 +123,68 @@ fn schedule_for(river: River, outlook: Outlook, parts: [Flow]) -> Schedule {
   schedule
 }
 
+// No schedule that keeps the limits takes more than a day's room.
+pub proof fn has_room_if_workable(plan: Plan) {
+  require plan.verdict == :workable
+
+  spec capacity = Capacity.of(plan.river, plan.outlook)
+  claim capacity.has_room(plan.rest, plan.schedule.size)
+
+  totals_follow_parts(inflows_of(plan), capacity.rooms[..plan.schedule.size])
+}
+
+proof fn least_fits(river: River, existing: Flow, room: Flow, release: Flow, part: Flow) {
+  require is_room(river, existing, room) and part <= room
+  require is_least_for(river, existing, release, part)
+  claim fits(river, existing, release)
+
+  prove every high: Flow {
+    if release <= high and fits(river, existing, high) { fits(river, existing, release) }
+  } by {
+    if release <= high and fits(river, existing, high) { less_fits(river, existing, release, high) }
+  }
+}
+
 // Returns the schedule that gives the wetland as equal a part of the rest on each day as the limits
 // allow, or none if no releases could get that much into it.
 pub fn even_plan(river: River, outlook: Outlook, rest: Need, days: Days) -> Plan? {
+  spec capacity = Capacity.of(river, outlook)
   claim if result is some(plan) { plan.total.wetland == rest and plan.schedule.size == days }
   claim if result is some(plan) {
     plan.river == river and plan.outlook == outlook and plan.rest == rest
   }
 
   claim if result is some(plan) { is_even(plan) }
+  claim (result?.verdict == :workable) == capacity.has_room(rest, days)
+  claim (result is none) == (total(capacity.reaches[..days]) < rest)
+
+  proof if days <= capacity.rooms.size {
+    totals_follow_parts(capacity.rooms[..days], capacity.reaches[..days])
+  }
 
   parts = try Capacity.of(river, outlook).parts(rest, days)
-  Plan(river, outlook, rest, schedule_for(river, outlook, parts))
+  plan = Plan(river, outlook, rest, schedule_for(river, outlook, parts))
+  prove inflows_of(plan) == parts
+  proof if plan.verdict == :workable { has_room_if_workable(plan) }
+  proof if capacity.has_room(rest, days) {
+    prove every day, release in plan.schedule {
+      fits(river, outlook.flow_on(river, day), release)
+    } by {
+      least_fits(river, outlook.flow_on(river, day), capacity.rooms[day], release, parts[day])
+    }
+  }
+
+  plan
 }
 
-// Lists the options from shortest to longest. One with more days than the rest has megaliters is
-// left out, unless days with no room make its last one count.
+// A length with more days than the rest has megaliters is offered only if its last day counts, as
+// it may when earlier ones have no room.
+pub spec fn is_offered(river: River, outlook: Outlook, rest: Need, days: Days) -> Bool {
+  even_plan(river, outlook, rest, days) is some(plan)
+    and (days <= rest or plan.days[days - 1].ledger.wetland > 0)
+}
+
+// Lists the options from shortest to longest.
 pub fn options_for(river: River, outlook: Outlook, rest: Need) -> List<Option> {
   claim every option in result {
     even_plan(river, outlook, rest, option.days) is some(plan)
@@ -115,11 +192,24 @@ pub fn options_for(river: River, outlook: Outlook, rest: Need) -> List<Option> {
       and option.verdict == plan.verdict
   }
 
+  claim every days in 1..=max_days {
+    if is_offered(river, outlook, rest, days) {
+      any option in result { option.days == days }
+    }
+  }
+
+  claim every option in result { is_offered(river, outlook, rest, option.days) }
   claim every at in 1..result.size { result[at - 1].days < result[at].days }
 
   capacity = Capacity.of(river, outlook)
   var options = List<Option>()
   for days in 1..=max_days {
+    invariant every shorter in 1..days {
+      if is_offered(river, outlook, rest, shorter) {
+        any option in options { option.days == shorter }
+      }
+    }
+
     parts = capacity.parts(rest, days) else continue
     if days > rest and parts[days - 1] == 0 { continue }
     plan = Plan(river, outlook, rest, schedule_for(river, outlook, parts))
@@ -139,15 +229,47 @@ pub fn best_of(options: [Option]) -> Option? {
     }
   }
 
+  claim if result is some(best)
+      and every at in 1..options.size { options[at - 1].days < options[at].days } {
+    every option in options {
+      if option.verdict == :workable and option.total.released == best.total.released {
+        best.days <= option.days
+      }
+    }
+  }
+
   options.filter(option => option.verdict == :workable).min_by(option => option.total.released)
+}
+
+// What the even schedule of some length releases, if it's workable.
+pub spec fn released_by(river: River, outlook: Outlook, rest: Need, days: Days) -> Int? {
+  plan = try even_plan(river, outlook, rest, days)
+  if plan.verdict == :workable { plan.total.released } else { none }
 }
 
 // Returns the best option's release and length. It runs no plans, and so is quick enough to try
 // for every start.
-pub fn least_release(river: River, outlook: Outlook, rest: Need) -> (Int, Int)? {
+pub fn least_release(river: River, outlook: Outlook, rest: Need) -> (Int, Days)? {
+  claim if result is some((released, days)) { released_by(river, outlook, rest, days) == released }
+  claim every days in 1..=max_days {
+    if released_by(river, outlook, rest, days) is some(released) {
+      result is some(least) and least <= (released, days)
+    }
+  }
+
   capacity = Capacity.of(river, outlook)
-  var least: (Int, Int)? = none
+  var least: (Int, Days)? = none
   for days in 1..=max_days {
+    invariant if least is some(found) {
+      found.1 < days and released_by(river, outlook, rest, found.1) == found.0
+    }
+
+    invariant every shorter in 1..days {
+      if released_by(river, outlook, rest, shorter) is some(released) {
+        least is some(found) and found <= (released, shorter)
+      }
+    }
+
     if not capacity.has_room(rest, days) { continue }
     released = total(schedule_for(river, outlook, share(rest, capacity.rooms[..days])))
     if least is some(found) and found.0 <= released { continue }

@@ -1,6 +1,7 @@
 import ./outlook { no_forecast }
 import ./river { Inlet, Stretch, Tenths }
 import ./samples { creek }
+import ./sharing { spread }
 import ./slow_river { Sketch }
 
 test "the odd megaliters go to the first days" {

@@ -4,7 +4,7 @@ import time { Date }
 import ./forecast { Forecast }
 import ./outlook { Outlook }
 import ./plan { Days, Plan, Schedule }
-import ./planner { Option, best_of, even_plan, is_even, options_for }
+import ./planner { Option, best_of, even_plan, is_even, is_offered, options_for }
 import ./river { Need, River, has_distinct_ids }
 
 // A date field reports a year such as 0002 while it's being typed, which this rules out.
@@ -63,10 +63,10 @@ pub fn chosen_plan(
   }
 
   // A chosen length is kept, even if it breaks a limit. It gives way to the least water only if
-  // some day would deliver nothing, or no release could deliver a day's part.
+  // that length isn't offered.
   claim if choice is :lasting(days) and options == options_for(river, outlook, rest) {
-    if days <= rest and even_plan(river, outlook, rest, days) is some(even) {
-      result == even
+    if is_offered(river, outlook, rest, days) {
+      result == even_plan(river, outlook, rest, days)
     } else if best_of(options) is some(best) {
       result == even_plan(river, outlook, rest, best.days)
     }

@@ -63,7 +63,14 @@ pub fn largest_release(river: River, existing: Flow) -> Flow? {
   }
 
   var most: Flow = max_flow
-  for stretch in reverse river.stretches {
+  for at, stretch in reverse river.stretches {
+    // `most` is the most that may reach the gauge, for the limits from there down.
+    invariant every release: Flow {
+      (left_at(river, release, at) <= most) == every below in at..river.stretches.size {
+        existing + left_at(river, release, below) <= river.stretches[below].limit
+      }
+    }
+
     headroom = try Flow.of(stretch.limit - existing)
     too_much = if most < max_flow { inflow_for(stretch, most + 1) } else { none }
     most = if too_much is some(inflow) { min(inflow - 1, headroom) } else { headroom }

@@ -1,0 +1,66 @@
+// Proves when an even schedule's parts are simply equal, as they always are with no forecast.
+import ./outlook { Outlook, no_forecast }
+import ./passage { less_yields_less, yield_of }
+import ./plan { Days, Plan }
+import ./planner { Capacity, even_plan, inflows_of, is_least_for, is_offered }
+import ./river { Flow, Need, River, max_flow }
+import ./sharing { equal_if_there_is_room, part_on, total }
+
+// Each day delivers an equal part of the rest, by the least release that can.
+spec fn has_equal_parts(plan: Plan) -> Bool {
+  every day, release in plan.schedule {
+    existing = plan.outlook.flow_on(plan.river, day)
+    is_least_for(plan.river, existing, release, part_on(day, plan.rest, plan.schedule.size))
+  }
+}
+
+pub proof fn equal_if_unworkable(
+  river: River,
+  outlook: Outlook,
+  rest: Need,
+  days: Days,
+  plan: Plan,
+) {
+  require even_plan(river, outlook, rest, days) == plan and plan.verdict != :workable
+  require every day in 0..days {
+    part_on(day, rest, days) <= yield_of(river, outlook.flow_on(river, day), max_flow)
+  }
+
+  claim has_equal_parts(plan)
+
+  equal_if_there_is_room(rest, days, Capacity.of(river, outlook).reaches[..days], inflows_of(plan))
+}
+
+// These were the planner's rules before there were forecasts, and they leave no choice.
+pub proof fn equal_with_no_forecast(river: River, rest: Need, days: Days) {
+  spec even = even_plan(river, no_forecast, rest, days)
+  claim if even is some(plan) { has_equal_parts(plan) }
+  claim (even is none) == every release: Flow {
+    yield_of(river, river.existing, release) < rest.ceil_div(days)
+  }
+
+  claim is_offered(river, no_forecast, rest, days) == (even is not none and days <= rest)
+
+  capacity = Capacity.of(river, no_forecast)
+  level_rooms(rest, days, capacity.reaches[..days])
+  prove every release: Flow {
+    yield_of(river, river.existing, release) <= capacity.reaches[0]
+  } by {
+    less_yields_less(river, river.existing, release, max_flow)
+  }
+
+  if even is some(plan) {
+    most = if plan.verdict == :workable { capacity.rooms[..days] } else { capacity.reaches[..days] }
+    level_rooms(rest, days, most)
+    prove every day in 0..days { part_on(day, rest, days) <= rest.ceil_div(days) }
+    equal_if_there_is_room(rest, days, most, inflows_of(plan))
+    prove (part_on(days - 1, rest, days) > 0) == (days <= rest)
+  }
+}
+
+proof fn level_rooms(rest: Need, days: Days, rooms: [Flow]) {
+  require rooms.size == days and every room in rooms { room == rooms[0] }
+  claim (total(rooms) >= rest) == (rooms[0] >= rest.ceil_div(days))
+
+  sum_bounds(rooms, room => Int(room), rooms[0], rooms[0])
+}
