@@ -1,25 +1,73 @@
 // Finds the start whose recommended schedule releases least.
 import time { Date }
-import ./outlook { Outlook }
-import ./planner { least_release }
+import ./completeness { search_finds_the_best_option }
+import ./planner { best_of, least_release }
+import ./plan { Days }
 import ./scenario { FillDate, Scenario }
 
-// Returns none if no schedule is workable from any start that's still ahead.
+// Starts are ranked by what they release, then by how many days that takes, and then by date.
+type Rank = (Int, Days, FillDate)
+
+spec fn is_candidate(scenario: Scenario, start: FillDate) -> Bool {
+  start == scenario.first_inflow
+    or (scenario.forecast is some(forecast)
+      and 0 <= time.epoch_day(start) - time.epoch_day(forecast.first) < forecast.flows.size)
+}
+
+// A start has no rank if its day 1 would leave before today, or if nothing is recommended from it.
+spec fn rank_of(scenario: Scenario, today: Date, start: FillDate) -> Rank? {
+  if time.epoch_day(start) - scenario.river.travel_days() < time.epoch_day(today) { return none }
+  best = try best_of(Scenario { ..scenario, first_inflow: start }.options())
+  (best.total.released, best.days, start)
+}
+
 pub fn best_start(scenario: Scenario, today: Date) -> FillDate? {
-  rest = try scenario.rest()
-  var best: (Int, Int, FillDate)? = none
-  for start in starts_of(scenario) {
-    if start.day_number() - scenario.river.travel_days() < today.day_number() { continue }
-    outlook = Outlook.of(scenario.forecast, start)
-    (released, days) = least_release(scenario.river, outlook, rest) else continue
-    if best is some(found) and found <= (released, days, start) { continue }
-    best = (released, days, start)
+  claim if result is some(best) {
+    is_candidate(scenario, best) and rank_of(scenario, today, best) is not none
+  }
+
+  claim every start: FillDate {
+    if is_candidate(scenario, start) and rank_of(scenario, today, start) is some(other) {
+      result is some(best) and rank_of(scenario, today, best) is some(least) and least <= other
+    }
+  }
+
+  var best: Rank? = none
+  starts = starts_of(scenario)
+  for at, start in starts {
+    invariant if best is some(least) {
+      is_candidate(scenario, least.2) and rank_of(scenario, today, least.2) == least
+    }
+
+    invariant every earlier in starts[..at] {
+      if rank_of(scenario, today, earlier) is some(other) { best is some(least) and least <= other }
+    }
+
+    found = rank(scenario, today, start) else continue
+    if best is some(least) and least <= found { continue }
+    best = found
   }
 
   best?.2
 }
 
+fn rank(scenario: Scenario, today: Date, start: FillDate) -> Rank? {
+  claim result == rank_of(scenario, today, start)
+
+  if start.day_number() - scenario.river.travel_days() < today.day_number() { return none }
+  tried = Scenario { ..scenario, first_inflow: start }
+  rest = try tried.rest()
+  proof search_finds_the_best_option(tried.river, tried.outlook(), rest)
+  (released, days) = try least_release(tried.river, tried.outlook(), rest)
+  (released, days, start)
+}
+
 fn starts_of(scenario: Scenario) -> List<FillDate> {
+  claim every start in result { is_candidate(scenario, start) }
+  claim every start: FillDate {
+    if is_candidate(scenario, start) { result.has(start) }
+  }
+
   var starts: List<FillDate> = [scenario.first_inflow]
   if scenario.forecast is some(forecast) {
     for at in 0..forecast.flows.size { starts.push(forecast.date_at(at)) }

@@ -1,6 +1,5 @@
 import test_tabs { BrowserTab, css, open_tab, wait }
 import ./forecast { Forecast }
-import ./planner { best_of }
 import ./samples { creek }
 import ./slow_river { Sketch, Small }
 import ./steps {

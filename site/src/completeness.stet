@@ -4,7 +4,8 @@ import ./outlook { Outlook }
 import ./passage { less_yields_less }
 import ./plan { Days, Plan, Schedule }
 import ./planner {
-  Capacity, best_of, even_plan, has_room_if_workable, inflows_of, is_offered, options_for,
+  Capacity, best_of, even_plan, has_room_if_workable, inflows_of, is_offered, least_release,
+  options_for, released_by,
 }
 import ./river { Need, River, max_flow }
 import ./scenario { Choice, chosen_plan }
@@ -79,6 +80,22 @@ pub proof fn no_even_one_uses_less(
     and plan.total.released <= other.total.released
 
   some_option_is_as_good(river, outlook, rest, days, other)
+}
+
+// The quick search of one start finds just what the page would recommend from it.
+pub proof fn search_finds_the_best_option(river: River, outlook: Outlook, rest: Need) {
+  spec best = best_of(options_for(river, outlook, rest))
+  claim least_release(river, outlook, rest)
+    == best.map(option => (option.total.released, option.days))
+
+  if least_release(river, outlook, rest) is some((_, days))
+      and even_plan(river, outlook, rest, days) is some(plan) {
+    some_option_is_as_good(river, outlook, rest, days, plan)
+  }
+
+  if best is some(option) {
+    prove released_by(river, outlook, rest, option.days) == option.total.released
+  }
 }
 
 // A length that isn't offered is a shorter one, followed by days that release nothing.

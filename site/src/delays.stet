@@ -1,7 +1,8 @@
 // Proves that the figures for each date follow from the schedule and the travel delays, and that
 // the river's rules hold date by date, as they do for each day's release.
 import ./plan { Plan }
-import ./timeline { existing_at, filled_by, flow_at, last_day, passing }
+import ./spans { final_day }
+import ./timeline { existing_at, filled_by, flow_at, held_by, last_day, passing }
 
 // The dam lets out the schedule from day 0, and nothing before or after it.
 pub proof fn dam_follows_schedule(plan: Plan, day: i32) {
@@ -32,6 +33,31 @@ pub proof fn wetland_gains_from_that_days_flow(plan: Plan, day: i32) {
     taken - rounding <= today - yesterday <= taken
       and (flow > inlet.threshold or today == yesterday)
   }
+}
+
+// No water is counted twice. Both kinds together are never more than the inlet takes of that day's
+// whole flow, and on a forecast's date they're all of it, less at most 1 ML of rounding.
+pub proof fn no_water_counts_twice(plan: Plan, day: i32) {
+  spec taken = plan.river.inlet.intake(flow_at(plan, plan.river.stretches.size, day))
+  spec at = Int(day) - plan.river.travel_days() - plan.outlook.first
+  claim if held_by(plan, day) returns today and held_by(plan, Int(day) - 1) returns yesterday {
+    0 <= today - yesterday <= taken
+      and if 0 <= at < plan.outlook.flows.size { today - yesterday >= taken - 1 }
+  }
+
+  wetland_gains_from_that_days_flow(plan, day)
+}
+
+// By the last day shown, the pool has all that the headline counts.
+pub proof fn pool_ends_with_both_kinds(plan: Plan, day: i32) {
+  require day >= final_day(plan)
+  claim held_by(plan, day) == plan.supplied()
+
+  inlet = plan.river.inlet
+  entered =
+    (Int(day) - plan.river.travel_days() + 1 - plan.outlook.first).clamp(0, plan.outlook.flows.size)
+  prove every at in entered..plan.outlook.flows.size { inlet.intake(plan.outlook.flows[at]) == 0 }
+  sum_bounds(plan.outlook.flows[entered..], flow => inlet.intake(flow), 0, 0)
 }
 
 // The wetland has none of the release until it arrives, and all of it by the last day shown.

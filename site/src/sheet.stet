@@ -63,6 +63,10 @@ pub spec fn is_noted(river: River, today: Date, row: Row) -> Bool {
   row.note == (if row.at_inlet <= river.inlet.threshold { "Too low" } else { "" })
 }
 
+pub proof fn rows_add_up(scenario: Scenario, plan: Plan, today: Date) {
+  claim rows_for(scenario, plan, today).sum(row => row.wetland) == plan.total.wetland
+}
+
 // An operator who follows the rows of a file breaks no limit, and fills the wetland.
 pub proof fn file_is_safe_to_follow(scenario: Scenario, plan: Plan, today: Date) {
   require csv_for(scenario, plan, today) is not none
