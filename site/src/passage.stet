@@ -65,6 +65,7 @@ pub proof fn less_fits(river: River, existing: Flow, low: Flow, high: Flow) {
   prove every gauge in 0..river.stretches.size {
     left_at(river, low, gauge) <= left_at(river, high, gauge)
   } by {
+    // A smaller release is still no larger at any gauge.
     less_stays_less(river, low, high, gauge)
   }
 }

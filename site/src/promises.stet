@@ -49,7 +49,6 @@ pub proof fn workable_is_safe_and_enough(scenario: Scenario, plan: Plan, today: 
 
   claim rows.sum(row => row.wetland) + own_water(scenario) >= scenario.need
 
-  rows_ride_their_dates(scenario, plan, today)
   rows_add_up(scenario, plan, today)
   releases_supply_the_rest(scenario)
 }

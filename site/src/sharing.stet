@@ -50,6 +50,7 @@ pub proof fn only_one_sharing(volume: Need, rooms: [Flow], one: [Flow], other: [
   require is_shared(volume, rooms, one) and is_shared(volume, rooms, other)
   claim one == other
 
+  // If one is ahead on some day, the rule keeps it from being behind on any. But the totals match.
   if every day in 0..rooms.size { one[day] <= other[day] } {
     totals_follow_parts(one, other)
   } else {
@@ -86,6 +87,7 @@ pub fn share(volume: Need, rooms: [Flow]) -> List<Flow> {
   level = level_below(volume, rooms)
   var parts = List<Flow>(), odd = volume - held(rooms, level)
   for day, room in rooms {
+    // The days that are left have room for the odd megaliters, and none is passed over for one.
     invariant total(parts) + odd + held(rooms[day..], level) == volume
     invariant 0 <= odd <= held(rooms[day..], level + 1) - held(rooms[day..], level)
     invariant every at, part in parts { min(rooms[at], level) <= part <= min(rooms[at], level + 1) }
@@ -113,12 +115,14 @@ fn held(rooms: [Flow], level: Flow) -> Int {
   rooms.sum(room => Int(min(room, level)))
 }
 
+// Returns the highest level that leaves some of the volume over.
 fn level_below(volume: Need, rooms: [Flow]) -> Flow {
   require rooms.size <= max_days and total(rooms) >= volume
   claim result < max_flow and held(rooms, result) < volume <= held(rooms, result + 1)
 
   var low: Flow = 0, high: Flow = max_flow
   while high - low > 1 {
+    // Filling to `low` falls short, and filling to `high` doesn't.
     invariant low < high and held(rooms, low) < volume <= held(rooms, high)
 
     middle = (low + high) / 2
