@@ -9,7 +9,7 @@ import ./state
 import ./words { ml }
 
 pub view Answer(plan: Plan) {
-  <div class="heading">
+  <div id="answer" class="heading">
     <div class="answer" role="status">
       <Badges plan={plan}/>
       if plan.verdict == :workable { <Workable plan={plan}/> } else { <Unworkable plan={plan}/> }

@@ -81,12 +81,14 @@ test "the button needs a forecast that leaves something to release" with test_ta
   }
 }
 
-test "the button can be pressed straight from the box" with test_tabs {
+test "the button can be pressed straight from the box, and brings the answer into sight"
+    with test_tabs {
   tab = open_page()
   tab.resize(each(390, 1280), 800)
   tab.type(forecast_box, lines_from(march_11, spring_rise))
   tab.click(find)
   expect tab.value("Start filling on") == "2030-03-15"
+  expect 0.0 <= tab.bounding_box(css(".answer h2")).y < 700.0
 }
 
 test "the search goes by what another tab saved during the question" with test_tabs {

@@ -6,6 +6,16 @@ import ./words
 
 pub const box_label = "Forecast at the inlet"
 
+action show_best_start() {
+  skip if running
+
+  if not await state.find_best_start() { return }
+  Window.focus("overview")
+
+  // The overview may be taller than the window, and the focus alone wouldn't show its top.
+  Window.scroll_into_view("answer")
+}
+
 pub view ForecastBox() {
   // A press of the button leaves the box, so it mustn't be disabled for want of what's still there.
   var is_typing = false
@@ -28,7 +38,7 @@ pub view ForecastBox() {
         on.change={state.enter_forecast(value)}
       ></textarea>
     </label>
-    <button disabled={not (state.can_find_start or @is_typing)} on.click={state.find_best_start()}>
+    <button disabled={not (state.can_find_start or @is_typing)} on.click={show_best_start()}>
       <Icon name={icons.calendar_search}/>"Find the best start"
     </button>
     // These come after the button, or they'd move it in the middle of a press.

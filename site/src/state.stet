@@ -141,19 +141,19 @@ pub fn choose(choice: Choice) -> Bool {
   true
 }
 
-pub action find_best_start() {
-  skip if running
-
-  var start = look_for_start() else return
+// Returns false if no start is workable, or the manager would rather keep her own schedule.
+pub fn find_best_start() -> Bool {
+  var start = look_for_start() else return false
   if @has_typed_schedule {
-    if not await may_replace("your own schedule") { return }
+    if not await may_replace("your own schedule") { return false }
 
     // The date or the save may have changed during the question.
-    start = look_for_start() else return
+    start = look_for_start() else return false
   }
 
   searched = copy @scenario
   change(it => if it == searched { (it.first_inflow, it.choice) = (start, :least_water) })
+  true
 }
 
 fn look_for_start() -> FillDate? {

@@ -67,7 +67,8 @@ pub fn lines_from(first: Date, flows: [Int]) -> Text {
 
 // Puts text in the forecast's box, and leaves it.
 pub fn paste_text(tab: BrowserTab, text: Str) {
-  tab.type(forecast_box, text)
+  tab.type(forecast_box, "")
+  tab.paste(forecast_box, text)
   tab.focus("Existing flow")
 }
 
