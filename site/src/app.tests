@@ -1,7 +1,10 @@
 // The figures in the page tests were worked out apart from this code, by trying releases forward.
 import sim { always }
 import test_tabs { BrowserTab, css, open_tab }
-import ./steps { enter, headline, open_page }
+import time { Date }
+import ./steps {
+  enter, headline, lines_from, open_page, open_with_forecast, paste_text, short_flood,
+}
 
 with test_tabs
 
@@ -43,9 +46,31 @@ test "the page can draw any field at either end of its range" {
   }
 }
 
+test "the page can draw the longest forecast at either end of its ranges" {
+  set_time_limit(120s)
+  (first, start) = each(
+    (Date { year: 2000, month: 1, day: 1 }, "2199-12-31"),
+    (Date { year: 2199, month: 10, day: 3 }, "2000-01-01"),
+    (Date { year: 2199, month: 10, day: 3 }, "2199-10-03"),
+  )
+  tab = open_page()
+  enter(tab, "Start filling on", start)
+  for (need, share) in [("1000000", "1"), ("3000", "0.1"), ("100000", "40")] {
+    enter(tab, "Volume needed", need)
+    enter(tab, "Inlet share", share)
+    for flow in [0, 2501, 1_000_000] {
+      paste_text(tab, lines_from(first, List.filled(90, flow)))
+      if tab.is_enabled("Find the best start") { tab.click("Find the best start") }
+      expect tab.count(css(".day")) >= 90 and tab.count(css(".bad-line")) == 0
+      is_met = headline(tab).starts_with("Release") or headline(tab) == "No release is needed"
+      expect is_met == (tab.count(css(".problem")) == 0)
+    }
+  }
+}
+
 test "however the page is used, it never calls a schedule workable beside a broken limit" {
   set_time_limit(120s)
-  tab = open_tab("/")
+  tab = if each(false, true) { open_with_forecast(short_flood) } else { open_tab("/") }
   always(
     () => tab.count(css(".breach")) == 0 or not tab.is_visible("Workable"),
     () => tab.run_random_steps(100),

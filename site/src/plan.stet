@@ -53,6 +53,13 @@ pub spec fn all_fit(river: River, outlook: Outlook, schedule: [Flow]) -> Bool {
 pub fn Plan.new(river: River, outlook: Outlook, rest: Need, schedule: Schedule) -> Plan {
   claim result.river == river and result.outlook == outlook
   claim result.rest == rest and result.schedule == schedule
+  claim every at, release in schedule {
+    result.days[at] == follow(river, outlook.flow_on(river, at), release)
+  }
+
+  claim result.total.wetland == range_list(0, schedule.size).sum(at => {
+    Int(yield_of(river, outlook.flow_on(river, at), schedule[at]))
+  })
 
   var days = List<Passage>(), total = Ledger { released: 0 }, is_over_limit = false
   for at, release in schedule {
