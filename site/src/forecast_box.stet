@@ -5,6 +5,13 @@ import ./state
 import ./words
 
 pub const box_label = "Forecast at the inlet"
+const longest_quote = 30
+
+// The box has no line numbers, and may hold 90 lines.
+fn quoted(refused: state.Refused) -> Text {
+  line = refused.text.lines()[refused.line.number - 1].trim()
+  if line.size > longest_quote { "{line.first_bytes(longest_quote)}…" } else { line }
+}
 
 action show_best_start() {
   skip if running
@@ -44,7 +51,7 @@ pub view ForecastBox() {
     // These come after the button, or they'd move it in the middle of a press.
     if state.refused is some(refused) {
       <p class="bad-line danger" role="alert">
-        "{words.bad_line(refused.line)} "
+        "{words.bad_line(refused.line)} It reads “{quoted(refused)}”. "
         if state.scenario.forecast is none {
           "The plan is still made with no forecast."
         } else {

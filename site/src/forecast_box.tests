@@ -90,6 +90,18 @@ test "text that isn't valid stays, has its line named, and stops every file unti
   expect tab.count(css(".bad-line, #no-file")) == 0
 }
 
+test "the bad line is quoted, so that it can be found in a long forecast" {
+  (line, quote) =
+    each(("2030-03-12, 9 ML", "2030-03-12, 9 ML"), ("x".repeat(500), "x".repeat(30) + "…"))
+  tab = open_page()
+  paste_text(tab, "\n2030-03-11, 800\n\n{line}\nworse")
+  expect tab.texts(css(".bad-line"))[0].starts_with("Line 4 ")
+  expect tab.has_text(
+    css(".bad-line"),
+    "It reads “{quote}”. The plan is still made with no forecast.",
+  )
+}
+
 test "refused text outlasts other changes, but not an Undo of the forecast" {
   tab = open_with_forecast([1400])
   paste_text(tab, "soon")
