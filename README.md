@@ -23,7 +23,7 @@ Enter the volume needed, the inlet's threshold and share, the existing flow, and
 **The forecast** is up to 90 lines for consecutive dates, each a date, a tab or a comma, and the flow at the inlet with no release. Dates are like 2030-03-11 or 11/3/2030, from 2000 to 2199. A flow is a whole number up to 1,000,000, and may have thousands commas, or quotes round it as in a CSV file.
 
 - It takes effect when the box is left, and is then shown in one standard form. An empty box means no forecast.
-- If the text isn't valid, it stays, the old forecast stands, and the page names the first bad line. Blank lines are ignored, but count in a line's number.
+- If the text isn't valid, it stays, the old forecast stands, and the page names and quotes the first bad line. Blank lines are ignored, but count in a line's number.
 - Refused text isn't saved. It goes at a reload, when an example is opened, or when Undo or Redo changes the forecast.
 - **What the inlet would take by itself on the forecast's dates counts toward the need,** rounded down daily, whatever the start. Releases supply the rest. If there's no rest, no schedule is shown, and a typed one is kept for later.
 - A typed schedule keeps its releases, and is judged afresh when the forecast or the start changes.
@@ -56,7 +56,7 @@ The brief's three rules are claims on the type `Plan`, which every schedule on t
 
 1. **Released water equals losses plus wetland inflow plus what passes downstream,** in whole megaliters, for each day and in total. None of these is negative.
 2. **Nothing enters the wetland unless the river is above the threshold.**
-3. **A schedule that exceeds any stretch's limit is never judged workable,** and no file is made for it. One that keeps every limit and meets the need always is judged workable.
+3. **A schedule that exceeds any stretch's limit is never judged workable,** on the flows that it rides, and no file is made for it. One that keeps every limit and, with the river's own inflow, meets the need always is judged workable.
 
 These are proved too, for every river within the caps above.
 
@@ -64,35 +64,49 @@ These are proved too, for every river within the caps above.
 
 - The pulse never grows on its way down, and the wetland never drains the river to below its inlet.
 - A release is credited with the inlet's share of its own water above the threshold, rounded down, and so never with any of the existing flow's.
-- The daily toll is the largest release that puts nothing in the wetland. "Same water, spread thin" releases as much as the short schedule, over as long as the gentle one and on the same river. There is such a comparison whenever a longer release is possible.
+- The daily toll is the largest release that puts nothing in the wetland. "Same water, spread thin" releases as much as the short schedule, over as long as the gentle one and on the same river. There is such a comparison whenever the recommended schedule has fewer than 180 days, and fewer than the rest has megaliters.
 
-**The schedule** (upstream, planner, scenario, completeness)
+**The forecast** (outlook, promises, delays)
 
-- A schedule that's worked out for the need is even. It delivers exactly that volume, in daily parts that differ by at most 1 ML, each by the least release that's enough.
-- If any schedule of up to 180 days is workable, even or not, a workable one is recommended. If any would deliver the need but for the limits, there's a schedule to show.
+- Each row rides on the flow that's forecast for the date when it reaches the inlet, and on Existing flow if there's none.
+- Releases are asked for the need less what the inlet takes by itself on the forecast's dates, whatever the start. If that leaves nothing there's no schedule, and the date that's given is the first by which the river has met the need.
+- **No water is counted twice.** On each date, the two kinds together are at most what the inlet takes of the whole flow. On a forecast's date they're all of that, less at most 1 ML of rounding.
+- By the last day shown, the pool has all that the headline counts.
+
+**The schedule** (upstream, sharing, planner, scenario, completeness, equal_parts)
+
+- A schedule that's worked out is even, and delivers exactly the rest, each day by the least release that's enough. In a workable one, a day that could take more within the limits never has less than a later day, and is at most 1 ML behind an earlier one. Only one schedule of each length can be so.
+- If no schedule of that length is workable, the parts are simply equal, provided that some release could deliver each.
+- **With no forecast, the parts are always simply equal,** and the lengths offered are those with no more days than the need has megaliters, for which a release could deliver a day's part. Those were the rules before there were forecasts.
+- **If any schedule of up to 180 days is workable from this start, even or not, a workable one is recommended.** If any would deliver the rest but for the limits, there's a schedule to show.
 - If any schedule of some length is workable, so is the even one of that length.
-- No workable even schedule uses less water than the recommended one. An uneven one can sometimes save a little through rounding.
-- A chosen length gets its even schedule, whether or not that breaks a limit. It gives way only if it has more days than the need has megaliters, or no release could deliver a day's part.
+- No workable even schedule uses less water than the recommended one, and a tie goes to the shortest. With no forecast, an uneven one can sometimes save a little through rounding. With one it can save a lot, by releasing only on the high days.
+- A chosen length gets its even schedule, whether or not that breaks a limit. It gives way only if that length isn't offered.
+
+**The best start** (best_start)
+
+- It's the present start or a forecast date, its day 1 doesn't leave before today, and a schedule is recommended from it. No other such start releases less, or as little in fewer days, or ties and is earlier. There's none only if there's no such start. That the button then sets it, asks first and can be undone is only tested.
 
 **The limits** (plan, words)
 
-- The peak at each gauge is the highest flow of any day there, and a stretch counts as over its limit just when some day takes it over.
+- The peak at each gauge is the highest flow there on any of the schedule's days, and a stretch counts as over its limit just when some day takes it over.
+- The day that's picked as the largest release is the first of those that tie.
 - The verdict says that a limit is broken just when some stretch counts as over, and just when some day does.
 - There are as many sentences as such stretches, plus one for a shortfall, and so none just when the schedule is workable. What they say is only tested.
 
 **The dates** (delays, scenario, spans)
 
-- Water leaves the dam as scheduled, and leaves each stretch after that stretch's delay, less its losses.
-- On each date the wetland gains what the release adds to the inlet's take on that date, and so nothing unless the river there is above the threshold. If the river is already over the inlet, rounding may leave out 1 ML of that.
+- Water leaves the dam as scheduled, and leaves each stretch after that stretch's delay, less its losses. The flow that it rides on goes with it.
+- On each date the release is credited with what it adds to the inlet's take on that date, and so nothing unless the river there is above the threshold. If the river is already over the inlet, rounding may leave out 1 ML of that.
 - The wetland has none of the release before the date that was entered, and all that it will get by the date when the last day's release passes the inlet.
-- The dam opens on the first day that releases anything, the water reaches the inlet on the first day that any does, and the wetland has it all on the last day that any enters. Each gauge's first and last days are those on which the release raises the river there.
-- A workable schedule is over the limit at neither end of any stretch on any date.
+- The dam opens on the first day that releases anything, the water reaches the inlet on the first day that any does, and the wetland has it all on the last day that either kind of water enters. "From the river itself" has the first and last days on which the inlet takes any of the forecast's flow. Each gauge's first and last days are those on which the release raises the river there.
+- A workable schedule is over the limit at neither end of any stretch while any of its days is passing. With no forecast, that holds on every date.
 
 **The table and the file** (sheet, schedule_table, app)
 
-- There's one row for each day, in order, with that day's release, where it ends up and the flow at the inlet. It has the right two dates, given a plan for the scenario's own river.
+- There's one row for each day, in order, with that day's release, where it ends up, the flow at the inlet and the flow that it rides on. It has the right two dates, given a plan for the scenario's own river.
 - Each row has the note that the rules above give it. A schedule counts as late just when it's workable and some row says "Date has passed". Showing the two warnings is only tested.
-- The rows that a file is made from break no limit, and add up to at least the need. Writing them out as CSV is only tested.
+- The rows that a file is made from break no limit, and with the river's own inflow add up to at least the need. Writing them out as CSV is only tested.
 - Only one function starts a download, and only after the check of the fields has found nothing and a file's text has been made for a workable schedule. That the check finds every refused entry, and that the download holds that text, are only tested. This proof assumes Stet's experimental model of a page.
 
 **The save** (scenario, river)
@@ -107,14 +121,15 @@ The proofs cover the calls that return, and don't rule out a panic. The ranges o
 
 ## What's only tested
 
-- **Everything that's drawn or worded:** the headlines, badges and red marks, the scene and the charts, the table, the fields, saving and Undo, and the warnings of a start that has passed. Page tests read these back and compare them with figures that were worked out separately.
+- **Everything that's drawn or worded:** the headlines, badges and red marks, the scene and the charts, the table, the fields, the forecast's box, saving and Undo, and the warnings of a start that has passed. Page tests read these back and compare them with figures that were worked out separately.
 - **An entry that's cut off by Download CSV.** Every number and date is tried blank and out of range, with and without Enter. Two of them are also tried with a double click, a tap and a press by software.
 - **A typed schedule.** A release is typed on every page of the table, at every page size, and has to change its own day alone. Each kind of button that replaces a schedule has to ask first, for schedules of many lengths.
-- **That a tie for the least water goes to the shortest schedule.**
+- **Reading the forecast's text.** Each kind of bad line is tried, and what the box shows for a generated forecast has to read back the same. Refused text has to stop a file, however Download CSV is pressed.
+- **That a save from before forecasts opens.**
 - **The file's text.** Page tests read back every cell of an uneven schedule's file, and the length and four rows of a 180-day one. On generated rivers, a test does what the file says on a slow model of the river, and checks its volumes, its dates and which days have passed.
 - **The moving picture between whole days.** On generated rivers, the pool never shrinks, and grows only while the pulse is drawn over the inlet.
 
-In case a claim shares a mistake with its code, the planner is also compared with trying every release, and the daily figures and the verdict with that slow model, which runs the river a day at a time (slow_river.tests).
+In case a claim shares a mistake with its code, the planner is also compared with trying every release and dealing out one megaliter at a time, the best start with entering each start in turn, and the daily figures and the verdict with that slow model, which runs the river a day at a time (slow_river.tests).
 
 ## The code
 
@@ -122,14 +137,15 @@ It's all in site/src.
 
 | | |
 |-|-|
-| The rules, in reading order | river, passage, upstream, plan, planner, scenario |
+| The rules, in reading order | river, passage, upstream, forecast, outlook, plan, sharing, planner, scenario, best_start |
 | Figures for the views | timeline, spans, profile, contrast, sheet, words, examples |
-| Proofs that span several files | completeness, delays |
+| Proofs that span several files | completeness, equal_parts, delays, promises |
 | The state | state, entry |
-| The views | app, toolbar, inputs, stretch_list, answer, player, scene, scenery, lesson, lengths, working, schedule_table |
+| The views | app, toolbar, inputs, forecast_box, stretch_list, answer, forecast_chart, player, scene, scenery, lesson, lengths, working, schedule_table |
 
 The page uses Stet's look, data_table, sortable, undo, dialog, menus, tooltips and icons. It leaves out these parts:
 
 - data_table's grid, since only one column can be edited, and plain fields show that at a glance.
+- code_view's field, for the forecast, since Tab would indent in it, and the box takes effect when it's left.
 - toasts, since Undo is always in the toolbar.
 - tabs, panes and zoomable, since the page is read from top to bottom, and each drawing fits its width.
