@@ -1,7 +1,7 @@
 // The planner only tries even schedules, and not every length. This proves that it never leaves a
 // wetland dry when some other schedule would have worked.
 import ./outlook { Outlook }
-import ./passage { less_yields_less }
+import ./passage { less_yields_less, yield_of }
 import ./plan { Days, Plan, Schedule }
 import ./planner {
   Capacity, best_of, even_plan, has_room_if_workable, inflows_of, is_offered, least_release,
@@ -130,6 +130,9 @@ proof fn idle_day_can_go(river: River, outlook: Outlook, rest: Need, days: Days,
       plan.verdict == :workable and plan.total.released == long.total.released
     }
 
+  prove yield_of(river, long.days[days - 1].existing, 0) == 0
+  prove long.schedule[days - 1] == 0
+
   capacity = Capacity.of(river, outlook)
   kept = inflows_of(long)[..days - 1]
   prove total(kept) == rest
@@ -141,7 +144,7 @@ proof fn idle_day_can_go(river: River, outlook: Outlook, rest: Need, days: Days,
     if even_plan(river, outlook, rest, days - 1) is some(plan) {
       only_one_sharing(rest, rooms, kept, inflows_of(plan))
       prove every day in 0..days - 1 { plan.schedule[day] == long.schedule[day] }
-      prove long.schedule[..days - 1] == plan.schedule and long.schedule[days - 1] == 0
+      prove long.schedule[..days - 1] == plan.schedule
     }
   }
 }

@@ -165,6 +165,8 @@ pub fn even_plan(river: River, outlook: Outlook, rest: Need, days: Days) -> Plan
   parts = try Capacity.of(river, outlook).parts(rest, days)
   plan = Plan(river, outlook, rest, schedule_for(river, outlook, parts))
   prove inflows_of(plan) == parts
+  prove total(parts) == rest
+  prove plan.total.wetland == total(inflows_of(plan))
   proof if plan.verdict == :workable { has_room_if_workable(plan) }
   proof if capacity.has_room(rest, days) {
     prove every day, release in plan.schedule {
