@@ -10,6 +10,7 @@
   /* Each kind of water has one color, in every drawing. */
   --release: light-dark(#2a9fd0, #3fb0e0);
   --existing: light-dark(#1d5f80, #2a6a8c);
+  --unforecast: light-dark(#a5bec9, #27424f);
   --wetland: light-dark(#1f8f63, #3fbf8a);
   --lost: light-dark(#dd9a3c, #d9a04e);
   --downstream: light-dark(#8fbcd6, #5f8fab);
@@ -49,6 +50,7 @@ h2 { font-size: 1.35rem }
 
 .release { --tone: var(--release) }
 .existing { --tone: var(--existing) }
+.unforecast { --tone: var(--unforecast) }
 .wetland { --tone: var(--wetland) }
 .lost { --tone: var(--lost) }
 .downstream { --tone: var(--downstream) }

@@ -1,6 +1,5 @@
 .forecast-chart { display: grid; grid-template-columns: minmax(0, 1fr); gap: 0.5rem }
 h3 { font-size: 1.1rem }
-.unforecast { --tone: color-mix(in srgb, var(--existing) 40%, var(--sheet)) }
 
 .chart { position: relative; display: flex; height: 11rem; margin: 0.5rem 0 1.25rem 5.25rem }
 .day { position: relative; display: flex; flex: 1; flex-direction: column; align-items: center; justify-content: end; min-width: 0 }
