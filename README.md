@@ -2,7 +2,7 @@
 
 A river calculator that works upstream from what a wetland needs to the dam release that will deliver it. It's a web page with no server, written in Stet. Stet's pages are experimental, and this one has been tried only in Chromium.
 
-Enter the volume needed, the inlet's threshold and share, the existing flow, and each stretch's delay, losses and limit. The page gives a dated daily schedule, and **Play the release** shows the pulse shrinking on its way down. **Shorter** and **Longer** show what other lengths cost. Paste a forecast, and the schedule is planned around it, and **Find the best start** looks for the rise that saves most water. You can also type over any day's release, and download a workable schedule as CSV. Your entries stay in your browser, and the page asks before an example or another schedule replaces what you typed.
+Enter the volume needed, the inlet's threshold and share, the existing flow, and each stretch's delay, losses and limit. The page gives a dated daily schedule, and **Play the release** shows the pulse shrinking on its way down. **Shorter** and **Longer** show what other lengths cost. Paste a forecast, and the schedule is planned around it, and **Find the best start** looks for the rise that saves most water. Enter a **Release step**, and the releases come in round figures that the gates can be set to. You can also type over any day's release, and download a workable schedule as CSV. Your entries stay in your browser, and the page asks before an example or another schedule replaces what you typed.
 
     stet run --watch    # serves the page, and needs Node 22.15 or later
     stet test           # a few of the tests need Chromium
@@ -26,11 +26,22 @@ Enter the volume needed, the inlet's threshold and share, the existing flow, and
 - If the text isn't valid, it stays, the old forecast stands, and the page names and quotes the first bad line. Blank lines are ignored, but count in a line's number.
 - Refused text isn't saved. It goes at a reload, when an example is opened, or when Undo or Redo changes the forecast.
 - **What the inlet would take by itself on the forecast's dates counts toward the need,** rounded down daily, whatever the start. Releases supply the rest. If there's no rest, no schedule is shown, and a typed one is kept for later.
-- A typed schedule keeps its releases, and is judged afresh when the forecast or the start changes.
+- **A forecast whose last date is before today still counts,** and every kind of answer then warns that it has ended.
+- A typed schedule keeps its releases, and is judged afresh when the forecast, the start or the step changes.
 - The daily toll and "Working upstream" are for the first day with the largest release.
 
-**An even schedule** shares the rest equally among its days. A day that can't take its part within the limits takes the most it can, and the others share the remainder. Odd megaliters go to the first days with room, and each day has the least release that's enough.
+**The release step** is a whole number of ML/day from 1 to 1,000. It's 1 in every example, and in a save from before there were steps.
 
+- **Every release in a workable schedule, and so in a file, is a multiple of the step.** 0 counts as one.
+- So is every release that the page works out. All that's shown and compared is for those releases, so the wetland may get more than it needs.
+- A typed release is never rounded, and nor is the copy that Add a day makes of it. After any other problems, the page names the first day that isn't a multiple. No row gets a note for that.
+- "Same water, spread thin" shares out whole steps, and the odd ones go to the first days. Once it's tried, it keeps its releases as a typed schedule does.
+- The daily toll is the part of a release that's wasted, and isn't rounded.
+
+**An even schedule** shares the rest equally among its days. A day that can't take its part within the limits takes the most it can, and the others share the remainder. Odd megaliters go to the first days with room, and each day has the least multiple of the step that's enough for its part.
+
+- The most that a day can take is what the largest multiple within the limits delivers. So rounding up never takes a day over a limit while some schedule of that length would work.
+- What a day delivers beyond its part isn't taken off another day's.
 - If no schedule of that length is workable, the parts are simply equal. Only a day whose part would take a release of over 1,000,000 ML passes some of it on, so that there's still a schedule to show.
 - A length with more days than the rest has megaliters is offered only if its last day releases something.
 
