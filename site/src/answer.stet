@@ -91,6 +91,14 @@ pub view LateStart(plan: Plan) {
   }
 }
 
+pub view EndedForecast() {
+  if state.scenario.forecast is some(forecast) and forecast.has_ended(state.today) {
+    <p class="alert warning">
+      "This forecast has ended. Its water still counts until you clear it."
+    </p>
+  }
+}
+
 pub view HighRiver() {
   live natural = state.river.natural_intake()
 

@@ -1,8 +1,8 @@
 import test_tabs { css, open_tab, wait }
 import time { Date }
 import ./steps {
-  download_column, enter, enter_schedule, headline, open_page, open_with_forecast, paste, releases,
-  short_flood, spring_rise,
+  download_column, enter, enter_schedule, headline, lines_from, open_page, open_with_forecast,
+  paste, paste_text, releases, short_flood, spring_rise,
 }
 
 with test_tabs
@@ -251,4 +251,44 @@ test "with a forecast, the badge doesn't claim that no schedule could use less" 
   enter_schedule(tab, [0, 0, 0, 0, 3211, 2776, 2920, 3354, 3933])
   expect tab.texts(css(".answer .badge"))
     == ["Workable", "Your own schedule", "6,366 ML less than the recommended one"]
+}
+
+const ended = "This forecast has ended. Its water still counts until you clear it."
+
+// A test's clock starts on 1 March 2027, so the short flood from here ends yesterday.
+const five_days_ago = Date { year: 2027, month: 2, day: 24 }
+
+test "a forecast that has ended gets a warning, and its water counts until it's cleared" {
+  tab = open_page()
+  paste_text(tab, lines_from(five_days_ago, short_flood))
+  expect tab.texts(css("#overview .alert")) == [ended] and releases(tab) == [5044, 5044, 5039]
+  paste_text(tab, "soon")
+  expect tab.texts(css("#overview .alert")) == [ended]
+  paste_text(tab, "")
+  expect tab.count(css(".alert")) == 0 and headline(tab) == "Release 5,090 ML/day for 5 days"
+}
+
+test "every kind of answer says that the forecast has ended" {
+  (field, text, answer) = each(
+    ("Volume needed", "1000", "No release is needed"),
+    ("Release on day 1", "0", "0 to 5,044 ML/day for 3 days won't work"),
+    (
+      "Flow limit in The Narrows",
+      "3000",
+      "No schedule of up to 180 days fits this river from this start",
+    ),
+    ("Seepage in The Narrows", "1000000", "No release can fill this wetland from this start"),
+  )
+  tab = open_page()
+  paste_text(tab, lines_from(five_days_ago, short_flood))
+  enter(tab, field, text)
+  expect headline(tab) == answer and tab.texts(css("#overview .alert")) == [ended]
+}
+
+test "a forecast whose last date is today hasn't ended until the page has been left overnight" {
+  tab = open_page()
+  paste_text(tab, lines_from(Date { year: 2027, month: 2, day: 25 }, short_flood))
+  expect tab.count(css(".alert")) == 0 and releases(tab) == [5044, 5044, 5039]
+  wait(24h)
+  expect tab.texts(css("#overview .alert")) == [ended]
 }

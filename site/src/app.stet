@@ -1,6 +1,6 @@
 import widgets/dialog
 import widgets/tooltips
-import ./answer { Answer, Balance, HighRiver, NoPlan, OwnInflow }
+import ./answer { Answer, Balance, EndedForecast, HighRiver, NoPlan, OwnInflow }
 import ./entry
 import ./forecast_box { ForecastBox }
 import ./forecast_chart { ForecastChart }
@@ -32,6 +32,7 @@ view Page() {
         </p>
       }
       if state.plan is some(plan) { <Answer plan={plan}/> } else { <NoPlan/> }
+      <EndedForecast/>
       <HighRiver/>
       if state.plan is some(plan) {
         <Player plan={plan}/>

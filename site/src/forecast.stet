@@ -24,6 +24,12 @@ pub fn Forecast.date_at(self, at: Size) -> FillDate {
   @first.plus_days(at) else panic("a FillDate is far from any limit")
 }
 
+pub fn Forecast.has_ended(self, today: Date) -> Bool {
+  claim result == every at in 0..@flows.size { time.epoch_day(@first) + at < time.epoch_day(today) }
+
+  @date_at(@flows.size - 1) < today
+}
+
 pub table Fault | reason: Str {
   no_separator  | "needs a date, then a tab or a comma, and then a flow"
   bad_date      | "needs a real date from 2000 to 2199, like 2030-03-11 or 11/3/2030"
