@@ -8,7 +8,7 @@ pub const max_days = 180
 
 pub type Days = Int where 1 <= it <= max_days
 pub type Schedule = List<Flow> where 1 <= it.size <= max_days
-pub type Verdict = workable | over_limit | short
+pub type Verdict = workable | over_limit | short | off_step
 
 // `rest` is the part of the wetland's need that the river itself leaves for releases to supply.
 pub type Plan {
@@ -40,14 +40,21 @@ pub type Plan {
   claim every day in @days {
     day.ledger.wetland * 1000 <= (day.ledger.released - day.ledger.lost) * @river.inlet.share.units
   }
-  // A schedule is workable just when it breaks no limit, and the wetland gets what it needs.
+  // A schedule is workable just when it breaks no limit, the wetland gets what it needs, and the
+  // gates can be set to each release.
   claim (@verdict == :workable)
-    == (all_fit(@river, @outlook, @schedule) and @total.wetland >= @rest)
+    == (all_fit(@river, @outlook, @schedule)
+      and @total.wetland >= @rest
+      and all_on_step(@river, @schedule))
   claim (@verdict == :over_limit) == not all_fit(@river, @outlook, @schedule)
 
 // Every day is held to the limits, even one that releases nothing.
 pub spec fn all_fit(river: River, outlook: Outlook, schedule: [Flow]) -> Bool {
   every day, release in schedule { fits(river, outlook.flow_on(river, day), release) }
+}
+
+pub spec fn all_on_step(river: River, schedule: [Flow]) -> Bool {
+  every release in schedule { river.can_release(release) }
 }
 
 pub fn Plan.new(river: River, outlook: Outlook, rest: Need, schedule: Schedule) -> Plan {
@@ -71,7 +78,8 @@ pub fn Plan.new(river: River, outlook: Outlook, rest: Need, schedule: Schedule) 
     days.push(day)
   }
 
-  verdict = judge(is_over_limit, total.wetland >= rest)
+  is_on_step = schedule.all(release => river.can_release(release))
+  verdict = judge(is_over_limit, total.wetland >= rest, is_on_step)
   Plan { river, outlook, rest, schedule, days, total, verdict }
 }
 
@@ -83,10 +91,11 @@ pub fn overflows(river: River, day: Passage) -> Bool {
   false
 }
 
-table judge(is_over_limit: Bool, is_enough: Bool) -> Verdict {
-  true  | _     => :over_limit
-  false | false => :short
-  false | true  => :workable
+table judge(is_over_limit: Bool, is_enough: Bool, is_on_step: Bool) -> Verdict {
+  true  | _     | _     => :over_limit
+  false | false | _     => :short
+  false | true  | false => :off_step
+  false | true  | true  => :workable
 }
 
 // Returns what the wetland gets in all, from the releases and from the river itself.
@@ -117,6 +126,18 @@ pub fn Plan.largest_at(self) -> Size {
 }
 
 pub fn Plan.largest_day(self) -> Passage { @days[@largest_at()] }
+
+// Returns the position of the first day whose release the gates can't be set to.
+pub fn Plan.first_off_step(self) -> Size? {
+  claim (result is none) == all_on_step(@river, @schedule)
+  claim if result is some(at) {
+    at < @schedule.size
+      and @schedule[at] % @river.step != 0
+      and every earlier in 0..at { @schedule[earlier] % @river.step == 0 }
+  }
+
+  @schedule.find_where(release => not @river.can_release(release))
+}
 
 // Says whether any day takes a stretch over its limit. The red marks and the sentences go by this.
 pub fn Plan.breaks_limit(self, stretch: Size) -> Bool {

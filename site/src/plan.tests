@@ -56,3 +56,13 @@ test "a day that releases nothing is held to the limits, and a date outside the 
   expect Plan(creek(), flood, 190, [1100, 0]).verdict == :over_limit
   expect Plan(creek(), flood, 190, [1100]).verdict == :workable
 }
+
+test "one release that isn't a multiple of the step spoils a schedule, and 0 is a multiple" {
+  river = River { ..creek(), step: 100 }
+  var schedule: List<Flow> = [1100, 0, 1000]
+  expect Plan(river, no_forecast, 1, schedule).verdict == :workable
+  at = each(0..3)
+  schedule[at] = each(1, 999, 1050, 1101)
+  plan = Plan(river, no_forecast, 1, schedule)
+  expect plan.verdict == :off_step and plan.first_off_step() == at and plan.schedule == schedule
+}

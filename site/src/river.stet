@@ -8,6 +8,7 @@ pub const max_stretches = 12
 pub type Flow = Int where 0 <= it <= max_flow, "Enter a whole number from 0 to 1,000,000."
 pub type Need = Int where 1 <= it <= max_flow, "Enter a whole number from 1 to 1,000,000."
 pub type Delay = Int where 0 <= it <= 60, "Enter a whole number of days from 0 to 60."
+pub type Step = Int where 1 <= it <= 1000, "Enter a whole number from 1 to 1,000."
 pub type Tenths = Decimal(1)
 pub type Percent = Tenths where 0 <= it <= 100, "Enter a percentage from 0 to 100."
 
@@ -31,8 +32,11 @@ pub data Inlet { threshold: Flow, share: Percent }
 pub type Stretches = List<Stretch> where 1 <= it.size <= max_stretches
 
 // `existing` is the flow with no release, on any date that has no forecast. It's the same all the
-// way down, since it's measured after its own losses.
-pub data River { existing: Flow, stretches: Stretches, inlet: Inlet }
+// way down, since it's measured after its own losses. The dam's gates can only be set to a multiple
+// of `step`.
+pub data River { existing: Flow, stretches: Stretches, inlet: Inlet, step: Step = 1 }
+
+pub fn River.can_release(self, release: Flow) -> Bool { release % @step == 0 }
 
 // An edit finds its stretch by the id, so no two may share one.
 pub spec fn has_distinct_ids(river: River) -> Bool {

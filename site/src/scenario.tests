@@ -43,6 +43,20 @@ test "a real save is read" {
   }
 }
 
+test "a save with no step has a step of 1, and one with a step out of range isn't read" {
+  river = River { ..creek(), step: 100 }
+  text =
+    json.encode(Scenario { river, need: 380, first_inflow: Date { year: 2030, month: 3, day: 11 } })
+  for (saved, step) in [
+    ("", some(1)),
+    (`,"step":1000`, some(1000)),
+    (`,"step":0`, none),
+    (`,"step":1001`, none),
+  ] {
+    expect read_save(text.replace(`,"step":100`, saved)).map(found => Int(found.river.step)) == step
+  }
+}
+
 test "a saved forecast is read, unless it runs past 2199" {
   start = Scenario {
     river: creek(),

@@ -2,7 +2,7 @@
 import time { Date }
 import zone
 import ./forecast { BadLine }
-import ./plan { Plan, marks_agree_with_verdict }
+import ./plan { Plan, all_on_step, marks_agree_with_verdict }
 import ./river { Percent, River }
 import ./scenario { Scenario }
 
@@ -49,6 +49,7 @@ pub fn problems(plan: Plan) -> List<Text> {
   claim result.size
     == range_list(0, plan.river.stretches.size).count(at => plan.breaks_limit(at))
       + (if plan.total.wetland < plan.rest { 1 } else { 0 })
+      + (if all_on_step(plan.river, plan.schedule) { 0 } else { 1 })
 
   proof marks_agree_with_verdict(plan)
   var found = List<Text>()
@@ -65,6 +66,10 @@ pub fn problems(plan: Plan) -> List<Text> {
   got = plan.supplied()
   if got < plan.need() {
     found.push("The wetland gets {ml(got)}, which is {ml(plan.need() - got)} short.")
+  }
+
+  if plan.first_off_step() is some(at) {
+    found.push("Day {at + 1}'s release isn't a multiple of {ml(plan.river.step)}.")
   }
 
   found
