@@ -138,13 +138,14 @@ test "the search agrees with entering each start in turn" (
   need: Small,
   present: Small,
   lateness: Small,
+  coarseness: Small,
 ) {
   set_time_limit(120s)
   flows = sketch.outlook().flows
   if flows.is_empty() { return }
   forecast = Forecast { first: march(5), flows }
   scenario = Scenario {
-    river: sketch.river(),
+    river: River { ..sketch.river(), step: each(1, coarseness + 2) },
     need: need * 4 + 1,
     first_inflow: march(present / 2 + 1),
     forecast,

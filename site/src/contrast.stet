@@ -1,7 +1,7 @@
 // Sets the best release against two gentle ones, to show where the difference comes from.
 import ./outlook { Outlook }
 import ./passage { yield_of }
-import ./plan { Days, Plan, max_days }
+import ./plan { Days, Plan, all_on_step, max_days }
 import ./planner { even_plan }
 import ./river { Flow, Need, River }
 import ./sharing { spread }
@@ -31,6 +31,7 @@ pub fn contrast_for(
       and compared.thinned.river == river
       and compared.thinned.outlook == outlook
       and compared.thinned.rest == rest
+      and all_on_step(river, compared.thinned.schedule)
   }
 
   // There's a comparison whenever a longer release is possible.
@@ -43,7 +44,7 @@ pub fn contrast_for(
   brisk = try even_plan(river, outlook, rest, best)
   gentle = try even_plan(river, outlook, rest, days)
   var schedule = List<Flow>()
-  for part in spread(brisk.total.released, days) { schedule.push(part) }
+  for steps in spread(brisk.total.released / river.step, days) { schedule.push(steps * river.step) }
   Contrast { brisk, gentle, thinned: Plan(river, outlook, rest, schedule) }
 }
 

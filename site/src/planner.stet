@@ -10,39 +10,54 @@ import ./upstream { largest_release, release_for }
 // How the even schedule of one length turns out.
 pub data Option { key days: Days, total: Ledger, verdict: Verdict }
 
-// The release puts exactly `part` in the wetland, and any smaller one falls short.
+// The release is a multiple of the step that's enough for `part`, and any smaller one falls short.
+// It delivers less than a step too much, and so exactly `part` if the step is 1.
 pub spec fn is_least_for(river: River, existing: Flow, release: Flow, part: Int) -> Bool {
-  yield_of(river, existing, release) == part and every less: Flow {
-    if less < release { yield_of(river, existing, less) < part }
-  }
+  river.can_release(release)
+    and part <= yield_of(river, existing, release) < part + river.step
+    and every less: Flow {
+      if less < release and river.can_release(less) { yield_of(river, existing, less) < part }
+    }
 }
 
-// Some release that keeps the limits puts `room` in the wetland, and none puts in more.
+// The gates can be set to the release, and it keeps the limits.
+spec fn is_allowed(river: River, existing: Flow, release: Flow) -> Bool {
+  river.can_release(release) and fits(river, existing, release)
+}
+
+// Some release that's allowed puts `room` in the wetland, and none puts in more.
 pub spec fn is_room(river: River, existing: Flow, room: Flow) -> Bool {
   (any release: Flow {
-    fits(river, existing, release) and yield_of(river, existing, release) == room
+    is_allowed(river, existing, release) and yield_of(river, existing, release) == room
   })
     and every release: Flow {
-      if fits(river, existing, release) { yield_of(river, existing, release) <= room }
+      if is_allowed(river, existing, release) { yield_of(river, existing, release) <= room }
     }
 }
 
 pub spec fn inflows_of(plan: Plan) -> [Flow] { plan.days.map(day => Flow(day.ledger.wetland)) }
 
-// The days share the rest within their rooms, or within their reaches if that isn't workable. Each
-// delivers its part by the least release that can.
-pub spec fn is_even(plan: Plan) -> Bool {
+// The parts share the rest within the days' rooms, or within their reaches if that isn't workable.
+// Each day has the least release that's enough for its part.
+pub spec fn is_even_by(plan: Plan, parts: [Flow]) -> Bool {
   capacity = Capacity.of(plan.river, plan.outlook)
   most = if plan.verdict == :workable { capacity.rooms } else { capacity.reaches }
   plan.days.size <= most.size
-    and is_shared(plan.rest, most[..plan.days.size], inflows_of(plan))
+    and is_shared(plan.rest, most[..plan.days.size], parts)
     and every at, day in plan.days {
-      is_least_for(plan.river, day.existing, plan.schedule[at], day.ledger.wetland)
+      is_least_for(plan.river, day.existing, plan.schedule[at], parts[at])
     }
 }
 
+// Rounding hides a plan's parts, so the planner's are put forward, and held to the rule above.
+pub spec fn is_even(plan: Plan) -> Bool {
+  Capacity.of(plan.river, plan.outlook).parts(plan.rest, plan.schedule.size) is some(parts)
+    and is_even_by(plan, parts)
+}
+
 // `rooms` has the most that each day can put in the wetland within the limits. It stops at a day
-// whose flow breaks one by itself. `reaches` has the most that any release could put in.
+// whose flow breaks one by itself. `reaches` has the most that any release could put in. Both
+// count only multiples of the step, so that rounding up never takes a release too far.
 pub data Capacity { rooms: List<Flow>, reaches: List<Flow> }
   where rooms.size <= max_days and reaches.size == max_days
 
@@ -53,7 +68,7 @@ pub fn Capacity.of(river: River, outlook: Outlook) -> Capacity {
   }
 
   claim every day, reach in result.reaches {
-    reach == yield_of(river, outlook.flow_on(river, day), max_flow)
+    reach == yield_of(river, outlook.flow_on(river, day), river.round_down(max_flow))
   }
 
   claim every day, room in result.rooms { room <= result.reaches[day] }
@@ -64,7 +79,7 @@ pub fn Capacity.of(river: River, outlook: Outlook) -> Capacity {
       or every release: Flow { not fits(river, outlook.flow_on(river, rooms.size), release) }
 
     existing = outlook.flow_on(river, day)
-    reaches.push(follow(river, existing, max_flow).ledger.wetland)
+    reaches.push(follow(river, existing, river.round_down(max_flow)).ledger.wetland)
     if rooms.size == day and room_on(river, existing) is some(room) { rooms.push(room) }
   }
 
@@ -74,11 +89,11 @@ pub fn Capacity.of(river: River, outlook: Outlook) -> Capacity {
 fn room_on(river: River, existing: Flow) -> Flow? {
   claim (result is none) == every release: Flow { not fits(river, existing, release) }
   claim if result is some(room) {
-    is_room(river, existing, room) and room <= yield_of(river, existing, max_flow)
+    is_room(river, existing, room) and room <= yield_of(river, existing, river.round_down(max_flow))
   }
 
-  largest = try largest_release(river, existing)
-  proof less_yields_less(river, existing, largest, max_flow)
+  largest = river.round_down(try largest_release(river, existing))
+  proof less_yields_less(river, existing, largest, river.round_down(max_flow))
   prove every release: Flow {
     if release <= largest {
       yield_of(river, existing, release) <= yield_of(river, existing, largest)
@@ -106,7 +121,8 @@ fn least_for(river: River, existing: Flow, part: Flow) -> Flow {
   claim is_least_for(river, existing, result, part)
 
   if part == 0 { return 0 }
-  release_for(river, existing, part) else panic("a part is within its day's reach")
+  exact = release_for(river, existing, part) else panic("a part is within its day's reach")
+  river.round_up(exact) else panic("a day's reach is that of a multiple of the step")
 }
 
 fn schedule_for(river: River, outlook: Outlook, parts: [Flow]) -> Schedule {
@@ -149,7 +165,8 @@ proof fn least_fits(river: River, existing: Flow, room: Flow, release: Flow, par
 // allow, or none if no releases could get that much into it.
 pub fn even_plan(river: River, outlook: Outlook, rest: Need, days: Days) -> Plan? {
   spec capacity = Capacity.of(river, outlook)
-  claim if result is some(plan) { plan.total.wetland == rest and plan.schedule.size == days }
+  claim if result is some(plan) { plan.schedule.size == days }
+  claim if result is some(plan) { rest <= plan.total.wetland <= rest + days * (river.step - 1) }
   claim if result is some(plan) {
     plan.river == river and plan.outlook == outlook and plan.rest == rest
   }
@@ -164,7 +181,6 @@ pub fn even_plan(river: River, outlook: Outlook, rest: Need, days: Days) -> Plan
 
   parts = try Capacity.of(river, outlook).parts(rest, days)
   plan = Plan(river, outlook, rest, schedule_for(river, outlook, parts))
-  prove inflows_of(plan) == parts
   prove total(parts) == rest
   prove plan.total.wetland == total(inflows_of(plan))
   proof if plan.verdict == :workable { has_room_if_workable(plan) }

@@ -61,6 +61,35 @@ test "there's a schedule to show even if only some days are within any release's
   expect options.map(option => (Int(option.days), option.verdict)) == [(3, :over_limit)]
 }
 
+// 1,000 ML puts 154 in the wetland, and 1,100 puts in 190.
+test "each release is rounded up to the step, and a day with no part still has none" {
+  river = River { ..creek(), step: 100 }
+  expect even_plan(river, no_forecast, 308, 2)?.schedule == [1000, 1000]
+  plan = even_plan(river, no_forecast, 309, 2)
+  expect plan?.schedule == [1100, 1000] and plan?.total.wetland == 344
+  expect even_plan(river, no_forecast, 1, 3)?.schedule == [600, 0, 0]
+}
+
+// On 1,000 ML/day the creek takes a release of 212 ML at most, and 200 puts 16 in the wetland.
+test "a day passes on what rounding up would take over a limit" {
+  plan = even_plan(River { ..creek(), step: 100 }, Outlook { first: 1, flows: [1000] }, 40, 2)
+  expect plan?.schedule == [700, 200] and plan?.verdict == :workable
+}
+
+test "nothing is workable if every multiple of the step is too low or too high" {
+  options = options_for(River { ..creek(), step: 560 }, no_forecast, 380)
+  expect options.size == 180 and options.all(option => option.verdict == :over_limit)
+}
+
+// The largest multiple of 999 is 999,999, which puts 359,793 in the wetland. 1 ML more puts in
+// 359,794.
+test "no release is rounded up past the largest that there can be" {
+  expect even_plan(creek(), no_forecast, 359_794, 1)?.schedule == [1_000_000]
+  river = River { ..creek(), step: 999 }
+  expect even_plan(river, no_forecast, 359_793, 1)?.schedule == [999_999]
+  expect even_plan(river, no_forecast, 359_794, 1) is none
+}
+
 type Small = Int where 0 <= it <= 60
 
 // A slow model, which shares no code with the planner. It returns what a release puts in the
@@ -81,7 +110,7 @@ fn model_total(river: River, need: Int, days: Int) -> Int? {
   var total = 0
   for day in 0..days {
     var release = 0
-    while (try model_inflow(river, release)) < (need + day) / days { release += 1 }
+    while (try model_inflow(river, release)) < (need + day) / days { release += river.step }
     total += release
   }
 
@@ -94,11 +123,13 @@ test "the planner agrees with trying every release forward" (
   threshold: Small,
   share: Small,
   parts: [(Small, Small, Small); 2],
+  coarseness: Small,
 ) {
   var river = River {
     ..creek(),
     existing,
     inlet: Inlet { threshold, share: Tenths.units(1000 - share * 16) },
+    step: each(1, coarseness + 2),
   }
 
   for at, (seepage, loss, limit) in parts {
@@ -113,12 +144,13 @@ test "the planner agrees with trying every release forward" (
   expect best_of(options_for(river, no_forecast, wanted))?.total.released == totals.min()
 }
 
-// Lists the least release for 0 ML, 1 ML and so on, as far as the limits allow on this flow.
+// Lists the least multiple of the step for 0 ML, 1 ML and so on, as far as the limits allow on this
+// flow.
 fn model_prices(river: River, existing: Flow) -> List<Int> {
   var prices = List<Int>(), release = 0
   while model_inflow(River { ..river, existing }, release) is some(inflow) {
-    if inflow == prices.size { prices.push(release) }
-    release += 1
+    while inflow >= prices.size { prices.push(release) }
+    release += river.step
   }
 
   prices
@@ -136,11 +168,21 @@ fn model_schedule(prices: [List<Int>], need: Int) -> List<Int>? {
   List.filled_by(parts.size, at => prices[at][parts[at]])
 }
 
+// Says whether a release is the least multiple that's enough for a part, whatever the limits.
+fn is_least_by_model(take river: River, release: Int, part: Int) -> Bool {
+  for edit stretch in river.stretches { stretch.limit = max_flow }
+  release % river.step == 0
+    and (model_inflow(river, release) is some(inflow) and inflow >= part)
+    and (release == 0 or (model_inflow(river, release - river.step) is some(less) and less < part))
+}
+
 test "on any forecast, the planner agrees with dealing out one megaliter at a time" (
   sketch: Sketch,
   need: Small,
+  coarseness: Small,
 ) {
-  (river, outlook, wanted) = (sketch.river(), sketch.outlook(), need + 1)
+  river = River { ..sketch.river(), step: each(1, coarseness + 2) }
+  (outlook, wanted) = (sketch.outlook(), need + 1)
   usual = model_prices(river, river.existing)
   var prices = List.filled(max_days, usual)
   for at, flow in outlook.flows {
@@ -156,8 +198,15 @@ test "on any forecast, the planner agrees with dealing out one megaliter at a ti
       totals.push((schedule.sum(), days))
     } else {
       expect plan.verdict == :over_limit
-      expect plan.days.map(day => day.ledger.wetland)
-        == List.filled_by(days, day => (wanted + days - 1 - day) / days)
+      parts = List.filled_by(days, day => (wanted + days - 1 - day) / days)
+      if river.step == 1 { expect plan.days.map(day => day.ledger.wetland) == parts }
+      for at, day in plan.days {
+        expect is_least_by_model(
+          River { ..river, existing: day.existing },
+          plan.schedule[at],
+          parts[at],
+        )
+      }
     }
   }
 

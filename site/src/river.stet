@@ -38,6 +38,26 @@ pub data River { existing: Flow, stretches: Stretches, inlet: Inlet, step: Step 
 
 pub fn River.can_release(self, release: Flow) -> Bool { release % @step == 0 }
 
+// Returns the largest release that the gates can be set to, up to `most`.
+pub fn River.round_down(self, most: Flow) -> Flow {
+  claim @can_release(result) and most - @step < result <= most
+  claim every release: Flow {
+    if @can_release(release) and release <= most { release <= result }
+  }
+
+  most / @step * @step
+}
+
+// Returns the smallest from `least` on, or none if that's over `max_flow`.
+pub fn River.round_up(self, least: Flow) -> Flow? {
+  claim if result is some(found) { @can_release(found) and least <= found < least + @step }
+  claim every release: Flow {
+    if @can_release(release) and release >= least { result is some(found) and found <= release }
+  }
+
+  Flow.of(least.ceil_div(@step) * @step)
+}
+
 // An edit finds its stretch by the id, so no two may share one.
 pub spec fn has_distinct_ids(river: River) -> Bool {
   every later, stretch in river.stretches {

@@ -57,9 +57,9 @@ pub fn chosen_plan(
     result is some(plan) and plan.verdict == :workable and plan.total == best.total
   }
 
-  // Whatever isn't typed in is even, and delivers exactly the rest.
+  // Whatever isn't typed in is even, and delivers the rest, with less than a step a day over.
   claim if choice is not :by_hand(_) and result is some(plan) {
-    is_even(plan) and plan.total.wetland == rest
+    is_even(plan) and rest <= plan.total.wetland <= rest + plan.schedule.size * (river.step - 1)
   }
 
   // A chosen length is kept, even if it breaks a limit. It gives way to the least water only if

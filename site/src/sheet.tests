@@ -25,8 +25,9 @@ test "doing what a file says fills the wetland on its dates, and floods nothing"
   sizes: Smalls,
   is_by_hand: Bool,
   lateness: Small,
+  coarseness: Small,
 ) {
-  river = sketch.river()
+  river = River { ..sketch.river(), step: each(1, coarseness + 2) }
   plan = if is_by_hand {
     Plan(river, sketch.outlook(), need + 1, schedule_of(sizes))
   } else {
@@ -50,6 +51,7 @@ test "doing what a file says fills the wetland on its dates, and floods nothing"
     [day, leaves, release, lost, wetland, downstream, arrives, at_inlet, note, existing] =
       row else panic("a row has ten cells")
     expect number(day) == at + 1 and day_number(leaves) == opened + at
+    expect number(release) % river.step == 0
     expect number(release) == number(lost) + number(wetland) + number(downstream)
     evening = evenings[day_number(arrives) - opened]
     filled += number(wetland)
