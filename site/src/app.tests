@@ -32,6 +32,7 @@ test "the page can draw any field at either end of its range" {
     ("Inlet threshold", "0", "1000000"),
     ("Inlet share", "0.1", "100"),
     ("Existing flow", "0", "1000000"),
+    ("Release step", "1", "1000"),
     ("Start filling on", "2000-01-01", "2199-12-31"),
     ("Delay in The Narrows", "0", "60"),
     ("Flow limit in The Narrows", "0", "1000000"),

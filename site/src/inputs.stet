@@ -56,12 +56,22 @@ pub view RiverFields() {
       "What it carries all the way down with no release"
       if state.outlook.has_forecast() { ", on dates with no forecast." } else { "." }
     </small>
+    <Field label="Release step" unit={:step}>
+      <input
+        aria-label="Release step"
+        inputmode="numeric"
+        value={state.river.step}
+        on.change={state.change(it => it.river.step = value)}
+      />
+    </Field>
+    <small class="beside">"Every release has to be a multiple of this."</small>
   </section>
 }
 
 pub table Unit | symbol: Str | hint: Str {
   volume       | "ML"        | "A whole number, 1 to 1,000,000"
   flow         | "ML/day"    | "A whole number, 0 to 1,000,000"
+  step         | "ML/day"    | "A whole number, 1 to 1,000"
   percent      | "%"         | "0 to 100, to one decimal place"
   delay        | "days"      | "A whole number, 0 to 60"
 }

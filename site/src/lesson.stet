@@ -24,7 +24,8 @@ pub view Lesson(plan: Plan) {
         "Each day, the first " <strong>{ml(toll)}</strong>
         " from the dam puts nothing in the wetland. It's lost on the way, or slips past the inlet. That toll is paid again for every day that the dam is open."
       } else {
-        "On this river even the smallest release gets into the wetland, so its length makes little difference."
+        "On this river even the smallest release gets into the wetland, so its length makes little difference"
+        if plan.river.step > 1 { ", apart from rounding up to the step." } else { "." }
       }
     </p>
     if @compared is some(compared) { <Comparison compared={compared}/> }
