@@ -2,7 +2,7 @@
 // wetland dry when some other schedule would have worked.
 import ./outlook { Outlook }
 import ./passage { less_yields_less, yield_of }
-import ./plan { Days, Plan, Schedule }
+import ./plan { Days, Plan, Schedule, all_on_step }
 import ./planner {
   Capacity, best_of, even_plan, has_room_if_workable, inflows_of, is_offered, least_release,
   options_for, released_by,
@@ -40,12 +40,13 @@ pub proof fn shows_one_if_any_delivers(
   choice: Choice,
 ) {
   require Plan(river, outlook, rest, schedule).total.wetland >= rest
+    and all_on_step(river, schedule)
   claim chosen_plan(river, outlook, rest, choice, options_for(river, outlook, rest)) is not none
 
   inflows = inflows_of(Plan(river, outlook, rest, schedule))
   reaches = Capacity.of(river, outlook).reaches[..schedule.size]
   prove every day, release in schedule { inflows[day] <= reaches[day] } by {
-    less_yields_less(river, outlook.flow_on(river, day), release, max_flow)
+    less_yields_less(river, outlook.flow_on(river, day), release, river.round_down(max_flow))
   }
 
   totals_follow_parts(inflows, reaches)
@@ -130,19 +131,21 @@ proof fn idle_day_can_go(river: River, outlook: Outlook, rest: Need, days: Days,
       plan.verdict == :workable and plan.total.released == long.total.released
     }
 
-  prove yield_of(river, long.days[days - 1].existing, 0) == 0
-  prove long.schedule[days - 1] == 0
-
   capacity = Capacity.of(river, outlook)
-  kept = inflows_of(long)[..days - 1]
+  parts = capacity.parts(rest, days) else return
+  prove yield_of(river, long.days[days - 1].existing, 0) == 0
+  prove parts[days - 1] == 0 and long.schedule[days - 1] == 0
+
+  kept = parts[..days - 1]
   prove total(kept) == rest
   totals_follow_parts(kept, capacity.reaches[..days - 1])
   if long.verdict == :workable {
     rooms = capacity.rooms[..days - 1]
     totals_follow_parts(kept, rooms)
     prove is_shared(rest, rooms, kept)
-    if even_plan(river, outlook, rest, days - 1) is some(plan) {
-      only_one_sharing(rest, rooms, kept, inflows_of(plan))
+    if even_plan(river, outlook, rest, days - 1) is some(plan)
+        and capacity.parts(rest, days - 1) is some(fewer) {
+      only_one_sharing(rest, rooms, kept, fewer)
       prove every day in 0..days - 1 { plan.schedule[day] == long.schedule[day] }
       prove long.schedule[..days - 1] == plan.schedule
     }

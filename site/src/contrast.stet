@@ -4,7 +4,7 @@ import ./passage { yield_of }
 import ./plan { Days, Plan, all_on_step, max_days }
 import ./planner { even_plan }
 import ./river { Flow, Need, River }
-import ./sharing { spread }
+import ./sharing { spread, total }
 import ./upstream { release_for }
 
 // `gentle` meets the same need as `brisk`, and `thinned` releases the same water.
@@ -43,9 +43,23 @@ pub fn contrast_for(
   if days <= best { return none }
   brisk = try even_plan(river, outlook, rest, best)
   gentle = try even_plan(river, outlook, rest, days)
+  proof total_is_on_step(river, brisk.schedule)
+  shares = spread(brisk.total.released / river.step, days)
   var schedule = List<Flow>()
-  for steps in spread(brisk.total.released / river.step, days) { schedule.push(steps * river.step) }
+  for day, steps in shares {
+    invariant total(schedule) == shares[..day].sum() * river.step
+
+    schedule.push(steps * river.step)
+  }
+
   Contrast { brisk, gentle, thinned: Plan(river, outlook, rest, schedule) }
+}
+
+proof fn total_is_on_step(river: River, schedule: [Flow]) {
+  require schedule.size <= max_days and all_on_step(river, schedule)
+  claim total(schedule) % river.step == 0
+
+  if schedule.size > 0 { total_is_on_step(river, schedule[..schedule.size - 1]) }
 }
 
 // Returns the largest daily release that puts nothing in the wetland.

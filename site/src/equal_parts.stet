@@ -2,11 +2,11 @@
 import ./outlook { Outlook, no_forecast }
 import ./passage { less_yields_less, yield_of }
 import ./plan { Days, Plan }
-import ./planner { Capacity, even_plan, inflows_of, is_least_for, is_offered }
+import ./planner { Capacity, even_plan, is_least_for, is_offered }
 import ./river { Flow, Need, River, max_flow }
 import ./sharing { equal_if_there_is_room, part_on, total }
 
-// Each day delivers an equal part of the rest, by the least release that can.
+// Each day has the least release that's enough for an equal part of the rest.
 spec fn has_equal_parts(plan: Plan) -> Bool {
   every day, release in plan.schedule {
     existing = plan.outlook.flow_on(plan.river, day)
@@ -23,12 +23,16 @@ pub proof fn equal_if_unworkable(
 ) {
   require even_plan(river, outlook, rest, days) == plan and plan.verdict != :workable
   require every day in 0..days {
-    part_on(day, rest, days) <= yield_of(river, outlook.flow_on(river, day), max_flow)
+    part_on(day, rest, days)
+      <= yield_of(river, outlook.flow_on(river, day), river.round_down(max_flow))
   }
 
   claim has_equal_parts(plan)
 
-  equal_if_there_is_room(rest, days, Capacity.of(river, outlook).reaches[..days], inflows_of(plan))
+  capacity = Capacity.of(river, outlook)
+  if capacity.parts(rest, days) is some(parts) {
+    equal_if_there_is_room(rest, days, capacity.reaches[..days], parts)
+  }
 }
 
 // These were the planner's rules before there were forecasts, and they leave no choice.
@@ -36,7 +40,9 @@ pub proof fn equal_with_no_forecast(river: River, rest: Need, days: Days) {
   spec even = even_plan(river, no_forecast, rest, days)
   claim if even is some(plan) { has_equal_parts(plan) }
   claim (even is none) == every release: Flow {
-    yield_of(river, river.existing, release) < rest.ceil_div(days)
+    if river.can_release(release) {
+      yield_of(river, river.existing, release) < rest.ceil_div(days)
+    }
   }
 
   claim is_offered(river, no_forecast, rest, days) == (even is not none and days <= rest)
@@ -44,16 +50,20 @@ pub proof fn equal_with_no_forecast(river: River, rest: Need, days: Days) {
   capacity = Capacity.of(river, no_forecast)
   level_rooms(rest, days, capacity.reaches[..days])
   prove every release: Flow {
-    yield_of(river, river.existing, release) <= capacity.reaches[0]
+    if river.can_release(release) {
+      yield_of(river, river.existing, release) <= capacity.reaches[0]
+    }
   } by {
-    less_yields_less(river, river.existing, release, max_flow)
+    if river.can_release(release) {
+      less_yields_less(river, river.existing, release, river.round_down(max_flow))
+    }
   }
 
-  if even is some(plan) {
+  if even is some(plan) and capacity.parts(rest, days) is some(parts) {
     most = if plan.verdict == :workable { capacity.rooms[..days] } else { capacity.reaches[..days] }
     level_rooms(rest, days, most)
     prove every day in 0..days { part_on(day, rest, days) <= rest.ceil_div(days) }
-    equal_if_there_is_room(rest, days, most, inflows_of(plan))
+    equal_if_there_is_room(rest, days, most, parts)
     prove (part_on(days - 1, rest, days) > 0) == (days <= rest)
   }
 }

@@ -77,6 +77,21 @@ pub proof fn less_yields_less(river: River, existing: Flow, low: Flow, high: Flo
   less_stays_less(river, low, high, river.stretches.size)
 }
 
+// Nor does the gap between two releases ever widen.
+proof fn gap_never_widens(river: River, low: Flow, high: Flow, gauge: Int) {
+  require low <= high and 0 <= gauge <= river.stretches.size
+  claim 0 <= left_at(river, high, gauge) - left_at(river, low, gauge) <= high - low
+
+  if gauge > 0 { gap_never_widens(river, low, high, gauge - 1) }
+}
+
+pub proof fn extra_yields_at_most_itself(river: River, existing: Flow, low: Flow, high: Flow) {
+  require low <= high
+  claim yield_of(river, existing, high) - yield_of(river, existing, low) <= high - low
+
+  gap_never_widens(river, low, high, river.stretches.size)
+}
+
 pub spec fn is_passage_of(river: River, existing: Flow, release: Flow, passage: Passage) -> Bool {
   passage.existing == existing
     and passage.flows.size == river.stretches.size + 1

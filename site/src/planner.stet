@@ -1,10 +1,12 @@
 // Works out an even schedule for each length of release, and picks the one that uses least water.
 // `rest` is always the part of the need that's left for releases to supply.
 import ./outlook { Outlook }
-import ./passage { Ledger, fits, follow, less_fits, less_yields_less, yield_of }
+import ./passage {
+  Ledger, extra_yields_at_most_itself, fits, follow, less_fits, less_yields_less, yield_of,
+}
 import ./plan { Days, Plan, Schedule, Verdict, max_days }
 import ./river { Flow, Need, River, max_flow }
-import ./sharing { is_shared, share, total, totals_follow_parts }
+import ./sharing { is_shared, share, total, totals_follow_parts, totals_stay_close }
 import ./upstream { largest_release, release_for }
 
 // How the even schedule of one length turns out.
@@ -122,7 +124,9 @@ fn least_for(river: River, existing: Flow, part: Flow) -> Flow {
 
   if part == 0 { return 0 }
   exact = release_for(river, existing, part) else panic("a part is within its day's reach")
-  river.round_up(exact) else panic("a day's reach is that of a multiple of the step")
+  release = river.round_up(exact) else panic("a day's reach is that of a multiple of the step")
+  proof extra_yields_at_most_itself(river, existing, exact, release)
+  release
 }
 
 fn schedule_for(river: River, outlook: Outlook, parts: [Flow]) -> Schedule {
@@ -183,6 +187,8 @@ pub fn even_plan(river: River, outlook: Outlook, rest: Need, days: Days) -> Plan
   plan = Plan(river, outlook, rest, schedule_for(river, outlook, parts))
   prove total(parts) == rest
   prove plan.total.wetland == total(inflows_of(plan))
+  proof totals_follow_parts(parts, inflows_of(plan))
+  proof totals_stay_close(parts, inflows_of(plan), river.step - 1)
   proof if plan.verdict == :workable { has_room_if_workable(plan) }
   proof if capacity.has_room(rest, days) {
     prove every day, release in plan.schedule {

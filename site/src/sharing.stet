@@ -80,6 +80,16 @@ pub proof fn totals_follow_parts(low: [Flow], high: [Flow]) {
   }
 }
 
+pub proof fn totals_stay_close(low: [Flow], high: [Flow], gap: Flow) {
+  require low.size == high.size <= max_days
+  require every day in 0..low.size { high[day] <= low[day] + gap }
+  claim total(high) <= total(low) + low.size * gap
+
+  if low.size > 0 {
+    totals_stay_close(low[..low.size - 1], high[..high.size - 1], gap)
+  }
+}
+
 pub fn share(volume: Need, rooms: [Flow]) -> List<Flow> {
   require rooms.size <= max_days and total(rooms) >= volume
   claim is_shared(volume, rooms, result)
