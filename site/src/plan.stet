@@ -47,6 +47,7 @@ pub type Plan {
       and @total.wetland >= @rest
       and all_on_step(@river, @schedule))
   claim (@verdict == :over_limit) == not all_fit(@river, @outlook, @schedule)
+  claim (@verdict == :short) == (all_fit(@river, @outlook, @schedule) and @total.wetland < @rest)
 
 // Every day is held to the limits, even one that releases nothing.
 pub spec fn all_fit(river: River, outlook: Outlook, schedule: [Flow]) -> Bool {

@@ -5,7 +5,7 @@ import ./passage { fits }
 import ./plan { Plan, Schedule }
 import ./river { Flow, Need }
 import ./scenario { Scenario }
-import ./sheet { rows_add_up, rows_for }
+import ./sheet { csv_for, rows_add_up, rows_for }
 
 // The river at the inlet on a date, with no release.
 spec fn flow_dated(scenario: Scenario, date: Date) -> Flow {
@@ -51,6 +51,18 @@ pub proof fn workable_is_safe_and_enough(scenario: Scenario, plan: Plan, today: 
 
   rows_add_up(scenario, plan, today)
   releases_supply_the_rest(scenario)
+}
+
+// The operator is never sent a release that the gates can't be set to.
+pub proof fn file_is_in_round_figures(scenario: Scenario, plan: Plan, today: Date) {
+  require scenario.plan(scenario.options()) == plan and csv_for(scenario, plan, today) is not none
+  claim every row in rows_for(scenario, plan, today) { row.release % scenario.river.step == 0 }
+}
+
+// Nor is the manager shown one that she didn't type, even in a schedule that won't work.
+pub proof fn worked_out_in_round_figures(scenario: Scenario, plan: Plan) {
+  require scenario.plan(scenario.options()) == plan and scenario.choice is not :by_hand(_)
+  claim every release in plan.schedule { release % scenario.river.step == 0 }
 }
 
 pub proof fn recommends_one_from_this_start(scenario: Scenario, rest: Need, schedule: Schedule) {
