@@ -142,6 +142,8 @@ proof fn idle_day_can_go(river: River, outlook: Outlook, rest: Need, days: Days,
   if long.verdict == :workable {
     rooms = capacity.rooms[..days - 1]
     totals_follow_parts(kept, rooms)
+
+    // The other days' parts still follow the rule, and only one sharing does.
     prove is_shared(rest, rooms, kept)
     if even_plan(river, outlook, rest, days - 1) is some(plan)
         and capacity.parts(rest, days - 1) is some(fewer) {

@@ -48,6 +48,8 @@ pub proof fn equal_with_no_forecast(river: River, rest: Need, days: Days) {
   claim is_offered(river, no_forecast, rest, days) == (even is not none and days <= rest)
 
   capacity = Capacity.of(river, no_forecast)
+
+  // Every day has the same reach, so they're enough together just when one is for the largest part.
   level_rooms(rest, days, capacity.reaches[..days])
   prove every release: Flow {
     if river.can_release(release) {
