@@ -67,7 +67,7 @@ The brief's three rules are claims on the type `Plan`, which every schedule on t
 
 1. **Released water equals losses plus wetland inflow plus what passes downstream,** in whole megaliters, for each day and in total. None of these is negative.
 2. **Nothing enters the wetland unless the river is above the threshold.**
-3. **A schedule that exceeds any stretch's limit is never judged workable,** on the flows that it rides, and no file is made for it. One that keeps every limit and, with the river's own inflow, meets the need always is judged workable.
+3. **A schedule that exceeds any stretch's limit is never judged workable,** on the flows that it rides, and no file is made for it. One that keeps every limit, is in multiples of the step and, with the river's own inflow, meets the need always is judged workable.
 
 These are proved too, for every river within the caps above.
 
@@ -77,21 +77,30 @@ These are proved too, for every river within the caps above.
 - A release is credited with the inlet's share of its own water above the threshold, rounded down, and so never with any of the existing flow's.
 - The daily toll is the largest release that puts nothing in the wetland. "Same water, spread thin" releases as much as the short schedule, over as long as the gentle one and on the same river. There is such a comparison whenever the recommended schedule has fewer than 180 days, and fewer than the rest has megaliters.
 
-**The forecast** (outlook, promises, delays)
+**The forecast** (forecast, outlook, promises, delays)
 
 - Each row rides on the flow that's forecast for the date when it reaches the inlet, and on Existing flow if there's none.
 - Releases are asked for the need less what the inlet takes by itself on the forecast's dates, whatever the start. If that leaves nothing there's no schedule, and the date that's given is the first by which the river has met the need.
 - **No water is counted twice.** On each date, the two kinds together are at most what the inlet takes of the whole flow. On a forecast's date they're all of that, less at most 1 ML of rounding.
 - By the last day shown, the pool has all that the headline counts.
+- A forecast counts as ended just when all its dates are before today. Showing the warning is only tested.
+
+**The step** (plan, promises, contrast, step_of_one)
+
+- **Every release in a workable schedule, and in the rows that a file is made from, is a multiple of the step.** So is every release of an even schedule, workable or not, and of "Same water, spread thin".
+- A typed schedule is judged with just the releases that were typed. The day that's picked as off the step is the first that is.
+- **With a step of 1, the verdict and the even schedules follow the rules from before there were steps,** and deliver exactly the rest. That an old save opens with that step is only tested.
 
 **The schedule** (upstream, sharing, planner, scenario, completeness, equal_parts)
 
-- A schedule that's worked out is even, and delivers exactly the rest, each day by the least release that's enough. In a workable one, a day that could take more within the limits never has less than a later day, and is at most 1 ML behind an earlier one. Only one schedule of each length can be so.
+Here a release or a schedule means one in multiples of the step.
+
+- A schedule that's worked out is even. Its parts add up to exactly the rest, and each day has the least release that's enough for its part, and delivers less than one step more than that part. In a workable one, a day that could take more within the limits never has a smaller part than a later day, and is at most 1 ML behind an earlier one. Only one schedule of each length can be so.
 - If no schedule of that length is workable, the parts are simply equal, provided that some release could deliver each.
 - **With no forecast, the parts are always simply equal,** and the lengths offered are those with no more days than the need has megaliters, for which a release could deliver a day's part. Those were the rules before there were forecasts.
 - **If any schedule of up to 180 days is workable from this start, even or not, a workable one is recommended.** If any would deliver the rest but for the limits, there's a schedule to show.
 - If any schedule of some length is workable, so is the even one of that length.
-- No workable even schedule uses less water than the recommended one, and a tie goes to the shortest. With no forecast, an uneven one can sometimes save a little through rounding. With one it can save a lot, by releasing only on the high days.
+- No workable even schedule uses less water than the recommended one, and a tie goes to the shortest. With no forecast, an uneven one can sometimes save through rounding, and more so with a large step. With one it can save a lot, by releasing only on the high days.
 - A chosen length gets its even schedule, whether or not that breaks a limit. It gives way only if that length isn't offered.
 
 **The best start** (best_start)
@@ -103,7 +112,7 @@ These are proved too, for every river within the caps above.
 - The peak at each gauge is the highest flow there on any of the schedule's days, and a stretch counts as over its limit just when some day takes it over.
 - The day that's picked as the largest release is the first of those that tie.
 - The verdict says that a limit is broken just when some stretch counts as over, and just when some day does.
-- There are as many sentences as such stretches, plus one for a shortfall, and so none just when the schedule is workable. What they say is only tested.
+- There are as many sentences as such stretches, plus one for a shortfall and one if any release is off the step, and so none just when the schedule is workable. What they say is only tested.
 
 **The dates** (delays, scenario, spans)
 
@@ -132,15 +141,15 @@ The proofs cover the calls that return, and don't rule out a panic. The ranges o
 
 ## What's only tested
 
-- **Everything that's drawn or worded:** the headlines, badges and red marks, the scene and the charts, the table, the fields, the forecast's box, saving and Undo, and the warnings of a start that has passed. Page tests read these back and compare them with figures that were worked out separately.
+- **Everything that's drawn or worded:** the headlines, badges and red marks, the scene and the charts, the table, the fields, the forecast's box, saving and Undo, and the warnings of a start that has passed and a forecast that has ended. Page tests read these back and compare them with figures that were worked out separately.
 - **An entry that's cut off by Download CSV.** Every number and date is tried blank and out of range, with and without Enter. Two of them are also tried with a double click, a tap and a press by software.
 - **A typed schedule.** A release is typed on every page of the table, at every page size, and has to change its own day alone. Each kind of button that replaces a schedule has to ask first, for schedules of many lengths.
 - **Reading the forecast's text.** Each kind of bad line is tried, and what the box shows for a generated forecast has to read back the same. Refused text has to stop a file, however Download CSV is pressed.
-- **That a save from before forecasts opens.**
+- **That a save from before forecasts or steps opens.**
 - **The file's text.** Page tests read back every cell of an uneven schedule's file, and the length and four rows of a 180-day one. On generated rivers, a test does what the file says on a slow model of the river, and checks its volumes, its dates and which days have passed.
 - **The moving picture between whole days.** On generated rivers, the pool never shrinks, and grows only while the pulse is drawn over the inlet.
 
-In case a claim shares a mistake with its code, the planner is also compared with trying every release and dealing out one megaliter at a time, the best start with entering each start in turn, and the daily figures and the verdict with that slow model, which runs the river a day at a time (slow_river.tests).
+In case a claim shares a mistake with its code, the planner is also compared with trying every release and dealing out one megaliter at a time, the best start with entering each start in turn, and the daily figures and the verdict with that slow model, which runs the river a day at a time (slow_river.tests). The planner, the best start and the file are each tried with a step of 1 and with larger ones.
 
 ## The code
 
@@ -150,7 +159,7 @@ It's all in site/src.
 |-|-|
 | The rules, in reading order | river, passage, upstream, forecast, outlook, plan, sharing, planner, scenario, best_start |
 | Figures for the views | timeline, spans, profile, contrast, sheet, words, examples |
-| Proofs that span several files | completeness, equal_parts, delays, promises |
+| Proofs that span several files | completeness, equal_parts, step_of_one, delays, promises |
 | The state | state, entry |
 | The views | app, toolbar, inputs, forecast_box, stretch_list, answer, forecast_chart, player, scene, scenery, lesson, lengths, working, schedule_table |
 
