@@ -63,27 +63,30 @@ Enter the volume needed, the inlet's threshold and share, the existing flow, and
 
 ## What's proved
 
-The brief's three rules are claims on the type `Plan`, which every schedule on the page goes through, whether it was worked out or typed in.
+SPEC.md's three rules are proved for every schedule, whether it was worked out or typed in. They're claims on the type `Plan`.
 
 1. **Released water equals losses plus wetland inflow plus what passes downstream,** in whole megaliters, for each day and in total. None of these is negative.
 2. **Nothing enters the wetland unless the river is above the threshold.**
 3. **A schedule that exceeds any stretch's limit is never judged workable,** on the flows that it rides, and no file is made for it. One that keeps every limit, is in multiples of the step and, with the river's own inflow, meets the need always is judged workable.
 
-These are proved too, for every river within the caps above.
+The rules below are proved too, for every river within the caps above. All the proofs are about the figures. **Reading what's typed, and showing the answers and warnings, are only tested.**
+
+Here "the rest" is the need less what the river itself supplies, and a gauge is a point at the dam or at the end of a stretch. The names in brackets are files in site/src.
 
 **The water** (river, passage, contrast)
 
 - The pulse never grows on its way down, and the wetland never drains the river to below its inlet.
 - A release is credited with the inlet's share of its own water above the threshold, rounded down, and so never with any of the existing flow's.
-- The daily toll is the largest release that puts nothing in the wetland. "Same water, spread thin" releases as much as the short schedule, over as long as the gentle one and on the same river. There is such a comparison whenever the recommended schedule has fewer than 180 days, and fewer than the rest has megaliters.
+- The daily toll is the largest release that puts nothing in the wetland.
+- "Same water, spread thin" releases as much as the short schedule, over as long as the gentle one and on the same river. There is such a comparison whenever the recommended schedule lasts under 180 days, and the rest is more than 1 ML for each of its days.
 
 **The forecast** (forecast, outlook, promises, delays)
 
 - Each row rides on the flow that's forecast for the date when it reaches the inlet, and on Existing flow if there's none.
 - Releases are asked for the need less what the inlet takes by itself on the forecast's dates, whatever the start. If that leaves nothing there's no schedule, and the date that's given is the first by which the river has met the need.
-- **No water is counted twice.** On each date, the two kinds together are at most what the inlet takes of the whole flow. On a forecast's date they're all of that, less at most 1 ML of rounding.
+- **No water is counted twice.** On each date, the release's water and the river's own are together at most what the inlet takes of the whole flow. On a forecast's date they're all of that, less at most 1 ML of rounding.
 - By the last day shown, the pool has all that the headline counts.
-- A forecast counts as ended just when all its dates are before today. Showing the warning is only tested.
+- A forecast counts as ended just when all its dates are before today.
 
 **The step** (plan, promises, contrast, step_of_one)
 
@@ -93,41 +96,45 @@ These are proved too, for every river within the caps above.
 
 **The schedule** (upstream, sharing, planner, scenario, completeness, equal_parts)
 
-Here a release or a schedule means one in multiples of the step.
+Here a release or a schedule means one in multiples of the step. A smaller step may work where this one doesn't, or use far less water.
 
-- A schedule that's worked out is even. Its parts add up to exactly the rest, and each day has the least release that's enough for its part, and delivers less than one step more than that part. In a workable one, a day that could take more within the limits never has a smaller part than a later day, and is at most 1 ML behind an earlier one. Only one schedule of each length can be so.
+- A schedule that's worked out is even. Its parts add up to exactly the rest, and each day has the least release that's enough for its part, and delivers less than one step more than that part.
+- In a workable even schedule, a day that could take more within the limits never has a smaller part than a later day, and is at most 1 ML behind an earlier one. These rules leave only one such schedule of each length.
 - If no schedule of that length is workable, the parts are simply equal, provided that some release could deliver each.
-- **With no forecast, the parts are always simply equal,** and the lengths offered are those with no more days than the need has megaliters, for which a release could deliver a day's part. Those were the rules before there were forecasts.
+- **With no forecast, the parts are always simply equal,** and a length is offered just when each day's part is at least 1 ML and some release could deliver it.
 - **If any schedule of up to 180 days is workable from this start, even or not, a workable one is recommended.** If any would deliver the rest but for the limits, there's a schedule to show.
 - If any schedule of some length is workable, so is the even one of that length.
-- No workable even schedule uses less water than the recommended one, and a tie goes to the shortest. With no forecast, an uneven one can sometimes save through rounding, and more so with a large step. With one it can save a lot, by releasing only on the high days.
+- No workable even schedule uses less water than the recommended one. An uneven one may: through rounding, above all with a large step, or by releasing only on a forecast's high days.
+- A tie goes to the shortest. That's proved of the length that the chart marks "Least". The recommended schedule is proved to have that length's totals, but not its number of days.
 - A chosen length gets its even schedule, whether or not that breaks a limit. It gives way only if that length isn't offered.
 
 **The best start** (best_start)
 
-- It's the present start or a forecast date, its day 1 doesn't leave before today, and a schedule is recommended from it. No other such start releases less, or as little in fewer days, or ties and is earlier. There's none only if there's no such start. That the button then sets it, asks first and can be undone is only tested.
+- It's the present start or a forecast date, its day 1 doesn't leave before today, and a schedule is recommended from it. One is found whenever there's such a start.
+- No other such start releases less. Ties go to the shortest, and then the earliest.
+- That the button then sets it, asks first and can be undone is only tested.
 
 **The limits** (plan, words)
 
 - The peak at each gauge is the highest flow there on any of the schedule's days, and a stretch counts as over its limit just when some day takes it over.
 - The day that's picked as the largest release is the first of those that tie.
 - The verdict says that a limit is broken just when some stretch counts as over, and just when some day does.
-- There are as many sentences as such stretches, plus one for a shortfall and one if any release is off the step, and so none just when the schedule is workable. What they say is only tested.
+- The list of problems has one for each stretch that's over its limit, one for a shortfall, and one if any release is off the step. So it's empty just when the schedule is workable.
 
 **The dates** (delays, scenario, spans)
 
 - Water leaves the dam as scheduled, and leaves each stretch after that stretch's delay, less its losses. The flow that it rides on goes with it.
 - On each date the release is credited with what it adds to the inlet's take on that date, and so nothing unless the river there is above the threshold. If the river is already over the inlet, rounding may leave out 1 ML of that.
 - The wetland has none of the release before the date that was entered, and all that it will get by the date when the last day's release passes the inlet.
-- The dam opens on the first day that releases anything, the water reaches the inlet on the first day that any does, and the wetland has it all on the last day that either kind of water enters. "From the river itself" has the first and last days on which the inlet takes any of the forecast's flow. Each gauge's first and last days are those on which the release raises the river there.
-- A workable schedule is over the limit at neither end of any stretch while any of its days is passing. With no forecast, that holds on every date.
+- The dam opens on the first day that releases anything, the water reaches the inlet on the first day that any does, and the wetland has it all on the last day that any enters, from the release or the river itself. "From the river itself" has the first and last days on which the inlet takes any of the forecast's flow. Each gauge's first and last days are those on which the release raises the river there.
+- While a workable schedule's days are passing, every stretch is within its limit at both ends. With no forecast, that holds on every date. A forecast flood before or after those days isn't checked.
 
 **The table and the file** (sheet, schedule_table, app)
 
-- There's one row for each day, in order, with that day's release, where it ends up, the flow at the inlet and the flow that it rides on. It has the right two dates, given a plan for the scenario's own river.
-- Each row has the note that the rules above give it. A schedule counts as late just when it's workable and some row says "Date has passed". Showing the two warnings is only tested.
+- There's one row for each day, in order, with that day's release, where it ends up, the flow at the inlet and the flow that it rides on. It has the dates on which that release leaves and arrives.
+- Each row has the note that the rules above give it. A schedule counts as late just when it's workable and some row says "Date has passed".
 - The rows that a file is made from break no limit, and with the river's own inflow add up to at least the need. Writing them out as CSV is only tested.
-- Only one function starts a download, and only after the check of the fields has found nothing and a file's text has been made for a workable schedule. That the check finds every refused entry, and that the download holds that text, are only tested. This proof assumes Stet's experimental model of a page.
+- A download starts only after the fields have passed their check, and a file's text has been made for a workable schedule. That the check finds every refused entry, and that the download holds that text, are only tested. This proof assumes Stet's experimental model of a page.
 
 **The save** (scenario, river)
 
@@ -135,9 +142,9 @@ Here a release or a schedule means one in multiples of the step.
 
 ### Where the proofs stop
 
-They're about the figures, and no claim says what a view draws, or that the state and the views hand the rules the right river, options and day. So it's proved that there's a recommended schedule whenever one works, and tested that "No schedule of up to 180 days fits this river" shows only when there's none.
+No claim says what the page draws, or that it works from the river that was entered and from today's date. So it's proved that there's a recommended schedule whenever one works, and tested that "No schedule of up to 180 days fits this river" shows only when there's none.
 
-The proofs cover the calls that return, and don't rule out a panic. The ranges of what's typed in or read from a save are checked at run time, as is any index or sum that the compiler couldn't prove safe.
+The proofs say that an answer is right when there is one. They don't rule out the page stopping with an error instead. The ranges of what's typed in or read from a save are checked at run time, as is any index or sum that the compiler couldn't prove safe.
 
 ## What's only tested
 
