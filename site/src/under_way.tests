@@ -1,0 +1,29 @@
+// A schedule whose first days have already left the dam.
+import test_tabs { BrowserTab, css }
+import time { Date }
+import ./steps {
+  download_column, enter, enter_schedule, headline, lines_from, open_to_fill_in, paste_text,
+}
+
+with test_tabs
+
+const late = "The dam would have had to open already. If it did, type in what it really released, because a new forecast or figure can change past days here. If it didn't, start filling on a later date."
+const in_a_week = Date { year: 2027, month: 3, day: 8 }
+
+fn expect_both_warnings(tab: BrowserTab) {
+  for place in ["#overview", ".schedule"] { expect tab.texts(css("{place} .alert")) == [late] }
+}
+
+test "after a new forecast, the warning leads her to the limit that the real releases break" {
+  tab = open_to_fill_in(7)
+  paste_text(tab, lines_from(in_a_week, List.filled(5, 1500)))
+  expect headline(tab) == "Release 4,077 ML/day for 5 days"
+  expect tab.texts(css(".answer .badge"))[0] == "Workable"
+  expect download_column(tab, 8) == List.filled(3, Text("Date has passed")) + ["", ""]
+  expect_both_warnings(tab)
+
+  enter_schedule(tab, [5090, 5090, 5090])
+  expect tab.texts(css(".answer .badge"))[0] == "Not workable"
+  expect tab.texts(css(".problem"))
+    == ["The Narrows would carry 5,589 ML/day, and its limit is 5,000 ML/day."]
+}
