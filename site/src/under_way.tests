@@ -3,6 +3,7 @@ import test_tabs { BrowserTab, css }
 import time { Date }
 import ./steps {
   download_column, enter, enter_schedule, headline, lines_from, open_to_fill_in, paste_text,
+  releases,
 }
 
 with test_tabs
@@ -26,4 +27,27 @@ test "after a new forecast, the warning leads her to the limit that the real rel
   expect tab.texts(css(".answer .badge"))[0] == "Not workable"
   expect tab.texts(css(".problem"))
     == ["The Narrows would carry 5,589 ML/day, and its limit is 5,000 ML/day."]
+}
+
+test "whatever figure rewrites a past day, she's warned, and what she then types in stays" {
+  (field, text) = each(
+    ("Volume needed", "4000"),
+    ("Inlet threshold", "2000"),
+    ("Inlet share", "62.5"),
+    ("Existing flow", "1500"),
+    ("Release step", "100"),
+    ("Seepage in The Narrows", "70"),
+    ("Loss in The Narrows", "5"),
+    ("Flow limit in The Narrows", "4500"),
+  )
+  tab = open_to_fill_in(7)
+  before = tab.value(field)
+  enter(tab, field, text)
+  expect tab.value("Release on day 1") != "5090"
+  expect_both_warnings(tab)
+
+  enter_schedule(tab, [5090, 5090, 5090])
+  enter(tab, field, before)
+  paste_text(tab, lines_from(in_a_week, [1500]))
+  expect releases(tab)[..3] == [5090, 5090, 5090]
 }
