@@ -16,6 +16,7 @@ Enter the volume needed, the inlet's threshold and share, the existing flow, and
 - **A press of Download CSV never makes a file from an old figure in place of one that's still being entered.** A valid entry goes into the file. If a field's text isn't valid, that press makes no file, and the page names the field until the next press. A double click is one press.
 - A field that's left with such text, as by that press or by Tab, gets its old value back, with a notice. Once it shows a valid value, the next press works as usual. The forecast's box keeps its text instead, and stops every press until that's mended.
 - **A schedule that had to start before today is still "Workable",** and can be downloaded, since it may be under way. It gets a warning, in the answer and beside Download CSV, just when some row of its file says "Date has passed".
+- **The page doesn't know what was really released.** A new forecast or figure works the whole schedule out afresh, past days included, and "Workable" is then a verdict on releases that never left the dam. So the warning says to type in the real ones, which are then kept and judged.
 - A row's note, in the table and the file, is the first of these that's true: "Over a limit"; "Date has passed", if it releases water before today; and "Too low", if the river at the inlet isn't above the threshold. Today is the device's date, which is read every minute and as a file is made.
 - The table and the file end with the existing flow that each day's release rides on.
 - The headline's dates and those of "From the river itself" give the year, and the page's other dates don't.

@@ -86,7 +86,7 @@ view Unworkable(plan: Plan) {
 pub view LateStart(plan: Plan) {
   if is_late(state.scenario, plan, state.today) {
     <p class="alert warning">
-      "The dam would have had to open already. Unless it did, start filling on a later date."
+      "The dam would have had to open already. If it did, type in what it really released, because a new forecast or figure can change past days here. If it didn't, start filling on a later date."
     </p>
   }
 }

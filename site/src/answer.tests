@@ -83,7 +83,7 @@ test "every kind of answer says that the river is already over the inlet" {
 test "the page says when it's too late to open the dam" {
   tab = open_page()
   enter(tab, "Start filling on", "2000-01-05")
-  warning = "The dam would have had to open already. Unless it did, start filling on a later date."
+  warning = "The dam would have had to open already. If it did, type in what it really released, because a new forecast or figure can change past days here. If it didn't, start filling on a later date."
   expect tab.texts(css(".alert")) == [warning, warning]
 }
 

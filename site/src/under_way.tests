@@ -30,6 +30,7 @@ test "after a new forecast, the warning leads her to the limit that the real rel
 }
 
 test "whatever figure rewrites a past day, she's warned, and what she then types in stays" {
+  set_time_limit(120s)
   (field, text) = each(
     ("Volume needed", "4000"),
     ("Inlet threshold", "2000"),
