@@ -133,3 +133,21 @@ test "a forecast from another tab is used, and doesn't take away text that's bei
   paste(second, [1400])
   expect releases(first)[0] == 4223 and first.value(forecast_box) == "soon"
 }
+
+test "a line with two flows is refused, and isn't read as one" {
+  text = each("2030-03-11,800,950", "2030-03-11,1,400")
+  tab = open_page()
+  paste_text(tab, text)
+  expect headline(tab) == "Release 5,090 ML/day for 5 days"
+  tab.click("Download CSV")
+  expect_refused(tab, text, 1)
+  for place in [".bad-line", "#no-file"] {
+    expect tab.has_text(css(place), "Line 1 needs just one flow, in quotes if it has a comma.")
+  }
+}
+
+test "a flow may have a comma in quotes, or after a space or a tab" {
+  tab = open_page()
+  paste_text(tab, "2030-03-11" + each(",1400", `,"1,400"`, ", 1,400", "\t1,400"))
+  expect releases(tab) == [4223, 5090, 5090, 5090, 5090]
+}
