@@ -64,3 +64,21 @@ test "there may be 90 lines, and not 91" {
 test "whatever the box shows reads back as the same forecast" (forecast: Forecast?) {
   expect read_forecast(write_forecast(forecast)) == forecast
 }
+
+// Most real flows have three digits, which is also what follows a thousands mark.
+type Reading = Int where 0 <= it <= 1200
+type Readings = List<Reading> where 1 <= it.size <= 3
+
+test "a spreadsheet's row gives its one flow, and is refused if it has more" (row: Readings) {
+  for separator in [",", ", ", "\t"] {
+    for is_quoted in [false, true] {
+      cells = row.map(flow => if is_quoted { "\"{flow.with_commas()}\"" } else { "{flow}" })
+      line = "2030-03-11{separator}{cells.join(separator)}"
+      if row.size == 1 {
+        expect read_forecast(line)?.flows == [Flow(row[0])]
+      } else {
+        expect bad_line_in(line)?.number == 1
+      }
+    }
+  }
+}
