@@ -23,6 +23,7 @@ Enter the volume needed, the inlet's threshold and share, the existing flow, and
 
 **The forecast** is up to 90 lines for consecutive dates, each a date, a tab or a comma, and the flow at the inlet with no release. Dates are like 2030-03-11 or 11/3/2030, from 2000 to 2199. A flow is a whole number up to 1,000,000, and may have thousands commas, or quotes round it as in a CSV file.
 
+- **Where no space follows the date's comma, a flow with a comma needs quotes,** so `2030-03-11,800,950` is refused. After a space or a tab the page can't tell two flows from one, and reads `2030-03-11, 800,950` as 800,950 ML/day.
 - It takes effect when the box is left, and is then shown in one standard form. An empty box means no forecast.
 - If the text isn't valid, it stays, the old forecast stands, and the page names and quotes the first bad line. Blank lines are ignored, but count in a line's number.
 - Refused text isn't saved. It goes at a reload, when an example is opened, or when Undo or Redo changes the forecast.

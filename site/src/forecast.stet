@@ -33,6 +33,7 @@ pub fn Forecast.has_ended(self, today: Date) -> Bool {
 pub table Fault | reason: Str {
   no_separator  | "needs a date, then a tab or a comma, and then a flow"
   bad_date      | "needs a real date from 2000 to 2199, like 2030-03-11 or 11/3/2030"
+  many_flows    | "needs just one flow, in quotes if it has a comma"
   bad_flow      | "needs a flow that's a whole number from 0 to 1,000,000"
   out_of_order  | "needs the date that follows the one before it"
   too_many      | "is past the 90 days that a forecast can have"
@@ -50,9 +51,10 @@ pub fn read_forecast(text: Str) -> Forecast? {
 
     number = at + 1
     if flows.size == max_lines { fail BadLine { number, fault: :too_many } }
-    (date_text, flow_text) = cut_line(line) else fail BadLine { number, fault: :no_separator }
+    (date_text, rest) = cut_line(line) else fail BadLine { number, fault: :no_separator }
     date = read_date(date_text) else fail BadLine { number, fault: :bad_date }
-    flow = read_flow(flow_text) else fail BadLine { number, fault: :bad_flow }
+    if has_many_columns(rest) { fail BadLine { number, fault: :many_flows } }
+    flow = read_flow(unicode.trim(rest[1..])) else fail BadLine { number, fault: :bad_flow }
     if first is none { first = date }
     if first?.plus_days(flows.size) != date { fail BadLine { number, fault: :out_of_order } }
     flows.push(flow)
@@ -61,10 +63,19 @@ pub fn read_forecast(text: Str) -> Forecast? {
   Forecast { first: try first, flows }
 }
 
-// A date has no tab or comma in it, so the first of either ends it.
+// A date has no tab or comma in it, so the first of either ends it, and begins the rest.
 fn cut_line(line: Str) -> (Str, Str)? {
   end = try line.bytes.find_where(byte => byte is '\t' | ',')
-  (unicode.trim(line[..end]), unicode.trim(line[end + 1..]))
+  (unicode.trim(line[..end]), line[end..])
+}
+
+// With no space after the date's comma, a line is a CSV file's, where every comma that's outside
+// quotes begins a column.
+fn has_many_columns(rest: Str) -> Bool {
+  columns = rest.strip_prefix(",") else return false
+  is_spaced = columns != unicode.trim(columns)
+  not is_spaced
+    and columns.split('"').list().chunks(2).any(outside_first => outside_first[0].has(','))
 }
 
 fn read_date(text: Str) -> FillDate? {

@@ -39,6 +39,11 @@ test "each kind of bad line is refused" {
     ("2030-03-12, 0,400", Fault.bad_flow),
     ("2030-03-12, 2100,900", Fault.bad_flow),
     ("2030-03-12\t21\t00", Fault.bad_flow),
+    (`2030-03-12,"1,40"`, Fault.bad_flow),
+    ("2030-03-12,1,40", Fault.many_flows),
+    ("2030-03-12,800, 950", Fault.many_flows),
+    (`2030-03-12,"1,400",950`, Fault.many_flows),
+    (`2030-03-12,"800","950"`, Fault.many_flows),
     ("2030-03-13, 2100", Fault.out_of_order),
     ("2030-03-11, 2100", Fault.out_of_order),
     ("2030-03-10, 2100", Fault.out_of_order),
