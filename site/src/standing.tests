@@ -1,0 +1,51 @@
+import test_tabs { BrowserTab, css }
+import ./steps { enter, headline, open_page, paste }
+
+with test_tabs
+
+fn badges(tab: BrowserTab) -> List<Text> { tab.texts(css(".answer .badge")) }
+
+fn expect_step_of_one(tab: BrowserTab, released: Str) {
+  expect tab.texts(css(".answer .finer-step"))
+    == ["With a step of 1, the recommended schedule would release {released}."]
+}
+
+test "with a step, a schedule that beats the recommended one says so, and so does a step of 1" {
+  set_time_limit(120s)
+  tab = open_page()
+  enter(tab, "Release step", "500")
+  expect headline(tab) == "Release 5,000 ML/day for 6 days"
+  expect badges(tab) == ["Workable", "Least water for an even schedule"]
+  expect_step_of_one(tab, "25,450 ML")
+
+  for day in 4..=6 { enter(tab, "Release on day {day}", "4500") }
+  expect badges(tab) == ["Workable", "Your own schedule", "1,500 ML less than the recommended one"]
+  expect tab.texts(css(".balance .wetland dd")) == ["3,033 ML"]
+  expect_step_of_one(tab, "25,450 ML")
+}
+
+test "a step that costs nothing gets no sentence" {
+  tab = open_page()
+  for (step, badge) in [("10", "Least water for an even schedule"), ("1", "Least water")] {
+    enter(tab, "Release step", step)
+    expect badges(tab) == ["Workable", badge] and tab.count(css(".finer-step")) == 0
+    expect tab.texts(css(".balance dd"))[0] == "25,450 ML"
+  }
+}
+
+test "the answer says when the step is why a release is long, or why none fits" {
+  set_time_limit(120s)
+  tab = open_page()
+  enter(tab, "Flow limit in The Narrows", "3500")
+  enter(tab, "Release step", "500")
+  expect headline(tab) == "Release 3,000 ML/day for 137 days"
+  expect_step_of_one(tab, "75,110 ML")
+
+  enter(tab, "Volume needed", "4000")
+  expect headline(tab) == "No schedule of up to 180 days fits this river"
+  expect_step_of_one(tab, "99,145 ML")
+
+  enter(tab, "Flow limit in The Narrows", "2000")
+  expect headline(tab) == "No schedule of up to 180 days fits this river"
+  expect tab.count(css(".finer-step")) == 0
+}
