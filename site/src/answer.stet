@@ -5,6 +5,7 @@ import ./passage { Ledger }
 import ./plan { Plan, max_days }
 import ./sheet { is_late }
 import ./spans { key_days, own_span }
+import ./standing { standing_of }
 import ./state
 import ./words { ml }
 
@@ -32,16 +33,10 @@ view Badges(plan: Plan) {
     <VerdictBadge is_workable={plan.verdict == :workable}/>
     if state.choice is :by_hand(_) { <span class="badge">"Your own schedule"</span> }
     if plan.verdict == :workable and state.best is some(best) {
-      extra = plan.total.released - best.total.released
-      if extra > 0 {
-        <span class="badge warning">"{ml(extra)} more than it needs to use"</span>
-      } else if not plan.outlook.has_forecast() {
-        <span class="badge primary">"Least water"</span>
-      } else if extra < 0 {
-        <span class="badge primary">"{ml(-extra)} less than the recommended one"</span>
-      } else {
-        <span class="badge primary">"Least water for an even schedule from this start"</span>
-      }
+      standing = standing_of(plan, best)
+      <span class={if standing is :more_by(_) { "badge warning" } else { "badge primary" }}>
+        {words.badge(standing)}
+      </span>
     }
   </p>
 }

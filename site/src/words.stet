@@ -5,6 +5,7 @@ import ./forecast { BadLine }
 import ./plan { Plan, all_on_step, marks_agree_with_verdict }
 import ./river { Percent, River }
 import ./scenario { Scenario }
+import ./standing { Standing }
 
 pub fn ml(volume: Int) -> Text { "{volume.with_commas()} ML" }
 
@@ -35,6 +36,16 @@ pub fn schedule(plan: Plan) -> Text {
   low = plan.schedule.min() else panic("a schedule has at least one day")
   from = if low == high { "" } else { "{low.with_commas()} to " }
   "{from}{ml_a_day(high)} for {days(plan.schedule.size)}"
+}
+
+pub fn badge(standing: Standing) -> Text {
+  match standing {
+    :more_by(extra) => "{ml(extra)} more than it needs to use"
+    :less_by(saved) => "{ml(saved)} less than the recommended one"
+    :least => "Least water"
+    :least_even => "Least water for an even schedule"
+    :least_even_from_start => "Least water for an even schedule from this start"
+  }
 }
 
 // Names the first day with the largest release, as in "day 2 (leaving Sat 2 Mar)".
