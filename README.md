@@ -49,6 +49,9 @@ Enter the volume needed, the inlet's threshold and share, the existing flow, and
 
 **"Least water"** means the least among even schedules from the start that's entered, with no margin. A tie goes to the shortest.
 
+- The badge says "for an even schedule" if there's a forecast or a step above 1. A workable schedule that uses more or less than the recommended one says by how much instead.
+- **If a step of 1 would recommend less water from this start, or only it would recommend anything, the answer says how much it would release.** That's so whichever schedule is shown, or if none is.
+
 **Find the best start** tries the present start and each forecast date, except any whose day 1 would leave before today. It sets the one whose recommended schedule releases least, and shows that schedule. Ties go to the shortest, and then the earliest. It asks before replacing a typed schedule, and one Undo reverses it. If none is workable, it says so and changes nothing.
 
 **One river is kept,** with one schedule. A reload may lose Undo and a half-typed entry. Every save that the page wrote opens. One that can't be read, as when two stretches share an id, gives way to the first example, with a notice.

@@ -14,6 +14,7 @@ pub view Answer(plan: Plan) {
     <div class="answer" role="status">
       <Badges plan={plan}/>
       if plan.verdict == :workable { <Workable plan={plan}/> } else { <Unworkable plan={plan}/> }
+      <FinerStep/>
     </div>
     <LengthButtons plan={plan}/>
   </div>
@@ -78,6 +79,14 @@ view Unworkable(plan: Plan) {
   for at, problem in words.problems(plan) key at { <p class="problem danger">{problem}</p> }
 }
 
+view FinerStep() {
+  if state.with_step_of_one is some(released) {
+    <p class="finer-step">
+      "With a step of 1, the recommended schedule would release {ml(released)}."
+    </p>
+  }
+}
+
 pub view LateStart(plan: Plan) {
   if is_late(state.scenario, plan, state.today) {
     <p class="alert warning">
@@ -136,6 +145,7 @@ view Unreachable() {
     <p><VerdictBadge is_workable={false}/></p>
     <h2>"No release can fill this wetland{from_this_start()}"</h2>
     <p class="problem danger">{words.why_unreachable(state.river)}</p>
+    <FinerStep/>
   </div>
 }
 

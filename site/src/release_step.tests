@@ -14,7 +14,7 @@ fn open_with_step(text: Str) -> BrowserTab {
 test "all that's shown, and the file, are for the rounded releases" {
   tab = open_with_step("100")
   expect headline(tab) == "Release 5,100 ML/day for 5 days"
-  expect tab.texts(css(".answer .badge")) == ["Workable", "Least water"]
+  expect tab.texts(css(".answer .badge")) == ["Workable", "Least water for an even schedule"]
   expect tab.has_text(css(".dates"), "the wetland has 3,010 ML by the end of Fri 15 Mar 2030.")
   expect tab.texts(css(".balance dd")) == ["25,500 ML", "9,465 ML", "3,010 ML", "13,025 ML"]
   expect tab.texts(css(".peak-label"))[2] == "4,898"

@@ -1,6 +1,9 @@
-// How a workable schedule's water compares with the recommended one's.
+// How the recommended schedule's water compares with another's, and with that of a step of 1.
+import ./completeness { search_finds_the_best_option }
+import ./outlook { Outlook }
 import ./plan { Plan }
-import ./planner { Option }
+import ./planner { Option, best_of, least_release, options_for }
+import ./river { Need, River }
 
 pub type Standing = more_by(Int) | less_by(Int) | least | least_even | least_even_from_start
 
@@ -20,7 +23,26 @@ pub fn standing_of(plan: Plan, best: Option) -> Standing {
 
   extra = plan.total.released - best.total.released
   if extra > 0 { return :more_by(extra) }
-  if not plan.outlook.has_forecast() { return :least }
   if extra < 0 { return :less_by(-extra) }
-  :least_even_from_start
+  if plan.outlook.has_forecast() { return :least_even_from_start }
+  if plan.river.step > 1 { :least_even } else { :least }
+}
+
+// Returns what a step of 1 would recommend releasing, if that's less than `best` or there's no
+// best.
+pub fn less_with_step_of_one(river: River, outlook: Outlook, rest: Need, best: Option?) -> Int? {
+  spec finest = best_of(options_for(River { ..river, step: 1 }, outlook, rest))
+  claim if result is some(released) { finest?.total.released == released }
+  claim if best == best_of(options_for(river, outlook, rest)) {
+    (result is not none)
+      == (finest is some(fine)
+        and (best is not some(coarse) or fine.total.released < coarse.total.released))
+  }
+
+  if river.step == 1 { return none }
+  fine_river = River { ..river, step: 1 }
+  proof search_finds_the_best_option(fine_river, outlook, rest)
+  (released, _) = try least_release(fine_river, outlook, rest)
+  if best is some(coarse) and coarse.total.released <= released { return none }
+  released
 }

@@ -1,5 +1,8 @@
+import json
 import test_tabs { BrowserTab, css }
-import ./steps { enter, headline, open_page, paste }
+import ./river { Inlet, Stretch }
+import ./scenario { Scenario }
+import ./steps { enter, headline, march_11, open_page, open_with_forecast, paste, spring_rise }
 
 with test_tabs
 
@@ -48,4 +51,38 @@ test "the answer says when the step is why a release is long, or why none fits" 
   enter(tab, "Flow limit in The Narrows", "2000")
   expect headline(tab) == "No schedule of up to 180 days fits this river"
   expect tab.count(css(".finer-step")) == 0
+}
+
+test "the sentence is for the recommended schedule from this start, whichever one is shown" {
+  set_time_limit(120s)
+  tab = open_with_forecast(spring_rise)
+  enter(tab, "Release step", "50")
+  expect badges(tab) == ["Workable", "Least water for an even schedule from this start"]
+  for (button, verdict) in [
+    ("Shorter", "Not workable"), ("Use least water", "Workable"), ("Longer", "Workable"),
+  ] {
+    tab.click(button)
+    expect badges(tab)[0] == verdict
+    expect_step_of_one(tab, "22,560 ML")
+  }
+
+  paste(tab, [5000, 5000, 5000])
+  expect headline(tab) == "No release is needed" and tab.count(css(".finer-step")) == 0
+}
+
+// The largest multiple of 999 is 999,999 ML, and all of that soaks away.
+test "the sentence is there even if the step leaves no schedule to show" {
+  river = River {
+    existing: 0,
+    inlet: Inlet { threshold: 0, share: 100 },
+    stretches: [
+      Stretch { id: 1, name: "Sink", delay: 1, seepage: 999_999, loss: 0, limit: 1_000_000 },
+    ],
+    step: 999,
+  }
+
+  tab = open_page()
+  tab.store(:local, "scenario", json.encode(Scenario { river, need: 2, first_inflow: march_11 }))
+  expect headline(tab) == "No release can fill this wetland"
+  expect_step_of_one(tab, "2,000,000 ML")
 }

@@ -12,6 +12,7 @@ import ./plan { Schedule }
 import ./planner { Option, best_of, options_for }
 import ./river { Flow, Stretch }
 import ./scenario { Choice, FillDate, Scenario, read_save }
+import ./standing { less_with_step_of_one }
 
 // This leaves time for the water in every example to arrive.
 const days_of_notice = 42
@@ -54,6 +55,9 @@ pub live options: List<Option> = if @rest is some(rest) {
 
 pub live best = best_of(@options)
 pub live plan = @scenario.plan(@options)
+
+pub live with_step_of_one: Int? =
+  if @rest is some(rest) { less_with_step_of_one(@river, @outlook, rest, @best) } else { none }
 
 pub live can_find_start = @outlook.has_forecast() and @rest is not none
 
