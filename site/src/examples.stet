@@ -1,6 +1,14 @@
 // Rivers to start from. Their names and figures are made up.
+
+// The page opens on one of these, and would be blank if that panicked.
+must only panic explicitly
+
+import time { Date }
 import ./river { Inlet, Need, River, Stretch }
 import ./scenario { FillDate, Scenario }
+
+// This leaves time for the water in every example to arrive.
+const days_of_notice = 42
 
 pub table Example   | title: Str                        | need: Need {
   swamp             | "A swamp below a narrow stretch"  | 3000
@@ -18,6 +26,16 @@ pub fn Example.scenario(self, first_inflow: FillDate) -> Scenario {
   }
 
   Scenario { river, need: @need, first_inflow }
+}
+
+// Returns the start that the page opens on when nothing is saved.
+pub fn first_start(today: Date) -> FillDate {
+  spec wanted = time.epoch_day(today) + days_of_notice
+  claim every other: FillDate {
+    (time.epoch_day(result) - wanted).abs() <= (time.epoch_day(other) - wanted).abs()
+  }
+
+  today.plus_days(days_of_notice) else today
 }
 
 pub fn is_example(scenario: Scenario) -> Bool {

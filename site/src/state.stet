@@ -6,16 +6,13 @@ import extra/undo
 import widgets/dialog
 import ./best_start { best_start }
 import ./contrast { contrast_for }
-import ./examples { Example, is_example }
+import ./examples { Example, first_start, is_example }
 import ./forecast { BadLine, read_forecast }
 import ./plan { Schedule }
 import ./planner { Option, best_of, options_for }
 import ./river { Flow, Stretch }
 import ./scenario { Choice, FillDate, Scenario, read_save }
 import ./standing { less_with_step_of_one }
-
-// This leaves time for the water in every example to arrive.
-const days_of_notice = 42
 
 fn read_date() -> Date {
   locale.local_date(Clock.now()) else panic("the clock gives a date")
@@ -30,7 +27,7 @@ pub data Refused { text: Text, line: BadLine }
 // This is what the forecast's box was left with, if that wasn't valid. It isn't saved.
 pub var refused: Refused? = none
 
-live starter = Example.swamp.scenario(@opened_on.plus_days(days_of_notice) else @opened_on)
+live starter = Example.swamp.scenario(first_start(@opened_on))
 
 // The history is dropped when another tab saves, or Undo would erase that tab's work.
 live saved =
