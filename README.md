@@ -54,6 +54,8 @@ Enter the volume needed, the inlet's threshold and share, the existing flow, and
 
 **Find the best start** tries the present start and each forecast date, except any whose day 1 would leave before today. It sets the one whose recommended schedule releases least, and shows that schedule. Ties go to the shortest, and then the earliest. It asks before replacing a typed schedule, and one Undo reverses it. If none is workable, it says so and changes nothing.
 
+**With nothing saved,** the page opens on the first example, filling in six weeks. If the device's clock puts that outside 2000 to 2199, it's the nearest date that's allowed.
+
 **One river is kept,** with one schedule. A reload may lose Undo and a half-typed entry. Every save that the page wrote opens. One that can't be read, as when two stretches share an id, gives way to the first example, with a notice.
 
 ## The model

@@ -10,6 +10,9 @@ import ./scenario { FillDate, Scenario }
 // This leaves time for the water in every example to arrive.
 const days_of_notice = 42
 
+const earliest_start = Date { year: 2000, month: 1, day: 1 }
+const latest_start = Date { year: 2199, month: 12, day: 31 }
+
 pub table Example   | title: Str                        | need: Need {
   swamp             | "A swamp below a narrow stretch"  | 3000
   wet_spring        | "The same swamp in a wet spring"  | 3000
@@ -35,7 +38,8 @@ pub fn first_start(today: Date) -> FillDate {
     (time.epoch_day(result) - wanted).abs() <= (time.epoch_day(other) - wanted).abs()
   }
 
-  today.plus_days(days_of_notice) else today
+  day = today.day_number() + days_of_notice
+  Date.from_day_number(day.clamp(earliest_start.day_number(), latest_start.day_number()))
 }
 
 pub fn is_example(scenario: Scenario) -> Bool {
