@@ -1,5 +1,6 @@
 // Typing a date takes Chromium, whose field has the month first.
-import test_tabs { BrowserTab, css }
+import sim { always }
+import test_tabs { BrowserTab, css, wait }
 import ./steps { download_column, open_page }
 
 with test_tabs
@@ -13,9 +14,16 @@ fn open_afresh() -> BrowserTab {
   tab
 }
 
-fn press_keys(tab: BrowserTab, digits: Str) {
+table key_for(sign: Char) -> Text {
+  '<'  => "backspace"
+  '^'  => "up"
+  '>'  => "right"
+  else => "{sign}"
+}
+
+fn press_keys(tab: BrowserTab, signs: Str) {
   tab.focus(start)
-  for digit in digits.chars { tab.press("{digit}") }
+  for sign in signs.chars { tab.press(key_for(sign)) }
 }
 
 fn tab_out(tab: BrowserTab) {
@@ -58,4 +66,92 @@ test "a valid date that's still being typed goes into the file" {
 
   expect tab.downloads().map(file => file.name) == ["release-2031-04-15.csv"]
   expect tab.downloads()[0].text().contains("1,2031-04-15,5090,")
+}
+
+type Exit = tab | shift_tab | click_field | click_text | tap_field | enter_and_tab | reload
+
+fn leave(tab: BrowserTab, exit: Exit) {
+  if exit == :enter_and_tab { tab.press("enter") }
+  match exit {
+    :tab | :enter_and_tab => tab_out(tab)
+    :shift_tab => while tab.is_focused(start) { tab.press("shift+tab") }
+    :click_field => tab.click("Existing flow")
+    :click_text => tab.click(css("h1"))
+    :tap_field => tab.tap("Existing flow")
+    :reload => tab.reload()
+  }
+}
+
+// Most of these pass through dates that are valid.
+test "however a refused date is typed and left, nothing changes, even for a moment" {
+  set_time_limit(120s)
+  exit = Exit.all[each(0..Exit.all.size)]
+  tab = open_afresh()
+  save = tab.stored(:local, "scenario")
+  for signs in ["04312030", "02302030", "11201999", "0425203", "^>^<", "<"] {
+    always(
+      () => tab.stored(:local, "scenario") == save,
+      () => {
+        press_keys(tab, signs)
+        leave(tab, exit)
+      },
+    )
+
+    expect tab.value(start) == "2030-03-11" and tab.is_disabled("Undo")
+    expect tab.texts(css(".dates strong"))[1] == "Mon 11 Mar 2030"
+  }
+}
+
+test "however a valid date is typed and left, it's the only one that's saved" {
+  set_time_limit(120s)
+  (signs, date) =
+    each(("04252031", "2031-04-25"), ("^^>^", "2030-05-12"), ("0431<15", "2030-04-15"))
+  tab = open_afresh()
+  save = tab.stored(:local, "scenario") else panic("the date was saved")
+  for exit in Exit.all.filter(it => it != :reload) {
+    always(() => tab.stored(:local, "scenario") == save, () => press_keys(tab, signs))
+    leave(tab, exit)
+    expect tab.stored(:local, "scenario") == save.replace("2030-03-11", date)
+    tab.click("Undo")
+    expect tab.value(start) == "2030-03-11" and tab.is_disabled("Undo")
+  }
+}
+
+// A browser tells the field that it has been left, though it keeps the page's focus.
+test "a look at another window doesn't enter a date that's half typed" {
+  tab = open_afresh()
+  press_keys(tab, "043")
+  for event in ["blur", "focusout"] { tab.fire_event(start, event) }
+  expect tab.value(start) == "2030-04-03"
+  tab.press("1")
+  tab_out(tab)
+  expect tab.value(start) == "2030-03-11" and tab.is_disabled("Undo")
+}
+
+test "a date from the calendar takes effect at once, even after some keys" {
+  set_time_limit(120s)
+  (signs, chosen) = each(("", "Tue 12 Mar 2030"), ("0320", "Thu 21 Mar 2030"))
+  tab = open_afresh()
+  press_keys(tab, signs)
+  if each(false, true) {
+    tab.press("space")
+  } else {
+    field = tab.bounding_box(start)
+    tab.point_at(start, field.width - 20.0, field.height / 2.0)
+    tab.pointer_down()
+    tab.pointer_up()
+  }
+
+  wait(1s)
+  for key in ["right", "enter"] { tab.press(key) }
+  expect tab.is_focused(start) and tab.texts(css(".dates strong"))[1] == chosen
+}
+
+test "passing through the field doesn't put back a start that another tab has changed" {
+  tab = open_afresh()
+  press_keys(tab, ">")
+  save = tab.stored(:local, "scenario") else panic("the date was saved")
+  tab.store(:local, "scenario", save.replace("2030-03-11", "2030-06-01"))
+  tab_out(tab)
+  expect tab.value(start) == "2030-06-01" and tab.is_disabled("Undo")
 }
