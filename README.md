@@ -21,6 +21,11 @@ Enter the volume needed, the inlet's threshold and share, the existing flow, and
 - The table and the file end with the existing flow that each day's release rides on.
 - The headline's dates and those of "From the river itself" give the year, and the page's other dates don't.
 
+**A start that's typed** takes effect at Enter or when its field is left, and is one step to undo. One from the calendar takes effect at once.
+
+- **The schedule, the save and a file never use a date that the field only passed through.** If what's typed is refused, the field, the schedule and the save stay as they were before it.
+- Going to another window doesn't count as leaving the field, since the date may be half typed.
+
 **The forecast** is up to 90 lines for consecutive dates, each a date, a tab or a comma, and the flow at the inlet with no release. Dates are like 2030-03-11 or 11/3/2030, from 2000 to 2199. A flow is a whole number up to 1,000,000, and may have thousands commas, or quotes round it as in a CSV file.
 
 - **Where no space follows the date's comma, a flow with a comma needs quotes,** so `2030-03-11,800,950` is refused. After a space or a tab the page can't tell two flows from one, and reads `2030-03-11, 800,950` as 800,950 ML/day.

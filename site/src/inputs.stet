@@ -1,4 +1,5 @@
 // The fields for the wetland and the river. Each takes effect at Enter, or when it's left.
+import ./start_field { StartField }
 import ./state
 
 pub view WetlandFields() {
@@ -12,15 +13,7 @@ pub view WetlandFields() {
         on.change={state.change(it => it.need = value)}
       />
     </Field>
-    <label>
-      "Start filling on"
-      <input
-        type="date"
-        aria-label="Start filling on"
-        value={state.scenario.first_inflow}
-        on.change={state.change(it => it.first_inflow = value)}
-      />
-    </label>
+    <StartField/>
     <Field label="Inlet threshold" unit={:flow}>
       <input
         aria-label="Inlet threshold"

@@ -15,7 +15,8 @@ fn open_afresh() -> BrowserTab {
 }
 
 table key_for(sign: Char) -> Text {
-  '<'  => "backspace"
+  '<'  => "left"
+  'x'  => "backspace"
   '^'  => "up"
   '>'  => "right"
   else => "{sign}"
@@ -88,7 +89,7 @@ test "however a refused date is typed and left, nothing changes, even for a mome
   exit = Exit.all[each(0..Exit.all.size)]
   tab = open_afresh()
   save = tab.stored(:local, "scenario")
-  for signs in ["04312030", "02302030", "11201999", "0425203", "^>^<", "<"] {
+  for signs in ["04312030", "02302030", "11201999", "0425203", "^>^x", "x"] {
     always(
       () => tab.stored(:local, "scenario") == save,
       () => {
@@ -99,6 +100,8 @@ test "however a refused date is typed and left, nothing changes, even for a mome
 
     expect tab.value(start) == "2030-03-11" and tab.is_disabled("Undo")
     expect tab.texts(css(".dates strong"))[1] == "Mon 11 Mar 2030"
+    expect tab.count(css("input:invalid")) == 0
+    if exit != :reload { expect tab.has_text(css("#notices"), "Start filling on: ") }
   }
 }
 

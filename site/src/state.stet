@@ -53,8 +53,11 @@ pub live options: List<Option> = if @rest is some(rest) {
 pub live best = best_of(@options)
 pub live plan = @scenario.plan(@options)
 
-pub live with_step_of_one: Int? =
-  if @rest is some(rest) { less_with_step_of_one(@river, @outlook, rest, @best) } else { none }
+pub live with_step_of_one: Int? = if @rest is some(rest) {
+  less_with_step_of_one(@river, @outlook, rest, @best)
+} else {
+  none
+}
 
 pub live can_find_start = @outlook.has_forecast() and @rest is not none
 
