@@ -43,3 +43,56 @@ test "one press takes a typed release, and then adds or drops a day" {
   expect releases(tab) == [5090, 5090, 5090, 5090]
   expect tab.texts(css(".problem")) == ["The wetland gets 2,400 ML, which is 600 ML short."]
 }
+
+// Returns the save, the new files, and how many questions are being asked.
+fn outcome(tab: BrowserTab, files_before: Int) -> (Text?, List<Text>, Int) {
+  files = tab.downloads()[files_before..].map(file => file.text())
+  (tab.stored(:local, "scenario"), files, tab.count(css("dialog[open]")))
+}
+
+// Each of these moves the buttons below the answer. The last enables Download CSV as well.
+test "whatever the button, pressing it mid-entry does what Enter and then a press does" {
+  set_time_limit(240s)
+  (choice, field, text) = each(
+    (`"least_water"`, "Volume needed", "1000"),
+    (`"least_water"`, "Release step", "500"),
+    (`{"by_hand":[5090,5090,5090,5090,4000]}`, "Release on day 5", "5090"),
+  )
+  (width, is_tap) = each((1400, false), (390, true))
+  tab = open_at(width)
+  save = tab.stored(:local, "scenario")?.replace(`"least_water"`, choice)
+  for button in [
+    "Longer",
+    "Add a stretch",
+    "Remove Lignum Plains",
+    "Try it: Long and gentle",
+    css("button.column:nth-of-type(9)"),
+    "Download CSV",
+    "Add a day",
+    "Drop the last day",
+  ] {
+    var outcomes = List<(Text?, List<Text>, Int)>()
+    for has_entered in [true, false] {
+      tab.store(:local, "scenario", save)
+      files_before = tab.downloads().size
+      tab.type(field, text)
+      if has_entered { tab.press("enter") }
+      press(tab, button, is_tap)
+      outcomes.push(outcome(tab, files_before))
+      tab.press("escape")
+    }
+
+    expect outcomes[1] == outcomes[0]
+  }
+}
+
+test "a press that ends an entry can still be called off by moving away" {
+  set_time_limit(120s)
+  tab = open_at(1400)
+  tab.type("Release on day 5", "4000")
+  tab.hover("Add a day")
+  tab.pointer_down()
+  tab.point_at(css(".schedule h2"), 5.0, 5.0)
+  tab.pointer_up()
+  expect releases(tab) == [5090, 5090, 5090, 5090, 4000]
+}
