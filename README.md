@@ -11,6 +11,8 @@ Enter the volume needed, the inlet's threshold and share, the existing flow, and
 
 ## The rules
 
+**One click or tap on a button takes a valid entry that's still being typed, and then does what the button says,** even if the new answer moves the button. It does nothing more if that entry disables the button or takes it away.
+
 **The file** is the record to hand on, with every day and its year. A print needn't have every day, and has only the table's current page.
 
 - **A press of Download CSV never makes a file from an old figure in place of one that's still being entered.** A valid entry goes into the file. If a field's text isn't valid, that press makes no file, and the page names the field until the next press. A double click is one press.

@@ -75,6 +75,20 @@ h2 { font-size: 1.35rem }
   background: var(--tone);
 }
 
+/* This unseen part of a button stays where it was pressed, wherever the rest goes (src/press.stet).
+   It couldn't be fixed to the window if the button were scaled, and a drag has no use for it. */
+button:not(.sortable-handle):active { scale: none }
+
+button:not(.sortable-handle):active::after {
+  content: "";
+  position: fixed;
+  z-index: 10;
+  left: calc(var(--press-x) - 1rem);
+  top: calc(var(--press-y) - 1rem);
+  width: 2rem;
+  height: 2rem;
+}
+
 /* The entries scroll by themselves, so that any of them can be changed with its effect in view. */
 @media screen and (width > 62rem) {
   .entries {

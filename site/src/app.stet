@@ -7,6 +7,7 @@ import ./forecast_chart { ForecastChart }
 import ./inputs { RiverFields, WetlandFields }
 import ./lesson { Lesson }
 import ./player { Player }
+import ./press { hold_presses }
 import ./schedule_table { ScheduleTable }
 import ./state
 import ./stretch_list { StretchList }
@@ -17,7 +18,7 @@ import ./working { Working }
 claim never uses Files.download except [schedule_table.download]
 
 view Page() {
-  <main class="page" on.focusout={entry.check_fields()}>
+  <main class="page" on.mount={hold_presses()} on.focusout={entry.check_fields()}>
     <header class="masthead">
       <hgroup>
         <h1>"Water for the Wetland"</h1>
