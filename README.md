@@ -65,6 +65,8 @@ Enter the volume needed, the inlet's threshold and share, the existing flow, and
 
 **One river is kept,** with one schedule. A reload may lose Undo and a half-typed entry. Every save that the page wrote opens. One that can't be read, as when two stretches share an id, gives way to the first example, with a notice.
 
+Three small faults against these rules are still open, and REVIEWS.md has their inputs. A double click on Download CSV makes the same file twice. A typed schedule that happens to equal "Same water, spread thin" is replaced without a question. Ctrl+Z after pasting over a forecast can join the two texts, which is then refused.
+
 ## The model
 
 - **The inlet takes its share of the flow above the threshold,** and not of the whole river.
@@ -122,6 +124,15 @@ Here a release or a schedule means one in multiples of the step. A smaller step 
 - A tie goes to the shortest. That's proved of the length that the chart marks "Least". The recommended schedule is proved to have that length's totals, but not its number of days.
 - A chosen length gets its even schedule, whether or not that breaks a limit. It gives way only if that length isn't offered.
 
+**The comparisons** (standing)
+
+- The badge that's picked for a schedule accounts for every megaliter between it and the recommended one, so two different totals are never both "least". It's plain "Least water" only with a step of 1 and no forecast.
+- There's a figure for a step of 1 just when that would recommend less water from this start, or only it would recommend anything. The figure is what that schedule releases.
+
+**The first start** (examples)
+
+- On any date, there's a start to open on, and it's the allowed one that's nearest to six weeks away. Reading the clock, and drawing the page then, are only tested.
+
 **The best start** (best_start)
 
 - It's the present start or a forecast date, its day 1 doesn't leave before today, and a schedule is recommended from it. One is found whenever there's such a start.
@@ -164,8 +175,12 @@ The proofs say that an answer is right when there is one. They don't rule out th
 
 - **Everything that's drawn or worded:** the headlines, badges and red marks, the scene and the charts, the table, the fields, the forecast's box, saving and Undo, and the warnings of a start that has passed and a forecast that has ended. Page tests read these back and compare them with figures that were worked out separately.
 - **An entry that's cut off by Download CSV.** Every number and date is tried blank and out of range, with and without Enter. Two of them are also tried with a double click, a tap and a press by software.
+- **A press that ends a valid entry.** Eight buttons are pressed in the middle of entries that move them, by mouse and by finger, and each has to do what it does after Enter.
+- **A start that's typed a key at a time.** Refused and valid dates are typed and left in each of several ways, and the save is watched after every key. The calendar is tried too. All of this is in a field that has the month first.
+- **A schedule that's under way.** Eight figures and a forecast are changed so that past days are rewritten, and each has to leave the warning in both places.
+- **A clock that's wrong,** in years from before 1 to 12,000.
 - **A typed schedule.** A release is typed on every page of the table, at every page size, and has to change its own day alone. Each kind of button that replaces a schedule has to ask first, for schedules of many lengths.
-- **Reading the forecast's text.** Each kind of bad line is tried, and what the box shows for a generated forecast has to read back the same. Refused text has to stop a file, however Download CSV is pressed.
+- **Reading the forecast's text.** Each kind of bad line is tried, and what the box shows for a generated forecast has to read back the same. No generated spreadsheet row with several flows may be read as one. Refused text has to stop a file, however Download CSV is pressed.
 - **That a save from before forecasts or steps opens.**
 - **The file's text.** Page tests read back every cell of an uneven schedule's file, and the length and four rows of a 180-day one. On generated rivers, a test does what the file says on a slow model of the river, and checks its volumes, its dates and which days have passed.
 - **The moving picture between whole days.** On generated rivers, the pool never shrinks, and grows only while the pulse is drawn over the inlet.
@@ -178,11 +193,11 @@ It's all in site/src.
 
 | | |
 |-|-|
-| The rules, in reading order | river, passage, upstream, forecast, outlook, plan, sharing, planner, scenario, best_start |
+| The rules, in reading order | river, passage, upstream, forecast, outlook, plan, sharing, planner, scenario, standing, best_start |
 | Figures for the views | timeline, spans, profile, contrast, sheet, words, examples |
 | Proofs that span several files | completeness, equal_parts, step_of_one, delays, promises |
-| The state | state, entry |
-| The views | app, toolbar, inputs, forecast_box, stretch_list, answer, forecast_chart, player, scene, scenery, lesson, lengths, working, schedule_table |
+| The state | state, entry, press |
+| The views | app, toolbar, inputs, start_field, forecast_box, stretch_list, answer, forecast_chart, player, scene, scenery, lesson, lengths, working, schedule_table |
 
 The page uses Stet's look, data_table, sortable, undo, dialog, menus, tooltips and icons. It leaves out these parts:
 
