@@ -77,9 +77,9 @@ h2 { font-size: 1.35rem }
 
 /* This unseen part of a button stays where it was pressed, wherever the rest goes (src/press.stet).
    It couldn't be fixed to the window if the button were scaled, and a drag has no use for it. */
-button:not(.sortable-handle):active { scale: none }
+[data-held]:not(.sortable-handle):active { scale: none }
 
-button:not(.sortable-handle):active::after {
+[data-held]:not(.sortable-handle):active::after {
   content: "";
   position: fixed;
   z-index: 10;
