@@ -2,7 +2,7 @@
 
 A river calculator that works upstream from what a wetland needs to the dam release that will deliver it. It's a web page with no server, written in Stet. Stet's pages are experimental, and this one has been tried only in Chromium.
 
-Enter the volume needed, the inlet's threshold and share, the existing flow, and each stretch's delay, losses and limit. The page gives a dated daily schedule, and **Play the release** shows the pulse shrinking on its way down. **Shorter** and **Longer** show what other lengths cost. Paste a forecast, and the schedule is planned around it, and **Find the best start** looks for the rise that saves most water. Enter a **Release step**, and the releases come in round figures that the gates can be set to. You can also type over any day's release, and download a workable schedule as CSV. Your entries stay in your browser, and the page asks before an example or another schedule replaces what you typed.
+Enter the volume needed, the inlet's threshold and share, the existing flow, and each stretch's delay, losses and limit. The page gives a dated daily schedule, and **Play the release** shows the pulse shrinking on its way down. **Shorter** and **Longer** show what other lengths cost. Paste a forecast, and the schedule is planned around it, and **Find the best start** looks for the rise that saves most water. Enter a **Release step**, and the releases come in round figures that the gates can be set to. You can also type over any day's release, and download a workable schedule as CSV. Your entries stay in your browser, and the page asks before an example or another schedule replaces what you typed, with one exception that's under Known limits.
 
     stet run --watch    # serves the page, and needs Node 22.15 or later
     stet test           # a few of the tests need Chromium
@@ -15,7 +15,7 @@ Enter the volume needed, the inlet's threshold and share, the existing flow, and
 
 **The file** is the record to hand on, with every day and its year. A print needn't have every day, and has only the table's current page.
 
-- **A press of Download CSV never makes a file from an old figure in place of one that's still being entered.** A valid entry goes into the file. If a field's text isn't valid, that press makes no file, and the page names the field until the next press. A double click is one press.
+- **A press of Download CSV never makes a file from an old figure in place of one that's still being entered.** A valid entry goes into the file. If a field's text isn't valid, that press makes no file, and the page names the field until the next press. The second half of a double click makes no file either.
 - A field that's left with such text, as by that press or by Tab, gets its old value back, with a notice. Once it shows a valid value, the next press works as usual. The forecast's box keeps its text instead, and stops every press until that's mended.
 - **A schedule that had to start before today is still "Workable",** and can be downloaded, since it may be under way. It gets a warning, in the answer and beside Download CSV, just when some row of its file says "Date has passed".
 - **The page doesn't know what was really released.** A new forecast or figure works the whole schedule out afresh, past days included, and "Workable" is then a verdict on releases that never left the dam. So the warning says to type in the real ones, which are then kept and judged.
@@ -65,7 +65,13 @@ Enter the volume needed, the inlet's threshold and share, the existing flow, and
 
 **One river is kept,** with one schedule. A reload may lose Undo and a half-typed entry. Every save that the page wrote opens. One that can't be read, as when two stretches share an id, gives way to the first example, with a notice.
 
-Three small faults against these rules are still open, and REVIEWS.md has their inputs. A double click on Download CSV makes the same file twice. A typed schedule that happens to equal "Same water, spread thin" is replaced without a question. Ctrl+Z after pasting over a forecast can join the two texts, which is then refused.
+## Known limits
+
+These three small faults are known and not fixed. Each input starts from the first example.
+
+- A double click on Download CSV, with every field valid, makes the same file twice.
+- A typed schedule that happens to equal "Same water, spread thin" is replaced without a question. Press Add a day five times, type 2545 on all ten days, and press Longer. Undo brings it back.
+- Ctrl+Z after a paste can join two forecasts. Enter the lines `2030-03-11, 800` and `2030-03-12, 900`, paste the spreadsheet rows 11/3/2030 with 1800 and 12/3/2030 with 1900 over them, and press Tab and then Ctrl+Z. The joined text is refused, and the page's own Undo mends it.
 
 ## The model
 
