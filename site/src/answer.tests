@@ -1,6 +1,6 @@
 import test_tabs { css, open_tab, wait }
 import time { Date }
-import ./steps {
+import ./helpers {
   download_column, enter, enter_schedule, headline, lines_from, open_page, open_with_forecast,
   paste, paste_text, releases, short_flood, spring_rise,
 }
@@ -177,22 +177,23 @@ test "the river's own inflow counts toward the need, and releases share the rest
   expect tab.texts(css(".own-inflow > *"))
     == ["From the river itself", "1,240 ML", "from Tue 12 Mar 2030 to Thu 14 Mar 2030"]
   expect releases(tab) == [3236, 2513, 677, 2513]
-  expect download_column(tab, 4) == ["567", "567", "59", "567"]
-  expect tab.texts(css(".peak-label"))[2] == "5,000" and download_column(tab, 9)[2] == "4600"
+  expect download_column(tab, :wetland) == ["567", "567", "59", "567"]
+  expect tab.texts(css(".peak-label"))[2] == "5,000"
+    and download_column(tab, :existing)[2] == "4600"
   expect tab.texts(css(".balance dd")) == ["8,939 ML", "4,037 ML", "1,760 ML", "3,142 ML"]
   expect tab.texts(css(".dates")) == [
     "Open the dam on Fri 1 Mar 2030, on top of each day's existing flow. The water reaches the inlet on Mon 11 Mar 2030, and the wetland has 3,000 ML by the end of Thu 14 Mar 2030.",
   ]
   expect tab.is_visible("The water it takes to deliver the remaining 1,760 ML")
   tab.click("Longer")
-  expect download_column(tab, 4) == ["426", "425", "59", "425", "425"]
+  expect download_column(tab, :wetland) == ["426", "425", "59", "425", "425"]
 }
 
 test "the river's own inflow counts whatever the start, and so does it in a shortfall" {
   (start, last) = each(("2029-12-01", "Thu 14 Mar 2030"), ("2031-01-01", "Fri 3 Jan 2031"))
   tab = open_with_forecast(short_flood)
   enter(tab, "Start filling on", start)
-  expect download_column(tab, 4) == ["587", "587", "586"]
+  expect download_column(tab, :wetland) == ["587", "587", "586"]
   expect tab.has_text(css(".dates"), "has 3,000 ML by the end of {last}.")
   expect tab.texts(css(".own-inflow strong")) == ["Tue 12 Mar 2030", "Thu 14 Mar 2030"]
   tab.click("Drop the last day")

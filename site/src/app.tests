@@ -2,7 +2,7 @@
 import sim { always }
 import test_tabs { BrowserTab, css, open_tab }
 import time { Date }
-import ./steps {
+import ./helpers {
   enter, headline, lines_from, open_page, open_with_forecast, paste_text, short_flood,
 }
 

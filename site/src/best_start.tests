@@ -2,7 +2,7 @@ import test_tabs { BrowserTab, css, open_tab, wait }
 import ./forecast { Forecast }
 import ./samples { creek }
 import ./slow_river { Sketch, Small }
-import ./steps {
+import ./helpers {
   enter, forecast_box, headline, lines_from, march_11, open_page, open_to_fill_in,
   open_with_forecast, paste, paste_text, releases, short_flood, spring_rise,
 }

@@ -2,7 +2,7 @@
 import clock { FakeClock }
 import test_tabs { css, open_tab }
 import time { Date }
-import ./steps { download_column, enter, headline }
+import ./helpers { download_column, enter, headline }
 
 fn clock_on(year: Int, month: Int, day: Int) -> FakeClock {
   date = Date.of(year, month, day) else panic("that's a real date")
@@ -47,6 +47,6 @@ test "whatever the year, the page opens, and a saved river keeps its own start" 
     enter(tab, "Start filling on", "2030-03-11")
     tab.reload()
     expect tab.value("Start filling on") == "2030-03-11"
-    expect download_column(tab, 8)[0] == (if year > 2030 { "Date has passed" } else { "" })
+    expect download_column(tab, :note)[0] == (if year > 2030 { "Date has passed" } else { "" })
   }
 }

@@ -1,5 +1,5 @@
 import test_tabs { BrowserTab, css, open_blank_tab }
-import ./steps { download_column, enter, forecast_box, open_page }
+import ./helpers { download_column, enter, forecast_box, open_page }
 
 with test_tabs
 
@@ -17,7 +17,7 @@ test "a limit that isn't valid gets no file, until it's corrected" {
   expect_no_file(tab, "Flow limit in The Narrows")
 
   tab.type("Flow limit in The Narrows", "4,500")
-  expect download_column(tab, 2) == ["4473", "4473", "4473", "4473", "4468", "4468", "4468"]
+  expect download_column(tab, :release) == ["4473", "4473", "4473", "4473", "4468", "4468", "4468"]
   expect not tab.screen().contains("No file was made")
 }
 
@@ -28,7 +28,7 @@ test "a release that isn't valid gets no file, until it's put back" {
   expect_no_file(tab, "Release on day 2")
 
   expect tab.value("Release on day 2") == "5090"
-  expect download_column(tab, 2) == ["5090", "5090", "5090", "5090", "5090"]
+  expect download_column(tab, :release) == ["5090", "5090", "5090", "5090", "5090"]
 }
 
 // Finds the entries' and the table's fields by going round the page with Tab, so that one added
@@ -62,7 +62,7 @@ test "no field that's blank or out of range gets a file, and each is named" {
     expect_no_file(tab, field)
   }
 
-  expect download_column(tab, 2) == ["5090", "5090", "5090", "5090", "5090"]
+  expect download_column(tab, :release) == ["5090", "5090", "5090", "5090", "5090"]
 }
 
 type Press = click | double_click | tap | focus_and_click | click_alone

@@ -1,5 +1,5 @@
 import test_tabs { BrowserTab, css, open_tab }
-import ./steps {
+import ./helpers {
   download_column, enter, forecast_box, headline, lines_from, march_11, open_page,
   open_with_forecast, paste, paste_text, releases, spring_rise,
 }
@@ -10,9 +10,9 @@ test "each release rides on its date's forecast, until the box is emptied" {
   tab = open_with_forecast(spring_rise)
   for _ in ["as pasted", "after a reload"] {
     expect releases(tab) == [5090, 5090, 4946, 4223, 3211]
-    expect download_column(tab, 4) == ["600", "600", "600", "600", "600"]
+    expect download_column(tab, :wetland) == ["600", "600", "600", "600", "600"]
     expect tab.texts(css(".balance dd")) == ["22,560 ML", "8,560 ML", "3,000 ML", "11,000 ML"]
-    expect download_column(tab, 9) == ["800", "800", "900", "1400", "2100"]
+    expect download_column(tab, :existing) == ["800", "800", "900", "1400", "2100"]
     expect tab.texts(css(".schedule td:last-child")) == ["800", "800", "900", "1,400", "2,100"]
     expect tab.value(forecast_box).lines()[3] == "2030-03-14, 1400"
     tab.reload()
@@ -86,7 +86,7 @@ test "text that isn't valid stays, has its line named, and stops every file unti
   }
 
   tab.type(forecast_box, two_lines)
-  expect download_column(tab, 9) == ["1400", "2100", "800", "800", "800"]
+  expect download_column(tab, :existing) == ["1400", "2100", "800", "800", "800"]
   expect tab.count(css(".bad-line, #no-file")) == 0
 }
 
@@ -123,7 +123,7 @@ test "an example asks before it clears the box, even of text that was refused" {
     expect tab.value(forecast_box) == left
   }
 
-  expect download_column(tab, 2) == ["5090", "5090", "5090", "5090", "5090"]
+  expect download_column(tab, :release) == ["5090", "5090", "5090", "5090", "5090"]
 }
 
 test "a forecast from another tab is used, and doesn't take away text that's being mended" {

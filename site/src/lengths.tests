@@ -1,5 +1,5 @@
 import test_tabs { css }
-import ./steps { enter, headline, open_page }
+import ./helpers { enter, headline, open_page }
 
 with test_tabs
 

@@ -1,5 +1,5 @@
 import test_tabs { css }
-import ./steps { enter, headline, open_page, open_with_forecast, paste, short_flood, spring_rise }
+import ./helpers { enter, headline, open_page, open_with_forecast, paste, short_flood, spring_rise }
 
 with test_tabs
 

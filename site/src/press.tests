@@ -1,6 +1,6 @@
 // A press that ends an entry, which may move the button before the press is over.
 import test_tabs { BrowserTab, css, open_blank_tab }
-import ./steps { enter, releases }
+import ./helpers { column_of, enter, lines_of, releases }
 
 with test_tabs
 
@@ -37,8 +37,7 @@ test "at the foot of the page, one press of Download CSV takes a new volume and 
   tab.type("Volume needed", "1000")
   press(tab, "Download CSV", each(false, true))
   expect tab.downloads().size == 1
-  expect tab.downloads()[0].text().lines()[1..].map(line => Text(line.split(',').list()[2]))
-    == ["4729", "4729"]
+  expect column_of(lines_of(tab.downloads()[0]), :release) == ["4729", "4729"]
 }
 
 test "one press takes a typed release, and then adds or drops a day" {

@@ -1,5 +1,5 @@
 import test_tabs { BrowserTab, css }
-import ./steps { download_column, enter, headline, open_page, paste, releases, spring_rise }
+import ./helpers { download_column, enter, headline, open_page, paste, releases, spring_rise }
 
 with test_tabs
 
@@ -19,8 +19,8 @@ test "all that's shown, and the file, are for the rounded releases" {
   expect tab.texts(css(".balance dd")) == ["25,500 ML", "9,465 ML", "3,010 ML", "13,025 ML"]
   expect tab.texts(css(".peak-label"))[2] == "4,898"
   expect tab.texts(css(".figure small"))[0] == "3,010 ML over 5 days"
-  expect download_column(tab, 2) == ["5100", "5100", "5100", "5100", "5100"]
-  expect download_column(tab, 4) == ["602", "602", "602", "602", "602"]
+  expect download_column(tab, :release) == ["5100", "5100", "5100", "5100", "5100"]
+  expect download_column(tab, :wetland) == ["602", "602", "602", "602", "602"]
 }
 
 test "the step starts at 1, and is undone, redone and saved" {
@@ -65,7 +65,7 @@ test "each day of a forecast is rounded up by itself" {
   tab = open_with_step("50")
   paste(tab, spring_rise)
   expect releases(tab) == [5100, 5100, 4950, 4250, 3250]
-  expect download_column(tab, 4) == ["602", "602", "601", "607", "611"]
+  expect download_column(tab, :wetland) == ["602", "602", "601", "607", "611"]
   expect tab.texts(css(".balance dd")) == ["22,650 ML", "8,586 ML", "3,023 ML", "11,041 ML"]
 }
 
@@ -92,7 +92,7 @@ test "a typed schedule keeps its releases, and is workable only while they're on
   expect tab.texts(css(".schedule td:nth-last-child(2)")) == ["", "", "", "", ""]
 
   enter(tab, step, "10")
-  expect download_column(tab, 2) == ["5100", "5090", "5100", "5150", "5100"]
+  expect download_column(tab, :release) == ["5100", "5090", "5100", "5150", "5100"]
   expect tab.texts(css(".balance .wetland dd")) == ["3,022 ML"]
 
   enter(tab, step, "100")
@@ -119,7 +119,7 @@ test "a step that isn't valid is refused, and stops the press that cuts it off" 
 test "a step that's still being typed goes into the file, or rules a typed schedule out" {
   tab = open_page()
   tab.type(step, "100")
-  expect download_column(tab, 2) == ["5100", "5100", "5100", "5100", "5100"]
+  expect download_column(tab, :release) == ["5100", "5100", "5100", "5100", "5100"]
   enter(tab, "Release on day 2", "5200")
   tab.type(step, "1,000")
   tab.click("Download CSV")

@@ -1,5 +1,5 @@
 import test_tabs { css }
-import ./steps { enter, open_page, open_with_forecast, short_flood }
+import ./helpers { enter, open_page, open_with_forecast, short_flood }
 
 with test_tabs
 

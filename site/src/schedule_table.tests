@@ -1,6 +1,7 @@
 import test_tabs { BrowserTab, css, wait }
-import ./steps {
-  download_column, download_lines, enter, headline, open_page, open_to_fill_in, open_with_schedule,
+import ./helpers {
+  Column, download_column, download_lines, enter, headline, lines_of, open_page, open_to_fill_in,
+  open_with_schedule,
 }
 
 with test_tabs
@@ -10,6 +11,9 @@ fn cells(tab: BrowserTab, day: Int) -> List<Text> {
   texts[2] = tab.value("Release on day {day}")
   texts
 }
+
+// The table's columns are in the same order as the file's.
+fn cell(tab: BrowserTab, day: Int, column: Column) -> Text { cells(tab, day)[Int(column)] }
 
 test "each row balances, and arrives after the river's delay" {
   tab = open_page()
@@ -26,12 +30,12 @@ test "only a workable schedule can be downloaded" {
   tab = open_page()
   tab.click("Download CSV")
   file = tab.downloads()[0]
-  lines = file.text().replace(`"`, "").lines().map(line => Text(line))
+  lines = lines_of(file)
   expect file.name == "release-2030-03-01.csv" and lines.size == 6
   expect lines[0].starts_with("Day,Leaves the dam,Release on top of existing flow (ML),Lost (ML),")
   expect lines[5] == "5,2030-03-05,5090,1890,600,2600,2030-03-15,4000,,800"
   tab.click("Shorter")
-  expect tab.is_disabled("Download CSV") and cells(tab, 1)[8] == "Over a limit"
+  expect tab.is_disabled("Download CSV") and cell(tab, 1, :note) == "Over a limit"
 }
 
 test "the file has every day of an uneven schedule, in order, across a leap day" {
@@ -100,7 +104,7 @@ test "one day that's typed too high spoils the schedule, until it's dropped" {
   tab.click("Add a day")
   enter(tab, "Release on day 6", "5632")
   expect headline(tab) == "5,090 to 5,632 ML/day for 6 days won't work"
-  expect cells(tab, 5)[8] == "" and cells(tab, 6)[8] == "Over a limit"
+  expect cell(tab, 5, :note) == "" and cell(tab, 6, :note) == "Over a limit"
   expect tab.is_disabled("Download CSV")
   tab.click("Drop the last day")
   expect headline(tab) == "Release 5,090 ML/day for 5 days"
@@ -143,7 +147,7 @@ test "on every page of every size, a release that's typed changes its own day al
     expect releases_shown(tab, first, last) == expected[first - 1..last].map(it => some(it))
   }
 
-  expect download_column(tab, 2) == expected.map(release => "{release}")
+  expect download_column(tab, :release) == expected.map(release => "{release}")
 }
 
 test "a schedule of one's own stays put when the river changes" {
@@ -197,7 +201,7 @@ test "a release that began two days ago is workable, and its past days are marke
   expect tab.texts(css(".schedule header .badge")) == ["Workable"]
   expect late_warnings(tab) == [true, true]
   expect notes(tab) == ["Date has passed", "Date has passed", "", "", ""]
-  expect download_column(tab, 8) == notes(tab)
+  expect download_column(tab, :note) == notes(tab)
 
   enter(tab, "Release on day 1", "2040")
   enter(tab, "Release on day 2", "5632")
@@ -217,12 +221,12 @@ test "neither today nor a day with no release has passed, until the page is left
   tab.click("Add a day")
   enter(tab, "Release on day 1", "0")
   expect late_warnings(tab) == [false, false]
-  expect notes(tab) == ["Too low", "", "", "", "", ""] and download_column(tab, 8) == notes(tab)
+  expect notes(tab) == ["Too low", "", "", "", "", ""] and download_column(tab, :note) == notes(tab)
 
   wait(24h)
   expect late_warnings(tab) == [true, true]
   expect notes(tab) == ["Too low", "Date has passed", "", "", "", ""]
-  expect download_column(tab, 8) == notes(tab)
+  expect download_column(tab, :note) == notes(tab)
 }
 
 test "the headline's dates give their years, and the table's don't" {
@@ -230,7 +234,7 @@ test "the headline's dates give their years, and the table's don't" {
   enter(tab, "Start filling on", "2030-11-01")
   enter(tab, "Volume needed", "114,400")
   expect tab.texts(css(".dates strong")) == ["Tue 22 Oct 2030", "Fri 1 Nov 2030", "Tue 29 Apr 2031"]
-  expect cells(tab, 1)[1] == "Tue 22 Oct"
+  expect cell(tab, 1, :leaves) == "Tue 22 Oct"
 }
 
 // The page looks at the clock once a minute, and the reload has it do so at half past each.
@@ -240,6 +244,6 @@ test "a file that's made just after midnight goes by the new date, and so do the
   tab.reload()
   wait(15h - 20s)
   expect late_warnings(tab) == [false, false]
-  expect download_column(tab, 8) == ["Date has passed", "", "", "", ""]
+  expect download_column(tab, :note) == ["Date has passed", "", "", "", ""]
   expect late_warnings(tab) == [true, true]
 }

@@ -1,3 +1,4 @@
+import ./helpers { Column }
 import ./outlook { no_forecast }
 import ./planner { even_plan }
 import ./samples { creek }
@@ -42,10 +43,10 @@ test "doing what a file says fills the wetland on its dates, and floods nothing"
   _ = rows.remove(0)
   expect rows.size == sizes.size
 
-  evenings = run_river(river, sketch.outlook(), rows.map(row => number(row[2])))
+  evenings = run_river(river, sketch.outlook(), rows.map(row => number(row[Int(Column.release)])))
   expect not flooded(river, evenings).has(true)
-  expect rows[0][6] == "2032-02-27"
-  opened = day_number(rows[0][1])
+  expect rows[0][Int(Column.arrives)] == "2032-02-27"
+  opened = day_number(rows[0][Int(Column.leaves)])
   var filled = 0
   for at, row in rows {
     [day, leaves, release, lost, wetland, downstream, arrives, at_inlet, note, existing] =

@@ -2,7 +2,7 @@ import json
 import test_tabs { BrowserTab, css }
 import ./river { Inlet, Stretch }
 import ./scenario { Scenario }
-import ./steps { enter, headline, march_11, open_page, open_with_forecast, paste, spring_rise }
+import ./helpers { enter, headline, march_11, open_page, open_with_forecast, paste, spring_rise }
 
 with test_tabs
 

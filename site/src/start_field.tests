@@ -1,7 +1,7 @@
 // Typing a date takes Chromium, whose field has the month first.
 import sim { always }
 import test_tabs { BrowserTab, css, wait }
-import ./steps { download_column, open_page }
+import ./helpers { download_column, open_page }
 
 with test_tabs
 
@@ -38,7 +38,7 @@ test "a refused date stops one press of Download CSV, and the next file has the 
   tab.click("Download CSV")
   expect tab.downloads().is_empty() and tab.has_text(css("#no-file"), "“Start filling on”")
   expect tab.value(start) == "2030-03-11"
-  expect download_column(tab, 1)[0] == "2030-03-01"
+  expect download_column(tab, :leaves)[0] == "2030-03-01"
   tab.reload()
   expect tab.value(start) == "2030-03-11"
 }

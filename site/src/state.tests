@@ -1,5 +1,5 @@
 import test_tabs { BrowserTab, css, open_tab, role }
-import ./steps { enter, headline, open_page, open_with_schedule }
+import ./helpers { enter, headline, open_page, open_with_schedule }
 
 with test_tabs
 

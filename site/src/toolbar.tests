@@ -1,5 +1,5 @@
 import test_tabs
-import ./steps { enter, headline, open_page }
+import ./helpers { enter, headline, open_page }
 
 with test_tabs
 

@@ -1,7 +1,7 @@
 // A schedule whose first days have already left the dam.
 import test_tabs { BrowserTab, css }
 import time { Date }
-import ./steps {
+import ./helpers {
   download_column, enter, enter_schedule, headline, lines_from, open_to_fill_in, paste_text,
   releases,
 }
@@ -20,7 +20,7 @@ test "after a new forecast, the warning leads her to the limit that the real rel
   paste_text(tab, lines_from(in_a_week, List.filled(5, 1500)))
   expect headline(tab) == "Release 4,077 ML/day for 5 days"
   expect tab.texts(css(".answer .badge"))[0] == "Workable"
-  expect download_column(tab, 8) == List.filled(3, Text("Date has passed")) + ["", ""]
+  expect download_column(tab, :note) == List.filled(3, Text("Date has passed")) + ["", ""]
   expect_both_warnings(tab)
 
   enter_schedule(tab, [5090, 5090, 5090])

@@ -1,5 +1,5 @@
 import test_tabs { css }
-import ./steps { enter, enter_schedule, open_page, paste }
+import ./helpers { enter, enter_schedule, open_page, paste }
 
 with test_tabs
 

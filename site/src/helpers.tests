@@ -1,7 +1,8 @@
-import test_tabs { BrowserTab, css, open_tab }
+// What the page tests share: ways to open the page, to fill it in and to read it back.
+import test_tabs { BrowserTab, TestFile, css, open_tab }
 import time { Date }
 
-// Opens Brolga Swamp, to start filling on Monday 11 March 2030.
+// Opens the first example, to start filling on Monday 11 March 2030.
 pub fn open_page() -> BrowserTab {
   tab = open_tab("/")
   enter(tab, "Start filling on", "2030-03-11")
@@ -33,18 +34,39 @@ pub fn open_with_schedule(typed: [Int]) -> BrowserTab {
 
 pub fn headline(tab: BrowserTab) -> Text { tab.texts(css(".answer h2")).join("") }
 
+// The file's columns, in order.
+pub type Column =
+  | day
+  | leaves
+  | release
+  | lost
+  | wetland
+  | downstream
+  | arrives
+  | at_inlet
+  | note
+  | existing
+
 // Presses Download CSV, which has to make one file.
 pub fn download_lines(tab: BrowserTab) -> List<Text> {
   before = tab.downloads().size
   tab.click("Download CSV")
   files = tab.downloads()
   expect files.size == before + 1
-  files[before].text().replace(`"`, "").lines().map(line => Text(line))
+  lines_of(files[before])
 }
 
-// Downloads a file, and returns one of its columns without the heading.
-pub fn download_column(tab: BrowserTab, column: Int) -> List<Text> {
-  download_lines(tab)[1..].map(line => Text(line.split(',').list()[column]))
+pub fn lines_of(file: TestFile) -> List<Text> {
+  file.text().replace(`"`, "").lines().map(line => Text(line))
+}
+
+// Returns one of a file's columns, without the heading.
+pub fn column_of(lines: [Text], column: Column) -> List<Text> {
+  lines[1..].map(line => Text(line.split(',').list()[Int(column)]))
+}
+
+pub fn download_column(tab: BrowserTab, column: Column) -> List<Text> {
+  column_of(download_lines(tab), column)
 }
 
 // A test's clock starts on Monday 1 March 2027, and the first example's water takes 10 days.
