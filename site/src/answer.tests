@@ -1,8 +1,8 @@
 import test_tabs { css, open_tab, wait }
 import time { Date }
 import ./helpers {
-  download_column, enter, enter_schedule, headline, lines_from, open_page, open_with_forecast,
-  paste, paste_text, releases, short_flood, spring_rise,
+  badges, download_column, enter, enter_schedule, headline, lines_from, open_page,
+  open_with_forecast, paste, paste_text, releases, short_flood, spring_rise,
 }
 
 with test_tabs
@@ -10,7 +10,7 @@ with test_tabs
 test "an inlet that's too high for the channel gets no schedule, and the stretch is named" {
   tab = open_page()
   enter(tab, "Inlet threshold", "4500")
-  expect tab.texts(css(".answer .badge")) == ["Not workable"]
+  expect badges(tab) == ["Not workable"]
   expect headline(tab) == "No schedule of up to 180 days fits this river"
   expect tab.texts(css(".problem"))
     == ["The Narrows would carry 5,546 ML/day, and its limit is 5,000 ML/day."]
@@ -132,8 +132,7 @@ test "a schedule of one's own is judged as itself, even where no other would wor
 test "one megaliter more than the best isn't called the least water" {
   tab = open_page()
   enter(tab, "Release on day 1", "5091")
-  expect tab.texts(css(".answer .badge"))
-    == ["Workable", "Your own schedule", "1 ML more than it needs to use"]
+  expect badges(tab) == ["Workable", "Your own schedule", "1 ML more than it needs to use"]
 }
 
 // At 2%, 150 ML takes 7,500 ML at the inlet, however little the river is already over it.
@@ -247,11 +246,9 @@ test "an existing flow that's over the inlet counts on no date outside the forec
 // Waiting four days for the rise takes 16,194 ML, where the recommended schedule takes 22,560.
 test "with a forecast, the badge doesn't claim that no schedule could use less" {
   tab = open_with_forecast(spring_rise)
-  expect tab.texts(css(".answer .badge"))
-    == ["Workable", "Least water for an even schedule from this start"]
+  expect badges(tab) == ["Workable", "Least water for an even schedule from this start"]
   enter_schedule(tab, [0, 0, 0, 0, 3211, 2776, 2920, 3354, 3933])
-  expect tab.texts(css(".answer .badge"))
-    == ["Workable", "Your own schedule", "6,366 ML less than the recommended one"]
+  expect badges(tab) == ["Workable", "Your own schedule", "6,366 ML less than the recommended one"]
 }
 
 const ended = "This forecast has ended. Its water still counts until you clear it."

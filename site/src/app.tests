@@ -1,16 +1,17 @@
 // The figures in the page tests were worked out apart from this code, by trying releases forward.
 import sim { always }
-import test_tabs { BrowserTab, css, open_tab }
+import test_tabs { css, open_tab }
 import time { Date }
 import ./helpers {
-  enter, headline, lines_from, open_page, open_with_forecast, paste_text, short_flood,
+  badges, controls_of, enter, headline, lines_from, open_page, open_with_forecast, paste_text,
+  short_flood,
 }
 
 with test_tabs
 
 test "the page opens on a worked answer whose water adds up" {
   tab = open_page()
-  expect tab.texts(css(".answer .badge")) == ["Workable", "Least water"]
+  expect badges(tab) == ["Workable", "Least water"]
   expect headline(tab) == "Release 5,090 ML/day for 5 days"
   expect tab.texts(css(".dates strong")) == ["Fri 1 Mar 2030", "Mon 11 Mar 2030", "Fri 15 Mar 2030"]
   expect tab.texts(css(".balance dd")) == ["25,450 ML", "9,450 ML", "3,000 ML", "13,000 ML"]
@@ -78,21 +79,6 @@ test "however the page is used, it never calls a schedule workable beside a brok
   )
 }
 
-// Finds the page's buttons by going round it with Tab, so that one added later is found too.
-fn buttons_of(tab: BrowserTab) -> List<Text> {
-  var names = List<Text>()
-  tab.focus("Examples")
-  while not names.has("Examples") {
-    // Tabbing through a date's parts would take Chromium, which is much slower.
-    if tab.is_focused("Start filling on") { tab.focus("Inlet threshold") }
-    tab.press("tab")
-    if tab.count(css("button:focus")) == 1 { names.push(tab.name_of(css("button:focus"))) }
-  }
-
-  // The handles are for dragging.
-  names.filter(name => not name.starts_with("Move "))
-}
-
 test "no press loses what was typed without asking, unless it says what it takes away" {
   set_time_limit(120s)
   (field, text) = each(
@@ -102,7 +88,12 @@ test "no press loses what was typed without asking, unless it says what it takes
   )
   tab = open_page()
   enter(tab, field, text)
-  buttons = buttons_of(tab).filter(name => name != "Undo" and name != "Remove The Narrows")
+
+  // The "Move" handles are for dragging.
+  buttons = controls_of(tab, "button").filter(name => {
+    name is not "Undo" | "Remove The Narrows" and not name.starts_with("Move ")
+  })
+
   expect buttons.has("Longer") and buttons.has("Drop the last day")
 
   // Tab doesn't stop at the chart's columns or the menu's items.

@@ -1,5 +1,5 @@
-import test_tabs { BrowserTab, css, open_blank_tab }
-import ./helpers { download_column, enter, forecast_box, open_page }
+import test_tabs { BrowserTab, css }
+import ./helpers { controls_of, download_column, enter, forecast_box, open_on_device, open_page }
 
 with test_tabs
 
@@ -31,28 +31,14 @@ test "a release that isn't valid gets no file, until it's put back" {
   expect download_column(tab, :release) == ["5090", "5090", "5090", "5090", "5090"]
 }
 
-// Finds the entries' and the table's fields by going round the page with Tab, so that one added
-// later is found too. A name is left out, since any text will do for one, and it isn't in the file.
-fn fields_of(tab: BrowserTab) -> List<Text> {
-  var names = List<Text>()
-  tab.focus("Examples")
-  loop {
-    // Tabbing through a date's parts would take Chromium, which is much slower.
-    if tab.is_focused("Start filling on") { tab.focus("Inlet threshold") } else { tab.press("tab") }
-    if tab.is_focused("Examples") {
-      return names.filter(name => not name.starts_with("Name of "))
-    }
-
-    field = css("input:focus:not([type=range])")
-    if tab.count(field) == 1 { names.push(tab.name_of(field)) }
-  }
-}
-
 test "no field that's blank or out of range gets a file, and each is named" {
   set_time_limit(120s)
   (has_entered, is_blank) = (each(false, true), each(false, true))
   tab = open_page()
-  fields = fields_of(tab)
+
+  // A name is left out, since any text will do for one, and it isn't in the file.
+  fields =
+    controls_of(tab, "input:not([type=range])").filter(name => not name.starts_with("Name of "))
   expect fields.size == tab.count(css("input:not([type=range], [maxlength])"))
   for field in fields {
     out_of_range = if field == "Start filling on" { "0203-03-11" } else { "1000001" }
@@ -66,13 +52,6 @@ test "no field that's blank or out of range gets a file, and each is named" {
 }
 
 type Press = click | double_click | tap | focus_and_click | click_alone
-
-fn open_with_touch() -> BrowserTab {
-  tab = open_blank_tab()
-  tab.add_touch_screen()
-  tab.visit("/")
-  tab
-}
 
 // The last two are how software presses a button, as for someone who controls the page by voice.
 fn press_download(tab: BrowserTab, press: Press) {
@@ -88,7 +67,7 @@ fn press_download(tab: BrowserTab, press: Press) {
 test "however Download CSV is pressed, text that isn't valid stops that press and no other" {
   set_time_limit(120s)
   press = Press.all[each(0..Press.all.size)]
-  tab = open_with_touch()
+  tab = open_on_device(has_touch: true)
   for has_entered in [false, true] {
     for field in ["Flow limit in The Narrows", "Release on day 2"] {
       before = tab.value(field)
@@ -110,7 +89,7 @@ test "however Download CSV is pressed, text that isn't valid stops that press an
 test "however Download CSV is pressed, a valid entry that's still being typed is in the file" {
   set_time_limit(120s)
   press = Press.all[each(0..Press.all.size)]
-  tab = open_with_touch()
+  tab = open_on_device(has_touch: true)
   is_correction = each(false, true)
   if is_correction { enter(tab, "Release on day 2", "5 100") }
   tab.type("Release on day 2", "5100")
@@ -125,9 +104,7 @@ test "however Download CSV is pressed, a valid entry that's still being typed is
 test "however Download CSV is pressed, a forecast that's still in its box is used or refused" {
   set_time_limit(120s)
   press = Press.all[each(0..Press.all.size)]
-  tab = open_with_touch()
-  enter(tab, "Start filling on", "2030-03-11")
-  if each(false, true) { tab.resize(390, 800) }
+  tab = open_on_device(width: each(1280, 390), has_touch: true)
   tab.type(forecast_box, "2030-03-11, 1400 ML")
   press_download(tab, press)
   expect tab.downloads().is_empty() and tab.has_text(css("#no-file"), "Line 1 needs a flow")
@@ -157,8 +134,7 @@ test "nor does it stop a press by software, once the focus has been elsewhere" {
 }
 
 test "on a phone, the field's own notice neither takes the press nor hides the reason" {
-  tab = open_with_touch()
-  tab.resize(390, 800)
+  tab = open_on_device(width: 390, has_touch: true)
   tab.type("Flow limit in The Narrows", "4 500")
   press_download(tab, each(Press.click, Press.tap))
   expect_no_file(tab, "Flow limit in The Narrows")

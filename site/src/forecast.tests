@@ -1,4 +1,4 @@
-const march_11 = Date { year: 2030, month: 3, day: 11 }
+import ./helpers { march_11 }
 
 test "a line has either kind of date, a tab or a comma, and a flow that may have commas" {
   expect read_forecast("11/3/2030, 1,400\n2030-03-12\t2100")

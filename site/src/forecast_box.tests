@@ -1,6 +1,6 @@
 import test_tabs { BrowserTab, css, open_tab }
 import ./helpers {
-  download_column, enter, forecast_box, headline, lines_from, march_11, open_page,
+  badges, download_column, enter, forecast_box, headline, lines_from, march_11, notes, open_page,
   open_with_forecast, paste, paste_text, releases, spring_rise,
 }
 
@@ -38,18 +38,18 @@ test "a typed schedule keeps its releases, and is judged afresh" {
   tab = open_page()
   for target in ["Add a day", "Drop the last day"] { tab.click(target) }
   paste(tab, [800, 800, 911])
-  expect tab.texts(css(".answer .badge"))[0] == "Workable"
+  expect badges(tab)[0] == "Workable"
   expect tab.texts(css(".balance .wetland dd")) == ["3,044 ML"]
 
   paste(tab, [800, 800, 912])
-  expect tab.texts(css(".schedule td:nth-last-child(2)")) == ["", "", "Over a limit", "", ""]
+  expect notes(tab) == ["", "", "Over a limit", "", ""]
   expect tab.texts(css(".problem"))
     == ["The Narrows would carry 5,001 ML/day, and its limit is 5,000 ML/day."]
   expect tab.is_disabled("Download CSV")
 
   // A day later, it's day 2 that meets the rise.
   enter(tab, "Start filling on", "2030-03-12")
-  expect tab.texts(css(".schedule td:nth-last-child(2)")) == ["", "Over a limit", "", "", ""]
+  expect notes(tab) == ["", "Over a limit", "", "", ""]
 
   paste(tab, [800, 800, 700])
   expect tab.texts(css(".problem")) == ["The wetland gets 2,960 ML, which is 40 ML short."]

@@ -1,10 +1,20 @@
 // What the page tests share: ways to open the page, to fill it in and to read it back.
-import test_tabs { BrowserTab, TestFile, css, open_tab }
+import test_tabs { BrowserTab, TestFile, css, open_blank_tab, open_tab }
 import time { Date }
 
 // Opens the first example, to start filling on Monday 11 March 2030.
 pub fn open_page() -> BrowserTab {
   tab = open_tab("/")
+  enter(tab, "Start filling on", "2030-03-11")
+  tab
+}
+
+// Opens it in the same way on a device of the test's choosing.
+pub fn open_on_device(width: Int = 1280, height: Int = 800, has_touch: Bool = false) -> BrowserTab {
+  tab = open_blank_tab()
+  tab.resize(width, height)
+  if has_touch { tab.add_touch_screen() }
+  tab.visit("/")
   enter(tab, "Start filling on", "2030-03-11")
   tab
 }
@@ -33,6 +43,25 @@ pub fn open_with_schedule(typed: [Int]) -> BrowserTab {
 }
 
 pub fn headline(tab: BrowserTab) -> Text { tab.texts(css(".answer h2")).join("") }
+
+pub fn badges(tab: BrowserTab) -> List<Text> { tab.texts(css(".answer .badge")) }
+
+// Returns the notes on the table's current page.
+pub fn notes(tab: BrowserTab) -> List<Text> { tab.texts(css(".schedule td:nth-last-child(2)")) }
+
+// Names the controls that match a selector. It finds them by going round the page with Tab, so that
+// one added later is found too.
+pub fn controls_of(tab: BrowserTab, selector: Str) -> List<Text> {
+  focused = css("{selector}:focus")
+  var names = List<Text>()
+  tab.focus("Examples")
+  loop {
+    // Tabbing through a date's parts would take Chromium, which is much slower.
+    if tab.is_focused("Start filling on") { tab.focus("Inlet threshold") } else { tab.press("tab") }
+    if tab.count(focused) == 1 { names.push(tab.name_of(focused)) }
+    if tab.is_focused("Examples") { return names }
+  }
+}
 
 // The file's columns, in order.
 pub type Column =
@@ -102,9 +131,9 @@ pub fn open_with_forecast(flows: [Int]) -> BrowserTab {
   tab
 }
 
-// Returns the releases on the table's first page.
-pub fn releases(tab: BrowserTab) -> List<Int> {
+// Returns the releases on the table's current page, which has to begin with `first_day`.
+pub fn releases(tab: BrowserTab, first_day: Int = 1) -> List<Int> {
   List.filled_by(tab.count(css(".schedule tbody tr")), at => {
-    tab.value("Release on day {at + 1}").to_int() else panic("a release is a number")
+    tab.value("Release on day {first_day + at}").to_int() else panic("a release is a number")
   })
 }

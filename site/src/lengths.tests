@@ -1,5 +1,5 @@
 import test_tabs { css }
-import ./helpers { enter, headline, open_page }
+import ./helpers { badges, enter, headline, open_page }
 
 with test_tabs
 
@@ -9,7 +9,7 @@ test "a longer release says how much more it uses" {
   tab = open_page()
   tab.click("Longer")
   expect headline(tab) == "Release 4,729 ML/day for 6 days"
-  expect tab.texts(css(".answer .badge")) == ["Workable", "2,924 ML more than it needs to use"]
+  expect badges(tab) == ["Workable", "2,924 ML more than it needs to use"]
   tab.click("Use least water")
   expect headline(tab) == "Release 5,090 ML/day for 5 days"
 }
@@ -17,7 +17,7 @@ test "a longer release says how much more it uses" {
 test "a release that's too short for the channel is shown, but not offered" {
   tab = open_page()
   tab.click("Shorter")
-  expect tab.texts(css(".answer .badge")) == ["Not workable"]
+  expect badges(tab) == ["Not workable"]
   expect headline(tab) == "5,632 ML/day for 4 days won't work"
   expect tab.texts(css(".problem"))
     == ["The Narrows would carry 5,342 ML/day, and its limit is 5,000 ML/day."]

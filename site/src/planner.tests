@@ -2,7 +2,7 @@ import ./outlook { no_forecast }
 import ./river { Inlet, Stretch, Tenths }
 import ./samples { creek }
 import ./sharing { spread }
-import ./slow_river { Sketch }
+import ./slow_river { Sketch, Small }
 
 test "the odd megaliters go to the first days" {
   expect even_plan(creek(), no_forecast, 380, 2)?.schedule == [1100, 1100]
@@ -89,8 +89,6 @@ test "no release is rounded up past the largest that there can be" {
   expect even_plan(river, no_forecast, 359_793, 1)?.schedule == [999_999]
   expect even_plan(river, no_forecast, 359_794, 1) is none
 }
-
-type Small = Int where 0 <= it <= 60
 
 // A slow model, which shares no code with the planner. It returns what a release puts in the
 // wetland, or none if it breaks a limit.

@@ -1,16 +1,8 @@
 // A press that ends an entry, which may move the button before the press is over.
-import test_tabs { BrowserTab, css, open_blank_tab }
-import ./helpers { column_of, enter, lines_of, releases }
+import test_tabs { BrowserTab, css }
+import ./helpers { column_of, lines_of, open_on_device, releases }
 
 with test_tabs
-
-fn open_at(width: Int) -> BrowserTab {
-  tab = open_blank_tab()
-  tab.resize(width, 900)
-  tab.visit("/")
-  enter(tab, "Start filling on", "2030-03-11")
-  tab
-}
 
 fn press(tab: BrowserTab, button: Str, is_tap: Bool) {
   if tab.is_enabled(button) {
@@ -31,7 +23,7 @@ fn press(tab: BrowserTab, button: Str, is_tap: Bool) {
 
 test "at the foot of the page, one press of Download CSV takes a new volume and makes its file" {
   set_time_limit(120s)
-  tab = open_at(1400)
+  tab = open_on_device(width: 1400, height: 900)
   tab.focus("Drop the last day")
   tab.scroll_by(css(".details > small"), 0.0, 5000.0)
   tab.type("Volume needed", "1000")
@@ -43,7 +35,7 @@ test "at the foot of the page, one press of Download CSV takes a new volume and 
 test "one press takes a typed release, and then adds or drops a day" {
   set_time_limit(120s)
   (width, is_tap) = each((1400, false), (390, false), (390, true))
-  tab = open_at(width)
+  tab = open_on_device(width: width, height: 900)
   tab.type("Release on day 5", "4000")
   press(tab, "Add a day", is_tap)
   expect releases(tab) == [5090, 5090, 5090, 5090, 4000, 4000]
@@ -71,7 +63,7 @@ test "whatever the button, pressing it mid-entry does what Enter and then a pres
     (`{"by_hand":[5090,5090,5090,5090,4000]}`, "Release on day 5", "5090"),
   )
   (width, is_tap) = each((1400, false), (390, true))
-  tab = open_at(width)
+  tab = open_on_device(width: width, height: 900)
   save = tab.stored(:local, "scenario")?.replace(`"least_water"`, choice)
   for button in [
     "Longer",
@@ -100,7 +92,7 @@ test "whatever the button, pressing it mid-entry does what Enter and then a pres
 
 test "a press that ends an entry can still be called off by moving away" {
   set_time_limit(120s)
-  tab = open_at(1400)
+  tab = open_on_device(width: 1400, height: 900)
   tab.type("Release on day 5", "4000")
   tab.hover("Add a day")
   tab.pointer_down()

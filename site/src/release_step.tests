@@ -1,5 +1,7 @@
 import test_tabs { BrowserTab, css }
-import ./helpers { download_column, enter, headline, open_page, paste, releases, spring_rise }
+import ./helpers {
+  badges, download_column, enter, headline, notes, open_page, paste, releases, spring_rise,
+}
 
 with test_tabs
 
@@ -14,7 +16,7 @@ fn open_with_step(text: Str) -> BrowserTab {
 test "all that's shown, and the file, are for the rounded releases" {
   tab = open_with_step("100")
   expect headline(tab) == "Release 5,100 ML/day for 5 days"
-  expect tab.texts(css(".answer .badge")) == ["Workable", "Least water for an even schedule"]
+  expect badges(tab) == ["Workable", "Least water for an even schedule"]
   expect tab.has_text(css(".dates"), "the wetland has 3,010 ML by the end of Fri 15 Mar 2030.")
   expect tab.texts(css(".balance dd")) == ["25,500 ML", "9,465 ML", "3,010 ML", "13,025 ML"]
   expect tab.texts(css(".peak-label"))[2] == "4,898"
@@ -46,7 +48,7 @@ test "lengths are compared by their rounded totals" {
   tab.click("Longer")
   expect headline(tab) == "Release 4,800 ML/day for 6 days"
   expect tab.texts(css(".balance .wetland dd")) == ["3,114 ML"]
-  expect tab.texts(css(".answer .badge")) == ["Workable", "3,300 ML more than it needs to use"]
+  expect badges(tab) == ["Workable", "3,300 ML more than it needs to use"]
   expect tab.is_visible("6 days: 28,800 ML")
   enter(tab, step, "10")
   tab.click("Use least water")
@@ -86,10 +88,10 @@ test "a typed schedule keeps its releases, and is workable only while they're on
   enter(tab, "Release on day 2", "5090")
   enter(tab, "Release on day 4", "5150")
   expect releases(tab) == [5100, 5090, 5100, 5150, 5100]
-  expect tab.texts(css(".answer .badge")) == ["Not workable", "Your own schedule"]
+  expect badges(tab) == ["Not workable", "Your own schedule"]
   expect tab.texts(css(".problem")) == ["Day 2's release isn't a multiple of 100 ML."]
   expect tab.is_disabled("Download CSV")
-  expect tab.texts(css(".schedule td:nth-last-child(2)")) == ["", "", "", "", ""]
+  expect notes(tab) == ["", "", "", "", ""]
 
   enter(tab, step, "10")
   expect download_column(tab, :release) == ["5100", "5090", "5100", "5150", "5100"]
@@ -99,7 +101,7 @@ test "a typed schedule keeps its releases, and is workable only while they're on
   enter(tab, "Release on day 2", "5000")
   expect tab.texts(css(".problem")).last() == "Day 4's release isn't a multiple of 100 ML."
   enter(tab, "Release on day 4", "5200")
-  expect tab.texts(css(".answer .badge"))[0] == "Workable"
+  expect badges(tab)[0] == "Workable"
   expect tab.texts(css(".balance .wetland dd")) == ["3,011 ML"]
 }
 

@@ -1,3 +1,4 @@
+import ./helpers { march_11 }
 import ./outlook { no_forecast }
 import ./river { Stretch }
 import ./samples { creek }
@@ -35,18 +36,13 @@ test "a real save is read" {
     + `{"id":2,"name":"Lower","delay":2,"seepage":50,"loss":20.0,"limit":1100}],`
     + `"inlet":{"threshold":500,"share":50.0}},`
     + `"need":380,"first_inflow":"2030-03-11","choice":{"by_hand":[1100,0]}}`
-  expect read_save(text) == Scenario {
-    river: creek(),
-    need: 380,
-    first_inflow: Date { year: 2030, month: 3, day: 11 },
-    choice: :by_hand([1100, 0]),
-  }
+  expect read_save(text)
+    == Scenario { river: creek(), need: 380, first_inflow: march_11, choice: :by_hand([1100, 0]) }
 }
 
 test "a save with no step has a step of 1, and one with a step out of range isn't read" {
   river = River { ..creek(), step: 100 }
-  text =
-    json.encode(Scenario { river, need: 380, first_inflow: Date { year: 2030, month: 3, day: 11 } })
+  text = json.encode(Scenario { river, need: 380, first_inflow: march_11 })
   for (saved, step) in [
     ("", some(1)),
     (`,"step":1000`, some(1000)),
@@ -58,12 +54,7 @@ test "a save with no step has a step of 1, and one with a step out of range isn'
 }
 
 test "a saved forecast is read, unless it runs past 2199" {
-  start = Scenario {
-    river: creek(),
-    need: 380,
-    first_inflow: Date { year: 2030, month: 3, day: 11 },
-  }
-
+  start = Scenario { river: creek(), need: 380, first_inflow: march_11 }
   text = json.encode(start).replace(`,"forecast":null`, "").strip_suffix("}") else ""
   saved = text + `,"forecast":{"first":"2199-12-30","flows":[800,900]}}`
   expect read_save(saved)?.forecast?.flows == [800, 900]

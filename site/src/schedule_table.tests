@@ -1,7 +1,7 @@
 import test_tabs { BrowserTab, css, wait }
 import ./helpers {
-  Column, download_column, download_lines, enter, headline, lines_of, open_page, open_to_fill_in,
-  open_with_schedule,
+  Column, badges, download_column, download_lines, enter, headline, lines_of, notes, open_page,
+  open_to_fill_in, open_with_schedule, releases,
 }
 
 with test_tabs
@@ -93,7 +93,7 @@ test "a day that's typed too low puts nothing in the wetland" {
   enter(tab, "Release on day 2", "2040")
   expect cells(tab, 2)
     == ["2", "Sat 2 Mar", "2040", "948", "0", "1,092", "Tue 12 Mar", "1,892", "Too low", "800"]
-  expect tab.texts(css(".answer .badge")) == ["Not workable", "Your own schedule"]
+  expect badges(tab) == ["Not workable", "Your own schedule"]
   expect tab.texts(css(".problem")) == ["The wetland gets 2,400 ML, which is 600 ML short."]
   tab.click("Add a day")
   expect headline(tab) == "Release 2,040 to 5,090 ML/day for 6 days"
@@ -110,23 +110,19 @@ test "one day that's typed too high spoils the schedule, until it's dropped" {
   expect headline(tab) == "Release 5,090 ML/day for 5 days"
 }
 
-fn releases_shown(tab: BrowserTab, first: Int, last: Int) -> List<Int?> {
-  List.filled_by(last - first + 1, at => tab.value("Release on day {first + at}").to_int())
-}
-
 test "a release that's too high on the second page marks that day, and changes no other" {
   tab = open_page()
   enter(tab, "Volume needed", "20,000")
   expect headline(tab) == "Release 5,180 ML/day for 32 days"
   tab.click("Next page")
   enter(tab, "Release on day 30", "5632")
-  expect releases_shown(tab, 26, 32) == [5180, 5180, 5180, 5180, 5632, 5180, 5180]
+  expect releases(tab, first_day: 26) == [5180, 5180, 5180, 5180, 5632, 5180, 5180]
   expect notes(tab) == ["", "", "", "", "Over a limit", "", ""]
   expect tab.texts(css(".problem"))
     == ["The Narrows would carry 5,342 ML/day, and its limit is 5,000 ML/day."]
   expect tab.is_disabled("Download CSV")
   tab.click("Previous page")
-  expect releases_shown(tab, 1, 25).all(release => release == 5180)
+  expect releases(tab) == List.filled(25, 5180)
 }
 
 // No two releases are the same, so one that's shown or written on the wrong day can't pass.
@@ -144,7 +140,7 @@ test "on every page of every size, a release that's typed changes its own day al
       enter(tab, "Release on day {day}", "{5000 + day}")
     }
 
-    expect releases_shown(tab, first, last) == expected[first - 1..last].map(it => some(it))
+    expect releases(tab, first_day: first) == expected[first - 1..last]
   }
 
   expect download_column(tab, :release) == expected.map(release => "{release}")
@@ -178,7 +174,7 @@ test "the table gives the same verdict and reasons as the answer does" {
   )
   tab = open_page()
   enter(tab, "Release on day 3", release)
-  expect tab.texts(css(".answer .badge"))[0] == badge
+  expect badges(tab)[0] == badge
   expect tab.texts(css(".schedule header .badge")).join("") == badge
   for place in [".problem", ".schedule p.danger"] {
     expect tab.texts(css(place)).join("") == reasons
@@ -186,8 +182,6 @@ test "the table gives the same verdict and reasons as the answer does" {
 
   expect tab.is_disabled("Download CSV") == (badge != "Workable")
 }
-
-fn notes(tab: BrowserTab) -> List<Text> { tab.texts(css(".schedule tbody td:nth-last-child(2)")) }
 
 // Says whether the answer warns of a late start, and whether the table's panel does.
 fn late_warnings(tab: BrowserTab) -> List<Bool> {

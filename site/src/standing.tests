@@ -2,11 +2,11 @@ import json
 import test_tabs { BrowserTab, css }
 import ./river { Inlet, Stretch }
 import ./scenario { Scenario }
-import ./helpers { enter, headline, march_11, open_page, open_with_forecast, paste, spring_rise }
+import ./helpers {
+  badges, enter, headline, march_11, open_page, open_with_forecast, paste, spring_rise,
+}
 
 with test_tabs
-
-fn badges(tab: BrowserTab) -> List<Text> { tab.texts(css(".answer .badge")) }
 
 fn expect_step_of_one(tab: BrowserTab, released: Str) {
   expect tab.texts(css(".answer .finer-step"))

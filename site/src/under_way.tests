@@ -2,7 +2,7 @@
 import test_tabs { BrowserTab, css }
 import time { Date }
 import ./helpers {
-  download_column, enter, enter_schedule, headline, lines_from, open_to_fill_in, paste_text,
+  badges, download_column, enter, enter_schedule, headline, lines_from, open_to_fill_in, paste_text,
   releases,
 }
 
@@ -19,12 +19,12 @@ test "after a new forecast, the warning leads her to the limit that the real rel
   tab = open_to_fill_in(7)
   paste_text(tab, lines_from(in_a_week, List.filled(5, 1500)))
   expect headline(tab) == "Release 4,077 ML/day for 5 days"
-  expect tab.texts(css(".answer .badge"))[0] == "Workable"
+  expect badges(tab)[0] == "Workable"
   expect download_column(tab, :note) == List.filled(3, Text("Date has passed")) + ["", ""]
   expect_both_warnings(tab)
 
   enter_schedule(tab, [5090, 5090, 5090])
-  expect tab.texts(css(".answer .badge"))[0] == "Not workable"
+  expect badges(tab)[0] == "Not workable"
   expect tab.texts(css(".problem"))
     == ["The Narrows would carry 5,589 ML/day, and its limit is 5,000 ML/day."]
 }
