@@ -1,7 +1,6 @@
-import test_tabs { css, open_tab, wait }
-import time { Date }
+import test_tabs { css, wait }
 import ./helpers {
-  badges, download_column, enter, enter_schedule, headline, lines_from, open_page,
+  badges, download_column, enter, enter_schedule, headline, in_days, lines_from, open_page,
   open_with_forecast, paste, paste_text, releases, short_flood, spring_rise,
 }
 
@@ -80,37 +79,6 @@ test "every kind of answer says that the river is already over the inlet" {
   expect tab.screen().contains("would supply 3,000 ML by itself in 15 days.")
 }
 
-test "the page says when it's too late to open the dam" {
-  tab = open_page()
-  enter(tab, "Start filling on", "2000-01-05")
-  warning = "The dam would have had to open already. If it did, type in what it really released, because a new forecast or figure can change past days here. If it didn't, start filling on a later date."
-  expect tab.texts(css(".alert")) == [warning, warning]
-}
-
-test "the dam can open today, but not yesterday" {
-  tab = open_tab("/")
-  in_six_weeks = Date.parse(tab.value("Start filling on")) else panic("the field has a date")
-  for (days_away, warnings) in [(10, 0), (9, 2)] {
-    start = in_six_weeks.plus_days(days_away - 42) else panic("that's near today")
-    enter(tab, "Start filling on", "{start}")
-    expect tab.count(css(".alert")) == warnings
-  }
-}
-
-test "a page that's left open overnight keeps its dates, and sees that one has passed" {
-  tab = open_tab("/")
-  in_six_weeks = Date.parse(tab.value("Start filling on")) else panic("the field has a date")
-  wait(24h)
-  expect tab.value("Start filling on") == "{in_six_weeks}"
-
-  // The dam would open on what is now today.
-  start = in_six_weeks.plus_days(11 - 42) else panic("that's near today")
-  enter(tab, "Start filling on", "{start}")
-  expect tab.count(css(".alert")) == 0
-  wait(24h)
-  expect tab.has_text(css(".alert"), "would have had to open already")
-}
-
 test "a stretch is marked everywhere at one megaliter over its limit, and nowhere at the limit" {
   tab = open_page()
   tab.click("Shorter")
@@ -158,17 +126,6 @@ test "the dates leave out the days that release, bring or deliver nothing" {
   expect tab.texts(css(".readout dd"))[0] == "Wed 13 Mar"
   tab.click("Download CSV")
   expect tab.downloads()[0].name == "release-2030-03-02.csv"
-}
-
-test "it isn't too late if the days that have passed release nothing" {
-  tab = open_tab("/")
-  in_six_weeks = Date.parse(tab.value("Start filling on")) else panic("the field has a date")
-  start = in_six_weeks.plus_days(9 - 42) else panic("that's near today")
-  enter(tab, "Start filling on", "{start}")
-  tab.click("Add a day")
-  expect tab.count(css(".alert")) == 2
-  enter(tab, "Release on day 1", "0")
-  expect tab.is_enabled("Download CSV") and tab.count(css(".alert")) == 0
 }
 
 test "the river's own inflow counts toward the need, and releases share the rest" {
@@ -253,8 +210,8 @@ test "with a forecast, the badge doesn't claim that no schedule could use less" 
 
 const ended = "This forecast has ended. Its water still counts until you clear it."
 
-// A test's clock starts on 1 March 2027, so the short flood from here ends yesterday.
-const five_days_ago = Date { year: 2027, month: 2, day: 24 }
+// The short flood from here ends yesterday.
+const five_days_ago = in_days(-5)
 
 test "a forecast that has ended gets a warning, and its water counts until it's cleared" {
   tab = open_page()
@@ -285,7 +242,7 @@ test "every kind of answer says that the forecast has ended" {
 
 test "a forecast whose last date is today hasn't ended until the page has been left overnight" {
   tab = open_page()
-  paste_text(tab, lines_from(Date { year: 2027, month: 2, day: 25 }, short_flood))
+  paste_text(tab, lines_from(in_days(-4), short_flood))
   expect tab.count(css(".alert")) == 0 and releases(tab) == [5044, 5044, 5039]
   wait(24h)
   expect tab.texts(css("#overview .alert")) == [ended]

@@ -3,7 +3,7 @@ import ./forecast { Forecast }
 import ./samples { creek }
 import ./slow_river { Sketch, Small }
 import ./helpers {
-  enter, forecast_box, headline, lines_from, march_11, open_page, open_to_fill_in,
+  enter, forecast_box, headline, in_days, lines_from, march_11, open_page, open_to_fill_in,
   open_with_forecast, paste, paste_text, releases, short_flood, spring_rise,
 }
 import ./river { River }
@@ -32,12 +32,9 @@ test "the best start can be after a flood that spoils the present one" with test
   expect tab.has_text(css(".dates"), "has 3,000 ML by the end of Sat 16 Mar 2030.")
 }
 
-// A test's clock starts on 1 March 2027.
-const in_a_week = Date { year: 2027, month: 3, day: 8 }
-
 test "a start is left out if its first day would leave before today" with test_tabs {
   tab = open_to_fill_in(each(42, 7))
-  paste_text(tab, lines_from(in_a_week, List.filled(5, 2400)))
+  paste_text(tab, lines_from(in_days(7), List.filled(5, 2400)))
   tab.click(find)
   expect tab.value("Start filling on") == "2027-03-11" and tab.count(css(".alert")) == 0
   expect releases(tab) == [2776, 2776, 5090, 5090, 5090]
@@ -45,7 +42,7 @@ test "a start is left out if its first day would leave before today" with test_t
 
 test "it asks before replacing a typed schedule, and goes by the date of the reply" with test_tabs {
   tab = open_to_fill_in(42)
-  paste_text(tab, lines_from(in_a_week, List.filled(5, 2400)))
+  paste_text(tab, lines_from(in_days(7), List.filled(5, 2400)))
   enter(tab, "Release on day 1", "5100")
   save = tab.stored(:local, "scenario")
   for target in [find, "Cancel"] { tab.click(target) }

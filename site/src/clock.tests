@@ -2,7 +2,7 @@
 import clock { FakeClock }
 import test_tabs { css, open_tab }
 import time { Date }
-import ./helpers { download_column, enter, headline }
+import ./helpers { download_column, enter, headline, late_warning }
 
 fn clock_on(year: Int, month: Int, day: Int) -> FakeClock {
   date = Date.of(year, month, day) else panic("that's a real date")
@@ -25,7 +25,7 @@ test "in 2200, it opens on the latest, which is late" with test_tabs, Clock = cl
   tab = open_tab("/")
   expect headline(tab) == "Release 5,090 ML/day for 5 days"
   expect tab.value("Start filling on") == "2199-12-31"
-  expect tab.count(css(".alert"), showing: "would have had to open already") == 2
+  expect tab.count(css(".alert"), showing: late_warning) == 2
 }
 
 // These run past both ends of a start's range, and of a Date's.

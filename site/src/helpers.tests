@@ -98,14 +98,19 @@ pub fn download_column(tab: BrowserTab, column: Column) -> List<Text> {
   column_of(download_lines(tab), column)
 }
 
-// A test's clock starts on Monday 1 March 2027, and the first example's water takes 10 days.
+// A test's clock starts on Monday 1 March 2027.
+pub fn in_days(days: Int) -> Date {
+  Date { year: 2027, month: 3, day: 1 }.plus_days(days) else panic("that's near today")
+}
+
+// The first example's water takes 10 days, so a start that's any sooner is late.
 pub fn open_to_fill_in(days: Int) -> BrowserTab {
   tab = open_tab("/")
-  start = Date { year: 2027, month: 3, day: 1 }.plus_days(days) else panic("that's near today")
-  enter(tab, "Start filling on", "{start}")
+  enter(tab, "Start filling on", "{in_days(days)}")
   tab
 }
 
+pub const late_warning = "The dam would have had to open already. If it did, type in what it really released, because a new forecast or figure can change past days here. If it didn't, start filling on a later date."
 pub const forecast_box = "Forecast at the inlet"
 pub const march_11 = Date { year: 2030, month: 3, day: 11 }
 pub const spring_rise: List<Int> = [800, 800, 900, 1400, 2100, 2400, 2300, 2000, 1600, 1200]

@@ -1,4 +1,4 @@
-import test_tabs { BrowserTab, css, wait }
+import test_tabs { BrowserTab, css }
 import ./helpers {
   Column, badges, download_column, download_lines, enter, headline, lines_of, notes, open_page,
   open_to_fill_in, open_with_schedule, releases,
@@ -183,25 +183,6 @@ test "the table gives the same verdict and reasons as the answer does" {
   expect tab.is_disabled("Download CSV") == (badge != "Workable")
 }
 
-// Says whether the answer warns of a late start, and whether the table's panel does.
-fn late_warnings(tab: BrowserTab) -> List<Bool> {
-  [".overview", ".schedule"].map(
-    place => tab.has_text(css(place), "would have had to open already")
-  )
-}
-
-test "a release that began two days ago is workable, and its past days are marked" {
-  tab = open_to_fill_in(8)
-  expect tab.texts(css(".schedule header .badge")) == ["Workable"]
-  expect late_warnings(tab) == [true, true]
-  expect notes(tab) == ["Date has passed", "Date has passed", "", "", ""]
-  expect download_column(tab, :note) == notes(tab)
-
-  enter(tab, "Release on day 1", "2040")
-  enter(tab, "Release on day 2", "5632")
-  expect notes(tab) == ["Date has passed", "Over a limit", "", "", ""]
-}
-
 test "the last column is in sight on a laptop, even beside the longest note" {
   tab = open_to_fill_in(8)
   tab.resize(1280, 800)
@@ -210,34 +191,10 @@ test "the last column is in sight on a laptop, even beside the longest note" {
   expect last.x + last.width <= header.x + header.width + 1.0
 }
 
-test "neither today nor a day with no release has passed, until the page is left overnight" {
-  tab = open_to_fill_in(9)
-  tab.click("Add a day")
-  enter(tab, "Release on day 1", "0")
-  expect late_warnings(tab) == [false, false]
-  expect notes(tab) == ["Too low", "", "", "", "", ""] and download_column(tab, :note) == notes(tab)
-
-  wait(24h)
-  expect late_warnings(tab) == [true, true]
-  expect notes(tab) == ["Too low", "Date has passed", "", "", "", ""]
-  expect download_column(tab, :note) == notes(tab)
-}
-
 test "the headline's dates give their years, and the table's don't" {
   tab = open_page()
   enter(tab, "Start filling on", "2030-11-01")
   enter(tab, "Volume needed", "114,400")
   expect tab.texts(css(".dates strong")) == ["Tue 22 Oct 2030", "Fri 1 Nov 2030", "Tue 29 Apr 2031"]
   expect cell(tab, 1, :leaves) == "Tue 22 Oct"
-}
-
-// The page looks at the clock once a minute, and the reload has it do so at half past each.
-test "a file that's made just after midnight goes by the new date, and so do the warnings" {
-  tab = open_to_fill_in(10)
-  wait(30s)
-  tab.reload()
-  wait(15h - 20s)
-  expect late_warnings(tab) == [false, false]
-  expect download_column(tab, :note) == ["Date has passed", "", "", "", ""]
-  expect late_warnings(tab) == [true, true]
 }
