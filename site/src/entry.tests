@@ -1,5 +1,7 @@
 import test_tabs { BrowserTab, css }
-import ./helpers { controls_of, download_column, enter, forecast_box, open_on_device, open_page }
+import ./helpers {
+  controls_of, download_column, enter, forecast_box, open_on_device, open_page, paste_text,
+}
 
 with test_tabs
 
@@ -113,6 +115,25 @@ test "however Download CSV is pressed, a forecast that's still in its box is use
   press_download(tab, press)
   expect not tab.downloads().is_empty()
   for file in tab.downloads() { expect file.text().contains(",4223,1623,600,2000,") }
+}
+
+test "a refused field stops one press, and a refused forecast stops the next" {
+  set_time_limit(120s)
+  tab = open_page()
+  paste_text(tab, "soon")
+  tab.type("Volume needed", "lots")
+  tab.click("Download CSV")
+  expect_no_file(tab, "Volume needed")
+  expect tab.value("Volume needed") == "3000"
+
+  tab.click("Download CSV")
+  expect tab.downloads().is_empty()
+  expect tab.texts(css("#no-file")) == [
+    "No file was made, because what you entered for “Forecast at the inlet” wasn't valid. Line 1 needs a date, then a tab or a comma, and then a flow.",
+  ]
+
+  tab.type(forecast_box, "")
+  expect download_column(tab, :release) == ["5090", "5090", "5090", "5090", "5090"]
 }
 
 test "a field that was left, and so put back, doesn't stop a later press" {

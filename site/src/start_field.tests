@@ -1,7 +1,7 @@
 // Typing a date takes Chromium, whose field has the month first.
 import sim { always }
 import test_tabs { BrowserTab, css, wait }
-import ./helpers { download_column, open_page }
+import ./helpers { download_column, headline, open_page }
 
 with test_tabs
 
@@ -67,6 +67,19 @@ test "a valid date that's still being typed goes into the file" {
 
   expect tab.downloads().map(file => file.name) == ["release-2031-04-15.csv"]
   expect tab.downloads()[0].text().contains("1,2031-04-15,5090,")
+}
+
+test "one click takes a date that's still being typed and does its own job, as two steps to undo" {
+  set_time_limit(120s)
+  tab = open_afresh()
+  press_keys(tab, "04252031")
+  tab.click("Longer")
+  expect headline(tab) == "Release 4,729 ML/day for 6 days"
+  expect tab.texts(css(".dates strong"))[1] == "Fri 25 Apr 2031"
+  tab.click("Undo")
+  expect headline(tab) == "Release 5,090 ML/day for 5 days" and tab.value(start) == "2031-04-25"
+  tab.click("Undo")
+  expect tab.value(start) == "2030-03-11"
 }
 
 type Exit = tab | shift_tab | click_field | click_text | tap_field | enter_and_tab | reload
