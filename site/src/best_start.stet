@@ -1,9 +1,10 @@
 // Finds the start whose recommended schedule releases least.
 import time { Date }
 import ./completeness { search_finds_the_best_option }
+import ./fill_date { FillDate }
 import ./planner { best_of, least_release }
 import ./plan { Days }
-import ./scenario { FillDate, Scenario }
+import ./scenario { Scenario }
 
 // Starts are ranked by what they release, then by how many days that takes, and then by date.
 type Rank = (Int, Days, FillDate)

@@ -4,14 +4,12 @@
 must only panic explicitly
 
 import time { Date }
+import ./fill_date { FillDate }
 import ./river { Inlet, Need, River, Stretch }
-import ./scenario { FillDate, Scenario }
+import ./scenario { Scenario }
 
 // This leaves time for the water in every example to arrive.
 const days_of_notice = 42
-
-const earliest_start = Date { year: 2000, month: 1, day: 1 }
-const latest_start = Date { year: 2199, month: 12, day: 31 }
 
 pub table Example   | title: Str                        | need: Need {
   swamp             | "A swamp below a narrow stretch"  | 3000
@@ -39,7 +37,7 @@ pub fn first_start(today: Date) -> FillDate {
   }
 
   day = today.day_number() + days_of_notice
-  Date.from_day_number(day.clamp(earliest_start.day_number(), latest_start.day_number()))
+  Date.from_day_number(day.clamp(fill_date.earliest.day_number(), fill_date.latest.day_number()))
 }
 
 pub fn is_example(scenario: Scenario) -> Bool {

@@ -2,18 +2,17 @@
 import json { Json }
 import time { Date }
 import unicode
+import ./fill_date { FillDate, first_year, last_year }
 import ./river { Flow }
-import ./scenario { FillDate }
 
 pub const max_lines = 90
-const start_of_2200 = Date { year: 2200, month: 1, day: 1 }.day_number()
 
 pub type Flows = List<Flow> where 1 <= it.size <= max_lines
 
 // `flows` has the river's flow with no release, for consecutive dates from `first`. Each is a
 // FillDate, since it may become the start.
 pub data Forecast { first: FillDate, flows: Flows }
-  where first.day_number() + flows.size <= start_of_2200
+  where first.day_number() + flows.size - 1 <= fill_date.latest.day_number()
 
 pub Forecast is Json
 
@@ -32,7 +31,7 @@ pub fn Forecast.has_ended(self, today: Date) -> Bool {
 
 pub table Fault | reason: Str {
   no_separator  | "needs a date, then a tab or a comma, and then a flow"
-  bad_date      | "needs a real date from 2000 to 2199, like 2030-03-11 or 11/3/2030"
+  bad_date      | "needs a real date from {first_year} to {last_year}, like 2030-03-11 or 11/3/2030"
   many_flows    | "needs just one flow, in quotes if it has a comma"
   bad_flow      | "needs a flow that's a whole number from 0 to 1,000,000"
   out_of_order  | "needs the date that follows the one before it"

@@ -58,6 +58,8 @@ test "dates run over a leap day and a new year, and stay within 2000 to 2199" {
   expect read_forecast("1/1/2000,1")?.flows == [1] and read_forecast("31/12/2199,1")?.flows == [1]
   expect bad_line_in("31/12/1999,1") == BadLine { number: 1, fault: :bad_date }
   expect bad_line_in("31/12/2199,1\n1/1/2200,1") == BadLine { number: 2, fault: :bad_date }
+  expect Fault.bad_date.reason
+    == "needs a real date from 2000 to 2199, like 2030-03-11 or 11/3/2030"
 }
 
 test "there may be 90 lines, and not 91" {

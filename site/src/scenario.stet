@@ -1,14 +1,12 @@
 // Everything that the manager enters, and the plan that it leads to.
 import json { Json }
 import time { Date }
+import ./fill_date { FillDate }
 import ./forecast { Forecast }
 import ./outlook { Outlook }
 import ./plan { Days, Plan, Schedule }
 import ./planner { Option, best_of, even_plan, is_even, is_offered, options_for }
 import ./river { Need, River, has_distinct_ids }
-
-// A date field reports a year such as 0002 while it's being typed, which this rules out.
-pub type FillDate = Date where 2000 <= it.year <= 2199, "Enter a date from 2000 to 2199."
 
 pub type Choice = least_water | lasting(Days) | by_hand(Schedule)
 

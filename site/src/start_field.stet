@@ -1,11 +1,12 @@
 // The field for the start. A date field reports a change at every key, and passes through dates
 // that nobody chose, so one that's typed takes effect only at Enter, or when the field is left.
 import browser
-import ./scenario { FillDate }
+import time { Date }
+import ./fill_date { FillDate }
 import ./state
 
 const id = "start"
-const out_of_range = "1999-12-31"
+const out_of_range = Date.from_day_number(fill_date.earliest.day_number() - 1)
 
 fn opens_calendar(press: KeyEvent) -> Bool {
   press.key is " " | "Enter" | "F4" or (press.alt and press.key == "ArrowDown")
@@ -39,7 +40,7 @@ pub view StartField() {
 
     // Stet puts back a date that's out of range, with a notice, but would leave one that's
     // incomplete or doesn't exist. Putting that back by hand gets a false notice of lost text.
-    if field().value == "" { field().value = out_of_range }
+    if field().value == "" { field().value = "{out_of_range}" }
   }
 
   // If the field had these handlers itself, each would set its text back to its value.

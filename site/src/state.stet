@@ -7,11 +7,12 @@ import widgets/dialog
 import ./best_start { best_start }
 import ./contrast { contrast_for }
 import ./examples { Example, first_start, is_example }
+import ./fill_date { FillDate }
 import ./forecast { BadLine, read_forecast }
 import ./plan { Schedule }
 import ./planner { Option, best_of, options_for }
 import ./river { Flow, Stretch }
-import ./scenario { Choice, FillDate, Scenario, read_save }
+import ./scenario { Choice, Scenario, read_save }
 import ./standing { less_with_step_of_one }
 
 fn read_date() -> Date {
