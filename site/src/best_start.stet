@@ -2,8 +2,9 @@
 import time { Date }
 import ./completeness { search_finds_the_best_option }
 import ./fill_date { FillDate }
-import ./planner { best_of, least_release }
 import ./plan { Days }
+import ./planner { best_of }
+import ./quick_search { least_cost }
 import ./scenario { Scenario }
 
 // Starts are ranked by what they release, then by how many days that takes, and then by date.
@@ -59,8 +60,8 @@ fn rank(scenario: Scenario, today: Date, start: FillDate) -> Rank? {
   tried = Scenario { ..scenario, first_inflow: start }
   rest = try tried.rest()
   proof search_finds_the_best_option(tried.river, tried.outlook(), rest)
-  (released, days) = try least_release(tried.river, tried.outlook(), rest)
-  (released, days, start)
+  cost = try least_cost(tried.river, tried.outlook(), rest)
+  (cost.released, cost.days, start)
 }
 
 fn starts_of(scenario: Scenario) -> List<FillDate> {

@@ -1,12 +1,12 @@
 // The planner only tries even schedules, and not every length. This proves that it never leaves a
 // wetland dry when some other schedule would have worked.
+import ./capacity { Capacity, has_room_if_workable, inflows_of }
+import ./even { even_plan }
 import ./outlook { Outlook }
 import ./passage { less_yields_less, yield_of }
 import ./plan { Days, Plan, Schedule, all_on_step }
-import ./planner {
-  Capacity, best_of, even_plan, has_room_if_workable, inflows_of, is_offered, least_release,
-  options_for, released_by,
-}
+import ./planner { best_of, is_offered, options_for }
+import ./quick_search { Cost, least_cost, released_by }
 import ./river { Need, River, max_flow }
 import ./scenario { Choice, chosen_plan }
 import ./sharing { is_shared, only_one_sharing, total, totals_follow_parts }
@@ -86,12 +86,12 @@ pub proof fn no_even_one_uses_less(
 // The quick search of one start finds just what the page would recommend from it.
 pub proof fn search_finds_the_best_option(river: River, outlook: Outlook, rest: Need) {
   spec best = best_of(options_for(river, outlook, rest))
-  claim least_release(river, outlook, rest)
-    == best.map(option => (option.total.released, option.days))
+  claim least_cost(river, outlook, rest)
+    == best.map(option => Cost { released: option.total.released, days: option.days })
 
-  if least_release(river, outlook, rest) is some((_, days))
-      and even_plan(river, outlook, rest, days) is some(plan) {
-    some_option_is_as_good(river, outlook, rest, days, plan)
+  if least_cost(river, outlook, rest) is some(least)
+      and even_plan(river, outlook, rest, least.days) is some(plan) {
+    some_option_is_as_good(river, outlook, rest, least.days, plan)
   }
 
   if best is some(option) {

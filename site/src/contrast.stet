@@ -1,8 +1,8 @@
 // Sets the best release against two gentle ones, to show where the difference comes from.
+import ./even { even_plan }
 import ./outlook { Outlook }
 import ./passage { yield_of }
 import ./plan { Days, Plan, all_on_step, max_days }
-import ./planner { even_plan }
 import ./river { Flow, Need, River }
 import ./sharing { spread, total }
 import ./upstream { release_for }

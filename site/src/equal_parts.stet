@@ -1,8 +1,10 @@
 // Proves when an even schedule's parts are simply equal, as they always are with no forecast.
+import ./capacity { Capacity }
+import ./even { even_plan, is_least_for }
 import ./outlook { Outlook, no_forecast }
 import ./passage { less_yields_less, yield_of }
 import ./plan { Days, Plan }
-import ./planner { Capacity, even_plan, is_least_for, is_offered }
+import ./planner { is_offered }
 import ./river { Flow, Need, River, max_flow }
 import ./sharing { equal_if_there_is_room, part_on, total }
 

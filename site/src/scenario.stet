@@ -1,11 +1,12 @@
 // Everything that the manager enters, and the plan that it leads to.
 import json { Json }
 import time { Date }
+import ./even { even_plan, is_even }
 import ./fill_date { FillDate }
 import ./forecast { Forecast }
 import ./outlook { Outlook }
 import ./plan { Days, Plan, Schedule }
-import ./planner { Option, best_of, even_plan, is_even, is_offered, options_for }
+import ./planner { Option, best_of, is_offered, options_for }
 import ./river { Need, River, has_distinct_ids }
 
 pub type Choice = least_water | lasting(Days) | by_hand(Schedule)

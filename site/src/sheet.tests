@@ -1,6 +1,6 @@
+import ./even { even_plan }
 import ./helpers { Column }
 import ./outlook { no_forecast }
-import ./planner { even_plan }
 import ./samples { creek }
 import ./slow_river { Sketch, Small, Smalls, flooded, run_river, schedule_of }
 

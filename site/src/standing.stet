@@ -2,7 +2,8 @@
 import ./completeness { search_finds_the_best_option }
 import ./outlook { Outlook }
 import ./plan { Plan }
-import ./planner { Option, best_of, least_release, options_for }
+import ./planner { Option, best_of, options_for }
+import ./quick_search { least_cost }
 import ./river { Need, River }
 
 pub type Standing = more_by(Int) | less_by(Int) | least | least_even | least_even_from_start
@@ -42,7 +43,7 @@ pub fn less_with_step_of_one(river: River, outlook: Outlook, rest: Need, best: O
   if river.step == 1 { return none }
   fine_river = River { ..river, step: 1 }
   proof search_finds_the_best_option(fine_river, outlook, rest)
-  (released, _) = try least_release(fine_river, outlook, rest)
+  released = (try least_cost(fine_river, outlook, rest)).released
   if best is some(coarse) and coarse.total.released <= released { return none }
   released
 }

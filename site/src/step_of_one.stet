@@ -1,9 +1,10 @@
 // Proves that a step of 1 changes nothing. The rules here are those from before there were steps,
 // and they leave no choice.
+import ./capacity { Capacity, inflows_of }
+import ./even { even_plan }
 import ./outlook { Outlook }
 import ./passage { fits, yield_of }
 import ./plan { Days, Plan, all_fit, max_days }
-import ./planner { Capacity, even_plan, inflows_of }
 import ./river { Flow, Need, River, max_flow }
 import ./sharing { is_shared }
 
