@@ -37,7 +37,8 @@ pub proof fn equal_if_unworkable(
   }
 }
 
-// These were the planner's rules before there were forecasts, and they leave no choice.
+// With no forecast, the parts are always equal. A length is offered just when each day's part is at
+// least 1 ML, and some release could deliver it.
 pub proof fn equal_with_no_forecast(river: River, rest: Need, days: Days) {
   spec even = even_plan(river, no_forecast, rest, days)
   claim if even is some(plan) { has_equal_parts(plan) }

@@ -104,11 +104,11 @@ pub fn go_forward() {
   if @history.redo(edit next) { return_to(next) }
 }
 
-// A step of the history is a whole scenario, so it may only replace the one that's shown.
-fn return_to(step: Scenario) {
+// The history holds whole scenarios, so one of them may only replace the one that's shown.
+fn return_to(restored: Scenario) {
   shown = copy @scenario
-  @saved.change(it => if it == shown { it = copy step })
-  if step.forecast != shown.forecast and @scenario == step { @refused = none }
+  @saved.change(it => if it == shown { it = copy restored })
+  if restored.forecast != shown.forecast and @scenario == restored { @refused = none }
 }
 
 pub fn enter_forecast(text: Str) {

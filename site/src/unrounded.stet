@@ -1,5 +1,5 @@
-// Proves that a step of 1 changes nothing. The rules here are those from before there were steps,
-// and they leave no choice.
+// Proves that a step of 1 rounds nothing. The gates can then be set to any release, so an even
+// schedule delivers exactly the rest.
 import ./capacity { Capacity, inflows_of }
 import ./even { even_plan }
 import ./outlook { Outlook }
@@ -8,7 +8,8 @@ import ./plan { Days, Plan, all_fit, max_days }
 import ./river { Flow, Need, River, max_flow }
 import ./sharing { is_shared }
 
-pub proof fn verdict_is_as_before(plan: Plan) {
+// No schedule is off the step.
+pub proof fn limits_and_need_decide_verdict(plan: Plan) {
   require plan.river.step == 1
   claim plan.verdict
     == if not all_fit(plan.river, plan.outlook, plan.schedule) {
@@ -22,7 +23,7 @@ pub proof fn verdict_is_as_before(plan: Plan) {
 
 // A day's room is the most that any release delivers within the limits, and its reach is what the
 // largest of all delivers.
-pub proof fn capacity_is_as_before(river: River, outlook: Outlook, day: Size) {
+pub proof fn capacity_counts_every_release(river: River, outlook: Outlook, day: Size) {
   require river.step == 1 and day < max_days
 
   spec capacity = Capacity.of(river, outlook)
@@ -39,7 +40,7 @@ pub proof fn capacity_is_as_before(river: River, outlook: Outlook, day: Size) {
 }
 
 // What the days deliver is exactly a sharing of the rest, and no smaller release would deliver it.
-pub proof fn releases_are_as_before(
+pub proof fn releases_deliver_exact_parts(
   river: River,
   outlook: Outlook,
   rest: Need,
