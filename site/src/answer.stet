@@ -1,10 +1,11 @@
 // The answer at the top of the page, and where its water goes.
 import icons { Icon }
+import ./elapsed { Elapsed, when_at_inlet }
 import ./lengths { LengthButtons }
 import ./passage { Ledger }
 import ./plan { Plan, max_days }
 import ./sheet { is_late }
-import ./spans { key_days, own_span }
+import ./spans { key_dates, own_span }
 import ./standing { standing_of }
 import ./state
 import ./words { ml }
@@ -43,25 +44,25 @@ view Badges(plan: Plan) {
 }
 
 view Workable(plan: Plan) {
-  live days = key_days(plan)
+  live dates = key_dates(plan)
 
   <h2>"Release {words.schedule(plan)}"</h2>
   <p class="dates">
-    "Open the dam on " <DateOf day={@days.opens}/>
+    "Open the dam on " <DateOf when={@dates.opens}/>
     if plan.outlook.has_forecast() {
       ", on top of each day's existing flow"
     } else {
       ", on top of the existing {words.ml_a_day(plan.river.existing)}"
     }
     ". The water reaches the inlet on "
-    <DateOf day={@days.arrives}/>
+    <DateOf when={@dates.arrives}/>
     ", and the wetland has {ml(plan.supplied())} by the end of "
-    <DateOf day={@days.fills}/> "."
+    <DateOf when={@dates.fills}/> "."
   </p>
 }
 
-view DateOf(day: Int) {
-  <strong>{words.date_with_year(state.scenario.date_of(day))}</strong>
+view DateOf(when: Elapsed) {
+  <strong>{words.date_with_year(state.scenario.date_of(when))}</strong>
 }
 
 // With a forecast, another start may do better.
@@ -122,17 +123,17 @@ pub view HighRiver() {
 // This stands in for the answer when there's no schedule to show.
 pub view NoPlan() {
   if state.outlook.meets_on(state.river.inlet, state.need) is some(day) {
-    <Unneeded day={day + state.river.travel_days()}/>
+    <Unneeded when={when_at_inlet(state.river, day)}/>
   } else {
     <Unreachable/>
   }
 }
 
-view Unneeded(day: Int) {
+view Unneeded(when: Elapsed) {
   <div class="answer" role="status">
     <h2>"No release is needed"</h2>
     <p class="dates">
-      "The river itself supplies the {ml(state.need)} by the end of " <DateOf day={day}/> "."
+      "The river itself supplies the {ml(state.need)} by the end of " <DateOf when={when}/> "."
     </p>
     if state.choice is :by_hand(_) {
       <p class="muted">"Your own schedule is kept, in case one is needed later."</p>
@@ -167,8 +168,8 @@ pub view OwnInflow() {
     <dd class="volume">{ml(state.outlook.own_inflow(state.river.inlet))}</dd>
     <dd>
       if own_span(state.river, state.outlook) is some(span) {
-        if span.first == span.last { "on " } else { "from " <DateOf day={span.first}/> " to " }
-        <DateOf day={span.last}/>
+        if span.first == span.last { "on " } else { "from " <DateOf when={span.first}/> " to " }
+        <DateOf when={span.last}/>
       } else {
         "on the forecast's dates"
       }

@@ -56,8 +56,8 @@ pub fn best_start(scenario: Scenario, today: Date) -> FillDate? {
 fn rank(scenario: Scenario, today: Date, start: FillDate) -> Rank? {
   claim result == rank_of(scenario, today, start)
 
-  if start.day_number() - scenario.river.travel_days() < today.day_number() { return none }
   tried = Scenario { ..scenario, first_inflow: start }
+  if tried.leaves_on(0) < today { return none }
   rest = try tried.rest()
   proof search_finds_the_best_option(tried.river, tried.outlook(), rest)
   cost = try least_cost(tried.river, tried.outlook(), rest)

@@ -148,12 +148,13 @@ test "the search agrees with entering each start in turn" (
     forecast,
   }
 
-  today = scenario.date_of(lateness / 3 - 15)
+  today = scenario.leaves_on(lateness / 3 - 15)
   var found = List<(Int, Int, Date)>()
   for day in 1..=31 {
     if march(day) != scenario.first_inflow and not 5 <= day < 5 + flows.size { continue }
     tried = Scenario { ..scenario, first_inflow: march(day) }
-    if tried.date_of(0) >= today and best_of(tried.options()) is some(best) {
+    if march(day).day_number() - tried.river.travel_days() >= today.day_number()
+        and best_of(tried.options()) is some(best) {
       found.push((best.total.released, best.days, march(day)))
     }
   }

@@ -8,7 +8,7 @@ import ./words { ml_a_day }
 
 const most_ticks = 5
 
-// `day` counts as an outlook's does.
+// One day's water, as it reaches the inlet.
 data Bar { key day: Int, existing: Flow, arriving: Flow, is_forecast: Bool }
 
 fn meets(outlook: Outlook, plan: Plan) -> Bool {
@@ -64,7 +64,7 @@ pub view ForecastChart() {
 }
 
 view DateColumn(bar: Bar, top: Int, is_dated: Bool) {
-  date = state.scenario.date_of(bar.day + state.river.travel_days())
+  date = state.scenario.arrives_on(bar.day)
   kind = if bar.is_forecast { "forecast" } else { "existing" }
   release = if bar.arriving > 0 { ", plus {ml_a_day(bar.arriving)} of the release" } else { "" }
   label = "{words.date(date)}: {ml_a_day(bar.existing)} {kind}{release}"

@@ -1,5 +1,5 @@
-// A forecast as it's seen from one start. Days count as a schedule's do, so day 0 is the water that
-// reaches the inlet on the start's date.
+// A forecast as it's seen from one start. A `day` is one day's water, as in a schedule, so day 0
+// is the water that reaches the inlet on the start's date.
 import time { Date }
 import ./forecast { Forecast }
 import ./river { Flow, Inlet, Need, River }
@@ -28,7 +28,8 @@ pub fn Outlook.flow_on(self, river: River, day: Int) -> Flow {
   @flows.get(day - @first) else river.existing
 }
 
-// Returns what the inlet takes by itself on a day. That counts only on the forecast's dates.
+// Returns what the inlet takes by itself of a day's water. That counts only on the forecast's
+// dates.
 pub fn Outlook.own_inflow_on(self, inlet: Inlet, day: Int) -> Int {
   inlet.intake(@flows.get(day - @first) else return 0)
 }
@@ -40,12 +41,12 @@ pub fn Outlook.own_inflow(self, inlet: Inlet) -> Int {
   @flows.sum(flow => inlet.intake(flow))
 }
 
-// Returns how much of that has entered by the end of a day.
+// Returns how much of that has entered once a day's water has passed the inlet.
 pub fn Outlook.own_inflow_by(self, inlet: Inlet, day: Int) -> Int {
   @flows[..(day + 1 - @first).clamp(0, @flows.size)].sum(flow => inlet.intake(flow))
 }
 
-// Returns the first day by whose end the river itself has met the need, if it ever does.
+// Returns the day whose water first has the river meet the need by itself, if any does.
 pub fn Outlook.meets_on(self, inlet: Inlet, need: Need) -> Int? {
   claim (result is none) == (@own_inflow(inlet) < need)
   claim if result is some(day) {

@@ -1,14 +1,15 @@
 // The scene, with controls to play the release or step through its days.
 import icons { Icon }
+import ./elapsed { Elapsed, when_at_inlet }
 import ./plan { Plan }
 import ./scene { Scene }
-import ./spans { final_day, pulse_span }
+import ./spans { pulse_span, water_ends }
 import ./state
 import ./timeline
 import ./words { ml, ml_a_day }
 
 // The timeline starts the day before the release, and ends the day after the last water has come.
-const first_day = -1
+const beginning: Elapsed = -1
 const slowest_days_a_second = 2.0
 const longest_seconds = 12.0
 
@@ -17,13 +18,14 @@ pub view Player(plan: Plan) {
   var moved_to: F64? = none
   var is_playing = false
 
-  live end = final_day(plan) + 1
-  live arrival = pulse_span(plan, plan.river.stretches.size)?.first else plan.river.travel_days()
+  live end = water_ends(plan) + 1
+  live arrival =
+    pulse_span(plan, plan.river.stretches.size)?.first else when_at_inlet(plan.river, 0)
   live moment = min(@moved_to else F64(@arrival), F64(@end))
-  live day = @moment.round().to_int_clamped(first_day, @end)
+  live when = Elapsed(@moment.round().to_int_clamped(Int(beginning), Int(@end)))
 
   // The river's own water may come long after the release, which mustn't be hurried for that.
-  live passed = F64(timeline.last_day(plan) + 1)
+  live passed = F64(timeline.release_ends(plan) + 1)
   live days_a_second = max(
     slowest_days_a_second,
     (if @moment < @passed { @passed } else { F64(@end) }) / longest_seconds,
@@ -31,11 +33,11 @@ pub view Player(plan: Plan) {
 
   fn toggle() {
     is_at_rest = @moved_to is none or @moment >= F64(@end)
-    if is_at_rest { @moved_to = F64(first_day) }
+    if is_at_rest { @moved_to = F64(beginning) }
     @is_playing = not @is_playing
   }
 
-  fn move_to(chosen: Int) {
+  fn move_to(chosen: Elapsed) {
     @is_playing = false
     @moved_to = F64(chosen)
   }
@@ -66,34 +68,34 @@ pub view Player(plan: Plan) {
     <input
       type="range"
       aria-label="Day shown"
-      aria-valuetext={words.date(state.scenario.date_of(@day))}
-      min={first_day}
-      max={@end}
-      value={@day}
-      on.input={move_to(value)}
+      aria-valuetext={words.date(state.scenario.date_of(@when))}
+      min={Int(beginning)}
+      max={Int(@end)}
+      value={Int(@when)}
+      on.input={move_to(Elapsed(value))}
     />
-    <Readout plan={plan} day={@day}/>
+    <Readout plan={plan} when={@when}/>
   </div>
 }
 
-view Readout(plan: Plan, day: Int) {
+view Readout(plan: Plan, when: Elapsed) {
   <dl class="readout">
     <div>
       <dt>
-        if day < 0 { "Before" } else { "Day {day + 1}" }
+        if when < 0 { "Before" } else { "Day {Int(when) + 1}" }
       </dt>
-      <dd>{words.date(state.scenario.date_of(day))}</dd>
+      <dd>{words.date(state.scenario.date_of(when))}</dd>
     </div>
-    <div><dt>"River at the dam"</dt><dd>{ml_a_day(timeline.flow_at(plan, 0, day))}</dd></div>
+    <div><dt>"River at the dam"</dt><dd>{ml_a_day(timeline.flow_at(plan, 0, when))}</dd></div>
     <div>
       <dt>"River at the inlet"</dt>
-      <dd>{ml_a_day(timeline.flow_at(plan, plan.river.stretches.size, day))}</dd>
+      <dd>{ml_a_day(timeline.flow_at(plan, plan.river.stretches.size, when))}</dd>
     </div>
     <div>
       <dt>
         if plan.outlook.has_forecast() { "In the wetland" } else { "Delivered so far" }
       </dt>
-      <dd>{ml(timeline.held_by(plan, day))}</dd>
+      <dd>{ml(timeline.held_by(plan, when))}</dd>
     </div>
   </dl>
 }

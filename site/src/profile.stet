@@ -1,7 +1,8 @@
 // Lays the river out as if seen from the side, with the dam on the left. Height stands for flow.
+import ./elapsed { day_at, day_at_inlet }
 import ./plan { Plan }
-import ./spans { final_day }
-import ./timeline { eased, existing_in, mix, pulse_in }
+import ./spans { water_ends }
+import ./timeline { eased_at_inlet, existing_in, mix, pulse_in }
 
 pub const width = 1000.0
 pub const dam_x = 90.0
@@ -24,9 +25,10 @@ pub fn Scale.of(plan: Plan) -> Scale {
   }
 }
 
-// The picture also shows the water that's ahead of the release, and behind it.
+// The picture also shows the water that's ahead of the release, and behind it. It runs from the
+// date before the release to the one after the last water has come.
 fn highest_existing(plan: Plan) -> Int {
-  (first, last) = (-1 - plan.river.travel_days(), final_day(plan) + 1)
+  (first, last) = (day_at_inlet(plan.river, -1), day_at(plan.river, 0, water_ends(plan) + 1))
   var highest: Int = plan.river.existing
   for at, flow in plan.outlook.flows {
     if first <= plan.outlook.first + at <= last { highest = max(highest, flow) }
@@ -69,7 +71,7 @@ fn existing_surface(plan: Plan, scale: Scale, moment: F64) -> List<Text> {
     return [dam_x, width].map(x => point(x, scale.y(plan.river.existing)))
   }
 
-  beyond = eased(moment - F64(plan.river.travel_days()), day => F64(existing_beyond(plan, day)))
+  beyond = eased_at_inlet(plan, moment, day => F64(existing_beyond(plan, day)))
   surface(plan, scale, beyond, (at, part) => existing_in(plan, at, part, moment))
 }
 
@@ -79,7 +81,7 @@ pub fn existing_outline(plan: Plan, scale: Scale, moment: F64) -> Text {
 
 // Returns the outline of the released water, which rides on the existing flow.
 pub fn pulse_outline(plan: Plan, scale: Scale, moment: F64) -> Text {
-  beyond = eased(moment - F64(plan.river.travel_days()), day => {
+  beyond = eased_at_inlet(plan, moment, day => {
     F64(existing_beyond(plan, day) + (plan.days.get(day)?.ledger.downstream else 0))
   })
 

@@ -1,6 +1,7 @@
 // Everything that the manager enters, and the plan that it leads to.
 import json { Json }
 import time { Date }
+import ./elapsed { Elapsed, day_at_inlet, when_at }
 import ./even { even_plan, is_even }
 import ./fill_date { FillDate }
 import ./forecast { Forecast }
@@ -96,9 +97,22 @@ pub fn Scenario.plan(self, options: [Option]) -> Plan? {
   chosen_plan(@river, @outlook(), try @rest(), @choice, options)
 }
 
-// Days count from 0, which is the first day of the release.
-pub fn Scenario.date_of(self, day: Int) -> Date {
+// Returns the date on which a day's water reaches the inlet.
+pub fn Scenario.arrives_on(self, day: Int) -> Date {
+  claim time.epoch_day(result) - time.epoch_day(@first_inflow) == day
+
+  @first_inflow.plus_days(day) else panic("a FillDate is far from any limit")
+}
+
+// Returns the date on which it leaves the dam.
+pub fn Scenario.leaves_on(self, day: Int) -> Date {
   claim time.epoch_day(result) - time.epoch_day(@first_inflow) == day - @river.travel_days()
 
-  @first_inflow.plus_days(day - @river.travel_days()) else panic("a FillDate is far from any limit")
+  @date_of(when_at(@river, 0, day))
+}
+
+pub fn Scenario.date_of(self, when: Elapsed) -> Date {
+  claim time.epoch_day(result) - time.epoch_day(@first_inflow) == Int(when) - @river.travel_days()
+
+  @arrives_on(day_at_inlet(@river, when))
 }

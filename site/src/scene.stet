@@ -8,7 +8,7 @@ import ./words
 const wetland_x = inlet_x + inlet_width / 2.0
 const wetland_y = 118.0
 
-// `moment` is a day of the plan, and may be between two.
+// `moment` counts as an Elapsed does, but may fall between two dates.
 pub view Scene(plan: Plan, moment: F64) {
   live scale = Scale.of(plan)
 

@@ -8,7 +8,7 @@ import ./forecast_box { box_label }
 import ./plan { Plan, max_days }
 import ./river { Flow }
 import ./sheet { Row, csv_for, rows_for }
-import ./spans { key_days }
+import ./spans { key_dates }
 import ./state
 import ./words
 
@@ -44,7 +44,7 @@ fn download() {
   state.update_today()
   plan = state.plan else return
   text = csv_for(state.scenario, plan, state.today) else return
-  Files.download(File([text], "release-{state.scenario.date_of(key_days(plan).opens)}.csv"))
+  Files.download(File([text], "release-{state.scenario.date_of(key_dates(plan).opens)}.csv"))
 }
 
 pub view ScheduleTable(plan: Plan) {

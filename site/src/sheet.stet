@@ -2,14 +2,15 @@
 import csv
 import fields
 import time { Date }
+import ./elapsed { Elapsed }
 import ./passage { fits, left_at, yield_of }
 import ./plan { Plan, overflows }
 import ./river { Flow, River }
 import ./scenario { Scenario }
-import ./spans { key_days }
+import ./spans { key_dates }
 import ./timeline { existing_at, flow_at }
 
-// `day` counts from 1.
+// `day` is the number that she sees, which counts from 1.
 pub data Row {
   day: Int,
   leaves: Date,
@@ -83,21 +84,23 @@ pub fn is_late(scenario: Scenario, plan: Plan, today: Date) -> Bool {
       and any row in rows_for(scenario, plan, today) { row.note == "Date has passed" })
 
   if plan.verdict != :workable { return false }
-  opens = key_days(plan).opens
+  opens = key_dates(plan).opens
 
   // The dam opens on the first row that releases water, and no later row has an earlier date.
   spec rows = rows_for(scenario, plan, today)
-  prove 0 <= opens < plan.schedule.size and plan.schedule[opens] > 0
-  prove every at in 0..opens {
-    flow_at(plan, 0, at) == existing_at(plan, 0, at) + plan.schedule[at]
+  spec first = Int(opens)
+  prove 0 <= first < plan.schedule.size and plan.schedule[first] > 0
+  prove every at in 0..first {
+    flow_at(plan, 0, Elapsed(at)) == existing_at(plan, 0, Elapsed(at)) + plan.schedule[at]
   }
 
-  prove every at, row in rows { row.leaves == scenario.date_of(at) }
-  prove every at in opens..rows.size { scenario.date_of(opens) <= scenario.date_of(at) }
+  prove every at, row in rows { row.leaves == scenario.leaves_on(at) }
+  prove every at in first..rows.size { scenario.date_of(opens) <= scenario.leaves_on(at) }
   scenario.date_of(opens) < today
 }
 
 pub fn rows_for(scenario: Scenario, plan: Plan, today: Date) -> List<Row> {
+  claim never panics
   claim result.size == plan.schedule.size
   claim every at, row in result { is_row_of(scenario, plan, at, row) }
   claim every row in result { is_noted(plan.river, today, row) }
@@ -111,7 +114,7 @@ fn row_for(scenario: Scenario, plan: Plan, today: Date, at: Size) -> Row {
   river = plan.river
   day = plan.days[at]
   at_inlet = day.level_at(river.stretches.size)
-  leaves = scenario.date_of(at)
+  leaves = scenario.leaves_on(at)
   release = plan.schedule[at]
   is_past = release > 0 and leaves < today
   Row {
@@ -121,7 +124,7 @@ fn row_for(scenario: Scenario, plan: Plan, today: Date, at: Size) -> Row {
     lost: day.ledger.lost,
     wetland: day.ledger.wetland,
     downstream: day.ledger.downstream,
-    arrives: scenario.date_of(at + river.travel_days()),
+    arrives: scenario.arrives_on(at),
     at_inlet,
     note: note_for(overflows(river, day), is_past, at_inlet > river.inlet.threshold),
     existing: day.existing,

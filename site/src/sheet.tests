@@ -37,7 +37,7 @@ test "doing what a file says fills the wetland on its dates, and floods nothing"
   }
 
   // Today is anything from a week before the dam's first day to well after its last.
-  today = scenario_for(plan).date_of(lateness / 2 - 7)
+  today = scenario_for(plan).leaves_on(lateness / 2 - 7)
   text = csv_for(scenario_for(plan), plan, today) else return
   var rows = csv.rows(text, ',')
   _ = rows.remove(0)

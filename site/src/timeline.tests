@@ -1,27 +1,29 @@
 import ./outlook { no_forecast }
 import ./samples { creek }
-import ./spans { final_day }
+import ./spans { water_ends }
 import ./slow_river { Sketch, Smalls, flooded, run_river, schedule_of }
 
 fn uneven() -> Plan { Plan(creek(), no_forecast, 380, [1100, 500, 1098]) }
 
 test "the pulse passes each gauge later and lower" {
-  flows = List.filled_by(3, gauge => List.filled_by(7, day => flow_at(uneven(), gauge, day)))
+  flows =
+    List.filled_by(3, gauge => List.filled_by(7, when => flow_at(uneven(), gauge, Elapsed(when))))
   expect flows[0] == [1300, 700, 1298, 200, 200, 200, 200]
   expect flows[1] == [200, 1100, 560, 1098, 200, 200, 200]
   expect flows[2] == [200, 200, 200, 880, 448, 878, 200]
-  expect last_day(uneven()) == 5
+  expect release_ends(uneven()) == 5
 }
 
 test "the wetland fills only on the days when the river is over the inlet" {
-  expect List.filled_by(7, day => filled_by(uneven(), day)) == [0, 0, 0, 190, 190, 379, 379]
+  expect List.filled_by(7, when => filled_by(uneven(), Elapsed(when)))
+    == [0, 0, 0, 190, 190, 379, 379]
 }
 
 test "the moving pulse matches the gauges on each whole day" {
-  (stretch, day) = (each(0..2), each(-1..7))
-  expect pulse_in(uneven(), stretch, 0.0, F64(day)) == F64(flow_at(uneven(), stretch, day) - 200)
-  expect pulse_in(uneven(), stretch, 1.0, F64(day))
-    == F64(flow_at(uneven(), stretch + 1, day) - 200)
+  (stretch, when) = (each(0..2), Elapsed(each(-1..7)))
+  expect pulse_in(uneven(), stretch, 0.0, F64(when)) == F64(flow_at(uneven(), stretch, when) - 200)
+  expect pulse_in(uneven(), stretch, 1.0, F64(when))
+    == F64(flow_at(uneven(), stretch + 1, when) - 200)
 }
 
 test "halfway down a stretch, the pulse has lost half of what it loses there" {
@@ -43,11 +45,13 @@ test "every day's figures agree with a river that's run a day at a time" (
   river = sketch.river()
   plan = Plan(river, sketch.outlook(), 50, schedule_of(sizes))
   evenings = run_river(river, sketch.outlook(), schedule_of(sizes).map(release => Int(release)))
-  expect last_day(plan) == evenings.size - 1
-  for day, evening in evenings {
-    expect List.filled_by(evening.gauges.size, gauge => flow_at(plan, gauge, day)) == evening.gauges
-    expect filled_by(plan, day) == evening.filled
-    expect held_by(plan, day) == evening.filled + evening.own
+  expect Int(release_ends(plan)) == evenings.size - 1
+  for at, evening in evenings {
+    when = Elapsed(at)
+    expect List.filled_by(evening.gauges.size, gauge => flow_at(plan, gauge, when))
+      == evening.gauges
+    expect filled_by(plan, when) == evening.filled
+    expect held_by(plan, when) == evening.filled + evening.own
   }
 
   broken = flooded(river, evenings)
@@ -67,7 +71,7 @@ test "on any river the pool only grows, and only while the pulse is drawn over t
 ) {
   river = sketch.river()
   plan = Plan(river, sketch.outlook(), 5000, schedule_of(sizes))
-  for quarter in (river.travel_days() - 7) * 4..=(final_day(plan) + 2) * 4 {
+  for quarter in (river.travel_days() - 7) * 4..=(Int(water_ends(plan)) + 2) * 4 {
     moment = F64(quarter) / 4.0
     last = river.stretches.size - 1
     level = existing_in(plan, last, 1.0, moment) + pulse_in(plan, last, 1.0, moment)
@@ -78,5 +82,5 @@ test "on any river the pool only grows, and only while the pulse is drawn over t
     }
   }
 
-  expect fullness(plan, F64(final_day(plan))) == F64(plan.supplied()) / F64(plan.need())
+  expect fullness(plan, F64(water_ends(plan))) == F64(plan.supplied()) / F64(plan.need())
 }

@@ -51,7 +51,7 @@ pub fn badge(standing: Standing) -> Text {
 // Names the first day with the largest release, as in "day 2 (leaving Sat 2 Mar)".
 pub fn largest_day(scenario: Scenario, plan: Plan) -> Text {
   at = plan.largest_at()
-  "day {at + 1} (leaving {date(scenario.date_of(at))})"
+  "day {at + 1} (leaving {date(scenario.leaves_on(at))})"
 }
 
 // Returns a sentence for each thing that stops a plan from being workable.

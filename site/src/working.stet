@@ -1,4 +1,5 @@
 // Shows the working, one gauge at a time from the wetland up to the dam.
+import ./elapsed { when_at }
 import ./plan { Plan }
 import ./spans { Span, filling_span, pulse_span }
 import ./state
@@ -89,12 +90,12 @@ view Figure(place: Str, flow: Int, children: view()) {
 
 // Every pulse is drawn on the same days and to the same scale.
 view Pulse(plan: Plan, gauge: Size, flows: List<Int>, span: Span?) {
-  start = plan.river.days_through(gauge)
+  start = Int(when_at(plan.river, gauge, 0))
   top = max(plan.largest_day().ledger.released, 1)
 
   <svg
     class="plot"
-    viewBox="0 0 {timeline.last_day(plan) + 1} {top}"
+    viewBox="0 0 {Int(timeline.release_ends(plan)) + 1} {top}"
     preserveAspectRatio="none"
     aria-hidden="true"
   >
@@ -104,8 +105,8 @@ view Pulse(plan: Plan, gauge: Size, flows: List<Int>, span: Span?) {
 }
 
 fn dates_of(span: Span?) -> Text {
-  days = span else return "No water"
-  first = words.date(state.scenario.date_of(days.first))
-  last = words.date(state.scenario.date_of(days.last))
-  if days.first == days.last { first } else { "{first} to {last}" }
+  dates = span else return "No water"
+  first = words.date(state.scenario.date_of(dates.first))
+  last = words.date(state.scenario.date_of(dates.last))
+  if dates.first == dates.last { first } else { "{first} to {last}" }
 }
