@@ -1,13 +1,12 @@
 import widgets/dialog
 import widgets/tooltips
 import ./answer { Answer, Balance, EndedForecast, HighRiver, NoPlan, OwnInflow }
-import ./entry
 import ./forecast_box { ForecastBox }
 import ./forecast_chart { ForecastChart }
 import ./inputs { RiverFields, WetlandFields }
 import ./lesson { Lesson }
 import ./player { Player }
-import ./press { hold_presses }
+import ./press { WatchedMain }
 import ./schedule_table { ScheduleTable }
 import ./state
 import ./stretch_list { StretchList }
@@ -18,7 +17,7 @@ import ./working { Working }
 claim never uses Files.download except [schedule_table.download]
 
 view Page() {
-  <main class="page" on.mount={hold_presses()} on.focusout={entry.check_fields()}>
+  <WatchedMain class="page">
     <header class="masthead">
       <hgroup>
         <h1>"Water for the Wetland"</h1>
@@ -68,5 +67,5 @@ view Page() {
     }
     <dialog.ConfirmDialog/>
     <tooltips.Tooltips/>
-  </main>
+  </WatchedMain>
 }

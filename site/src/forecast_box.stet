@@ -25,7 +25,7 @@ action show_best_start() {
 
 pub view ForecastBox() {
   // A press of the button leaves the box, so it mustn't be disabled for want of what's still there.
-  var is_typing = false
+  var has_unread_text = false
 
   <section class="forecast-box" aria-label="The forecast">
     <h3>"The forecast"</h3>
@@ -33,7 +33,7 @@ pub view ForecastBox() {
       "Paste up to 90 days, one to a line: a date, a tab or a comma, and the flow in ML/day with no release. Leave it empty for no forecast."
     </small>
     // If the box had these handlers itself, each would set its text back to its value.
-    <label on.input={@is_typing = true} on.focusout={@is_typing = false}>
+    <label on.input={@has_unread_text = true} on.focusout={@has_unread_text = false}>
       {box_label}
       <textarea
         aria-label={box_label}
@@ -45,7 +45,7 @@ pub view ForecastBox() {
         on.change={state.enter_forecast(value)}
       ></textarea>
     </label>
-    <button disabled={not (state.can_find_start or @is_typing)} on.click={show_best_start()}>
+    <button disabled={not (state.can_find_start or @has_unread_text)} on.click={show_best_start()}>
       <Icon name={icons.calendar_search}/>"Find the best start"
     </button>
     // These come after the button, or they'd move it in the middle of a press.

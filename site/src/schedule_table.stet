@@ -3,9 +3,9 @@ import browser
 import icons { Icon }
 import extra/data_table
 import ./answer { LateStart, VerdictBadge }
-import ./entry
 import ./forecast_box { box_label }
 import ./plan { Plan, max_days }
+import ./press { CheckedButton, Refusal }
 import ./river { Flow }
 import ./sheet { Row, csv_for, rows_for }
 import ./spans { key_dates }
@@ -28,15 +28,11 @@ table Heading | label: Str {
   existing    | "Existing flow (ML/day)"
 }
 
-// This is the field whose text stopped the last press of Download CSV.
-var stopped_by: Text? = none
-
 fn download() {
-  claim before Files.download(_) { last entry.finish returned none }
+  claim before Files.download(_) { last press.end_entry returned none }
   claim before Files.download(_) { last csv_for returned some(_) }
 
-  @stopped_by = await entry.finish()
-  if @stopped_by is not none {
+  if await press.end_entry() is not none {
     Window.scroll_into_view("no-file")
     return
   }
@@ -57,25 +53,15 @@ pub view ScheduleTable(plan: Plan) {
     <header class="row">
       <h2>"The daily schedule"</h2>
       <VerdictBadge is_workable={plan.verdict == :workable}/>
-      // A double click is one press, or its second half would find the field put back.
-      <button
+      <CheckedButton
         class="end download"
         disabled={plan.verdict != :workable}
-        on.mousedown={if event.click_count == 1 { entry.check_fields() }}
-        on.keydown={entry.check_fields()}
-        on.click={if event.click_count <= 1 or @stopped_by is none { await download() }}
+        on.press={await download()}
       >
         <Icon name={icons.download}/>"Download CSV"
-      </button>
+      </CheckedButton>
     </header>
-    if @stopped_by is some(field) {
-      <p id="no-file" class="alert danger" role="alert">
-        "No file was made, because what you entered for “{field}” wasn't valid."
-        if field == box_label and state.refused is some(refused) {
-          " {words.bad_line(refused.line)}"
-        }
-      </p>
-    }
+    if press.stopped_by is some(refusal) { <NoFile refusal={refusal}/> }
     <LateStart plan={plan}/>
     <p class="lede">
       "Each row follows one day's release, in megaliters. Type over a release to try a schedule of your own."
@@ -100,6 +86,18 @@ pub view ScheduleTable(plan: Plan) {
       </button>
     </div>
   </section>
+}
+
+view NoFile(refusal: Refusal) {
+  label = match refusal {
+    :field(name) => name
+    :forecast => box_label
+  }
+
+  <p id="no-file" class="alert danger" role="alert">
+    "No file was made, because what you entered for “{label}” wasn't valid."
+    if refusal == :forecast and state.refused is some(refused) { " {words.bad_line(refused.line)}" }
+  </p>
 }
 
 fn set_release(day: Int, release: Flow) {

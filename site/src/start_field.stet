@@ -18,7 +18,7 @@ fn field() -> HTMLInputElement {
 
 pub view StartField() {
   // This is false if the next change would come from the calendar.
-  var is_typing = false
+  var is_by_keys = false
 
   // This is the last valid date that the keys have made, though the field may have moved on.
   var typed: FillDate? = none
@@ -36,7 +36,7 @@ pub view StartField() {
     // The field keeps the page's focus while another window is in front, and the entry goes on.
     if document.active_element?.id == id { return }
     enter_if_valid()
-    (@typed, @is_typing) = (none, false)
+    (@typed, @is_by_keys) = (none, false)
 
     // Stet puts back a date that's out of range, with a notice, but would leave one that's
     // incomplete or doesn't exist. Putting that back by hand gets a false notice of lost text.
@@ -46,10 +46,10 @@ pub view StartField() {
   // If the field had these handlers itself, each would set its text back to its value.
   <label
     on.keydown={
-      @is_typing = not opens_calendar(event)
+      @is_by_keys = not opens_calendar(event)
       if event.key == "Enter" { enter_if_valid() }
     }
-    on.pointerdown={@is_typing = false}
+    on.pointerdown={@is_by_keys = false}
     on.focusout={leave()}
   >
     "Start filling on"
@@ -58,7 +58,7 @@ pub view StartField() {
       type="date"
       aria-label="Start filling on"
       value={state.scenario.first_inflow}
-      on.change={if @is_typing { @typed = value } else { enter(value) }}
+      on.change={if @is_by_keys { @typed = value } else { enter(value) }}
     />
   </label>
 }

@@ -1,3 +1,4 @@
+// A press of Download CSV that cuts off an entry, whether or not that's valid.
 import test_tabs { BrowserTab, css }
 import ./helpers {
   controls_of, download_column, enter, forecast_box, open_on_device, open_page, paste_text,
