@@ -39,6 +39,9 @@ h2 { font-size: 1.35rem }
 .details { grid-area: details }
 .entries, .details, .panel { display: grid; grid-template-columns: minmax(0, 1fr); gap: 1.25rem; align-content: start }
 
+/* Several files draw the entries' labels, and a file's own sheet reaches only its own. */
+.entries label { gap: 0.15rem; font-size: 0.8rem; min-width: 0 }
+
 .panel {
   gap: 1rem;
   padding: 1.25rem 1.5rem;

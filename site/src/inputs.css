@@ -2,8 +2,7 @@
 .fields h2, .fields small { grid-column: 1 / -1 }
 .fields small { color: var(--muted-foreground) }
 .fields small.beside { grid-column: auto; align-self: end }
-label { gap: 0.15rem; font-size: 0.8rem; min-width: 0 }
-input { min-width: 0; width: 100% }
+.fields :global(input), input { min-width: 0; width: 100% }
 .unit { color: var(--muted-foreground); font-size: 0.75rem; font-weight: 400; white-space: nowrap }
 
 label:not(:has(:invalid)) .hint { display: none }

@@ -1,5 +1,5 @@
-import test_tabs
-import ./helpers { enter, headline, open_page }
+import test_tabs { css }
+import ./helpers { enter, headline, open_on_device, open_page }
 
 with test_tabs
 
@@ -39,4 +39,14 @@ test "a field says what it takes while its text isn't valid" {
   expect tab.is_visible("0 to 100, to one decimal place")
   enter(tab, "Inlet share", "14")
   expect not tab.is_visible("0 to 100, to one decimal place")
+}
+
+// A label of another size would move its box. Each box's text takes its size from its label.
+test "the start's label and box are the size of the volume's, and line up with them" {
+  tab = open_on_device(width: each(1400, 390))
+  [volume, start] = tab.bounding_boxes(css(".fields label"))[..2] else panic("there are two")
+  volume_box = tab.bounding_box(css(`.input:has([aria-label="Volume needed"])`))
+  start_box = tab.bounding_box("Start filling on")
+  expect start.y == volume.y and start_box.y == volume_box.y
+  expect start_box.width == volume_box.width and start_box.height == volume_box.height
 }
