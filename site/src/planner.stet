@@ -44,6 +44,9 @@ pub fn options_for(river: River, outlook: Outlook, rest: Need) -> List<Option> {
     }
 
     parts = capacity.parts(rest, days) else continue
+
+    // A day delivers something just when it has a part.
+    prove is_offered(river, outlook, rest, days) == (days <= rest or parts[days - 1] > 0)
     if days > rest and parts[days - 1] == 0 { continue }
     plan = plan_for_parts(river, outlook, rest, parts)
     options.push(Option { days, total: plan.total, verdict: plan.verdict })
